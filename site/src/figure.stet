@@ -76,8 +76,8 @@ pub fn Figure.after(self, step: Step) -> Step? {
 }
 
 // A line is the same line when it's followed backward, so lines never fork or merge.
-pub proof fn runs_both_ways(figure: Figure, step: Step) {
-  claim if figure.after(step) is some(next) { figure.after(next.reversed()) == step.reversed() }
+pub proof fn Figure.runs_both_ways(self, step: Step) {
+  claim if @after(step) is some(next) { @after(next.reversed()) == step.reversed() }
 }
 
 // Whether this figure can be reached from `earlier` just by settling open gaps.
