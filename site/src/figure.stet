@@ -49,6 +49,13 @@ pub fn Figure.set(edit self, gap: Point, mark: Mark) {
   if @at(gap) is not none { @marks[gap.index()] = mark }
 }
 
+// A copy of the figure, in which one gap is different.
+pub fn Figure.having(self, gap: Point, mark: Mark) -> Figure {
+  var changed = copy self
+  changed.set(gap, mark)
+  changed
+}
+
 pub fn Figure.open_gaps(self) -> List<Point> { @shape.gaps.filter(gap => @at(gap) == :open) }
 
 pub fn Figure.is_settled(self) -> Bool {
