@@ -32,6 +32,17 @@ pub fn sides(dot: Dot) -> [Point; 4] {
 pub data Step { from: Point, to: Point }
   where (from.x + from.y) % 2 == 1 and (to.x - from.x).abs() == 1 and (to.y - from.y).abs() == 1
 
+pub table Heading | across: Int | down: Int | arrow: Str | words: Str {
+  up_right        | 1           | -1        | "↗"        | "up and to the right"
+  down_right      | 1           | 1         | "↘"        | "down and to the right"
+  down_left       | -1          | 1         | "↙"        | "down and to the left"
+  up_left         | -1          | -1        | "↖"        | "up and to the left"
+}
+
+pub fn step_from(gap: Point, heading: Heading) -> Step {
+  Step { from: gap, to: Point { x: gap.x + heading.across, y: gap.y + heading.down } }
+}
+
 // The four steps that ring a dot.
 pub fn steps_round(dot: Dot) -> [Step; 4] {
   claim every step: Step {

@@ -1,0 +1,86 @@
+// A puzzle's clues, what makes a figure its answer, and the faults that rule a figure out.
+import ./figure { Figure, Mark }
+import ./grid { Dot, Point, Step }
+import ./lines
+import ./returns { ReturnClue }
+
+// How many of the gaps beside a dot are crossings.
+pub data DotClue { dot: Dot, crossings: Size }
+
+// In `start`, the marked crossings are already in place.
+pub data Puzzle { start: Figure, dot_clues: List<DotClue>, return_clues: List<ReturnClue> }
+
+// All the rules of the puzzle.
+pub spec fn Puzzle.is_answered_by(self, figure: Figure) -> Bool {
+  figure.extends(@start)
+    and figure.is_settled()
+    and lines.is_one_line(figure)
+    and every clue in @dot_clues { count_beside(figure, clue.dot, :crossing) == clue.crossings }
+    and every clue in @return_clues { clue.is_kept_by(figure) }
+}
+
+pub fn count_beside(figure: Figure, dot: Dot, mark: Mark) -> Int {
+  [top, right, bottom, left] = grid.sides(dot)
+  Int(figure.at(top) == mark)
+    + Int(figure.at(right) == mark)
+    + Int(figure.at(bottom) == mark)
+    + Int(figure.at(left) == mark)
+}
+
+// A reason why a figure can't become the answer, whatever is put in its open gaps.
+pub type Fault =
+  | separate_loop(steps: List<Step>)
+  | too_many_crossings(DotClue)
+  | too_few_crossings(DotClue)
+  | wrong_return(ReturnClue)
+
+pub fn DotClue.fault(self, figure: Figure) -> Fault? {
+  claim every later: Figure {
+    if result is not none and later.extends(figure) {
+      count_beside(later, @dot, :crossing) != @crossings
+    }
+  }
+
+  claim if result is none and figure.is_settled() {
+    count_beside(figure, @dot, :crossing) == @crossings
+  }
+
+  crossings = count_beside(figure, @dot, :crossing)
+  if crossings > @crossings { return :too_many_crossings(self) }
+  if crossings + count_beside(figure, @dot, :open) < @crossings { return :too_few_crossings(self) }
+  none
+}
+
+// Looks for a separate loop through any of `steps`, and then for a clue that can't be met.
+// `guesses` is how many open gaps to look past for each return count.
+pub fn Puzzle.find_fault(self, figure: Figure, steps: [Step], guesses: Size) -> Fault? {
+  claim every answer: Figure {
+    if result is not none and answer.extends(figure) { not @is_answered_by(answer) }
+  }
+
+  claim if result is none and figure.extends(@start) and figure.is_settled() and steps.size > 0 {
+    @is_answered_by(figure)
+  }
+
+  for step in steps {
+    if lines.separate_loop(figure, step) is some(ring) { return :separate_loop(ring) }
+  }
+
+  for clue in @dot_clues {
+    if clue.fault(figure) is some(fault) { return fault }
+  }
+
+  for clue in @return_clues {
+    if not clue.is_possible(figure, guesses) { return :wrong_return(clue) }
+  }
+
+  none
+}
+
+pub fn Puzzle.is_solved(self, figure: Figure) -> Bool {
+  proved require figure.extends(@start)
+  claim if figure.shape.dots.size > 0 { result == @is_answered_by(figure) }
+
+  dot = figure.shape.dots.first() else return false
+  figure.is_settled() and @find_fault(figure, [grid.steps_round(dot)[0]], 0) is none
+}
