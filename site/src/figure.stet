@@ -4,6 +4,7 @@ import ./grid { Dot, Point, Step, span }
 // A pair of turns always bends one line round each of the gap's two dots. It never joins their
 // spaces, so however the gaps are settled, each dot keeps a space of its own.
 pub type Mark = open | crossing | turns
+pub type Choice = Mark where it != :open
 
 // The dots, and the gaps between them in reading order. Figures share it, since it never changes.
 pub type Shape { pub readonly dots: List<Dot>, pub readonly gaps: List<Point> }

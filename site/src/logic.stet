@@ -1,0 +1,127 @@
+// Solving by reasoning alone. Each deduction tries one choice for a gap, and shows that it leads to
+// a fault, so the gap has to hold the other.
+import ./figure { Choice, Figure }
+import ./grid { Heading, Point, Step }
+import ./puzzle { DotClue, Fault, Puzzle, count_beside }
+
+pub data Move { gap: Point, choice: Choice }
+
+// How far ahead a deduction may look. `guesses` is how many open gaps it looks past on the way back
+// to a marked crossing, and `rounds` is how many times it fills in what the dots' clues then force.
+pub data Depth { guesses: Size = 0, rounds: Size = 0 }
+
+// Making the move `tried` would force the moves in `forced`, and lead to `fault`.
+pub data Deduction { tried: Move, forced: List<Move>, fault: Fault }
+
+pub fn Deduction.conclusion(self) -> Move {
+  Move { gap: @tried.gap, choice: if @tried.choice == :crossing { :turns } else { :crossing } }
+}
+
+// Whether every answer that can be reached from `figure` can also be reached from `later`.
+pub spec fn loses_no_answer(puzzle: Puzzle, figure: Figure, later: Figure) -> Bool {
+  every answer: Figure {
+    if puzzle.is_answered_by(answer) and answer.extends(figure) { answer.extends(later) }
+  }
+}
+
+pub fn rule_out(puzzle: Puzzle, figure: Figure, tried: Move, depth: Depth) -> Deduction? {
+  claim if result is some(deduction) { deduction.tried == tried and figure.at(tried.gap) == :open }
+
+  // A move that's ruled out is in no answer, so following a deduction never spoils a puzzle.
+  claim every answer: Figure {
+    if result is not none and puzzle.is_answered_by(answer) and answer.extends(figure) {
+      answer.at(tried.gap) != tried.choice
+    }
+  }
+
+  if figure.at(tried.gap) != :open { return none }
+  var supposed = figure.having(tried.gap, tried.choice), moves: List<Move> = [tried]
+  spec first = supposed
+  for _ in 0..depth.rounds {
+    invariant loses_no_answer(puzzle, first, supposed)
+
+    fill_in_forced(puzzle, edit supposed, edit moves)
+  }
+
+  fault =
+    try puzzle.find_fault(supposed, moves.flat_map(move => steps_from(move.gap)), depth.guesses)
+  Deduction { tried, forced: moves[1..], fault }
+}
+
+fn steps_from(gap: Point) -> List<Step> { Heading.all.map(heading => grid.step_from(gap, heading)) }
+
+// Settles the open gaps of each dot whose clue now leaves no choice, and adds those to `moves`.
+fn fill_in_forced(puzzle: Puzzle, edit figure: Figure, edit moves: List<Move>) {
+  claim loses_no_answer(puzzle, old figure, figure)
+
+  before = copy figure
+  for clue in puzzle.dot_clues {
+    invariant loses_no_answer(puzzle, before, figure)
+
+    choice = forced_choice(clue, before) else continue
+    for gap in grid.sides(clue.dot) {
+      invariant loses_no_answer(puzzle, before, figure)
+
+      if before.at(gap) == :open and figure.at(gap) == :open {
+        figure.set(gap, choice)
+        moves.push(Move { gap, choice })
+      }
+    }
+  }
+}
+
+fn forced_choice(clue: DotClue, figure: Figure) -> Choice? {
+  claim every answer: Figure {
+    if result is some(choice)
+        and answer.extends(figure)
+        and answer.is_settled()
+        and count_beside(answer, clue.dot, :crossing) == clue.crossings {
+      every gap in grid.sides(clue.dot) {
+        if figure.at(gap) == :open { answer.at(gap) == choice }
+      }
+    }
+  }
+
+  crossings = count_beside(figure, clue.dot, :crossing)
+  if crossings == clue.crossings { return :turns }
+  if crossings + count_beside(figure, clue.dot, :open) == clue.crossings { return :crossing }
+  none
+}
+
+// A deduction that settles this gap, if there's one within `depth`.
+pub fn deduce(puzzle: Puzzle, figure: Figure, gap: Point, depth: Depth) -> Deduction? {
+  claim if result is some(deduction) { deduction.tried.gap == gap and figure.at(gap) == :open }
+  claim every answer: Figure {
+    if result is some(deduction) and puzzle.is_answered_by(answer) and answer.extends(figure) {
+      answer.at(gap) == deduction.conclusion().choice
+    }
+  }
+
+  if rule_out(puzzle, figure, Move { gap, choice: :turns }, depth) is some(found) { return found }
+  rule_out(puzzle, figure, Move { gap, choice: :crossing }, depth)
+}
+
+// Settles every gap that can be deduced. It looks ahead only when it's stuck, since that's slower.
+pub fn settle(puzzle: Puzzle, edit figure: Figure, depth: Depth) {
+  claim figure.extends(old figure) and loses_no_answer(puzzle, old figure, figure)
+
+  while sweep(puzzle, edit figure, Depth {}) or sweep(puzzle, edit figure, depth) {
+    invariant figure.extends(old figure) and loses_no_answer(puzzle, old figure, figure)
+  }
+}
+
+// Tries each open gap once, and returns whether it settled any.
+fn sweep(puzzle: Puzzle, edit figure: Figure, depth: Depth) -> Bool {
+  claim figure.extends(old figure) and loses_no_answer(puzzle, old figure, figure)
+
+  var has_settled_any = false
+  for gap in figure.open_gaps() {
+    invariant figure.extends(old figure) and loses_no_answer(puzzle, old figure, figure)
+
+    deduction = deduce(puzzle, figure, gap, depth) else continue
+    figure.set(gap, deduction.conclusion().choice)
+    has_settled_any = true
+  }
+
+  has_settled_any
+}

@@ -1,0 +1,36 @@
+import ./kolam { Kolam }
+import ./picture { read_figure, read_puzzle }
+
+fn deduction_at(picture: Str, x: Int, y: Int, depth: Depth = Depth {}) -> Deduction? {
+  puzzle = read_puzzle(picture)
+  deduce(puzzle, puzzle.start, Point { x, y }, depth)
+}
+
+test "a dot with one gap has to cross there, or it would be ringed alone" {
+  found = deduction_at("o . o . o", 2, 1) else panic("nothing was deduced")
+  expect found.conclusion().choice == :crossing
+  expect found.fault is :separate_loop(steps) and steps.size == 4
+}
+
+test "the last gap of a square of crossings has to turn" {
+  expect deduction_at("o x o\nx . x\no . o", 2, 3)?.conclusion().choice == :turns
+  expect deduction_at("o x o\nx . .\no . o", 2, 3) is none
+}
+
+test "looking ahead finds what one gap alone doesn't show" {
+  // If the top gap crossed, both 1s would turn away from the bottom row.
+  picture = "1 . 1\n. . .\no x o"
+  expect deduction_at(picture, 2, 1) is none
+  found = deduction_at(picture, 2, 1, depth: Depth { rounds: 1 }) else panic("nothing was deduced")
+  expect found.conclusion().choice == :turns
+  expect found.forced.map(move => (move.gap.x, move.gap.y)) == [(1, 2), (3, 2)]
+  expect found.fault is :separate_loop(_)
+}
+
+test "only a puzzle with exactly one answer is a kolam" {
+  depth = Depth { guesses: 4, rounds: 2 }
+  expect Kolam.of(read_puzzle("1 . 1\n. . .\no . o"), depth)?.answer
+    == read_figure("o | o\nx . x\no x o")
+  expect Kolam.of(read_puzzle("1 . o\n. . .\no . o"), depth) is none
+  expect Kolam.of(read_puzzle("1 . o\n. . .\no . 1"), depth) is none
+}
