@@ -12,13 +12,11 @@ pub type Dot = Point where it.x % 2 == 1 and it.y % 2 == 1
 // A point's place in reading order.
 pub fn Point.index(self) -> Int { @y * span + @x }
 
-pub fn Point.touches(self, other: Point) -> Bool {
-  (@x - other.x).abs() + (@y - other.y).abs() == 1
-}
+pub fn Point.distance(self, other: Point) -> Int { (@x - other.x).abs() + (@y - other.y).abs() }
 
 // The middles of a dot's sides, clockwise from the top.
 pub fn sides(dot: Dot) -> [Point; 4] {
-  claim every point: Point { result.has(point) == point.touches(dot) }
+  claim every point: Point { result.has(point) == (point.distance(dot) == 1) }
 
   [
     Point { x: dot.x, y: dot.y - 1 },

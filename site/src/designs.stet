@@ -1,0 +1,70 @@
+// Inventing a figure that's one line, and symmetric as most real kolam are.
+import random { Rng }
+import ./figure { Choice, Figure }
+import ./grid { Dot, Point }
+import ./lines
+
+const crossing_chance = 0.7
+const tries_per_symmetry = 200
+
+pub type Symmetry = quarter_turn | two_mirrors | half_turn | mirror
+
+// Lays out dots in centered rows, such as 1, 3, 5, 3, 1. Each row has an odd number.
+pub fn dots_in_rows(rows: [Int]) -> List<Dot> {
+  widest = rows.max() else 0
+  var dots = List<Dot>()
+  for row, width in rows {
+    for column in 0..width {
+      dots.push(Point { x: widest - width + 2 * column + 1, y: 2 * row + 1 })
+    }
+  }
+
+  dots
+}
+
+// The points that have to match this one, in a figure whose middle is at `center`.
+fn images(point: Point, center: Point, symmetry: Symmetry) -> List<Point> {
+  (x, y) = (point.x - center.x, point.y - center.y)
+  offsets: List<(Int, Int)> = match symmetry {
+    :quarter_turn => [(x, y), (-y, x), (-x, -y), (y, -x)]
+    :two_mirrors => [(x, y), (-x, y), (-x, -y), (x, -y)]
+    :half_turn => [(x, y), (-x, -y)]
+    :mirror => [(x, y), (-x, y)]
+  }
+
+  offsets.map(((across, down)) => Point { x: center.x + across, y: center.y + down })
+}
+
+fn scatter(blank: Figure, center: Point, symmetry: Symmetry, edit rng: Rng) -> Figure {
+  var figure = copy blank
+  for gap in blank.shape.gaps {
+    if figure.at(gap) != :open { continue }
+    choice: Choice = if rng.chance(crossing_chance) { :crossing } else { :turns }
+    for image in images(gap, center, symmetry) { figure.set(image, choice) }
+  }
+
+  figure
+}
+
+// A figure with hardly any turns is a plain lattice, and one with many is a chain of beads.
+fn is_handsome(figure: Figure) -> Bool {
+  gaps = figure.shape.gaps
+  turns = gaps.count(gap => figure.at(gap) == :turns)
+  gaps.size <= 8 * turns <= 3 * gaps.size
+}
+
+// The rows have to read the same from the top and from the bottom, and there's an odd number of
+// them. Some layouts have no single line with some symmetries, so it tries one after another.
+pub fn invent(rows: [Int], edit rng: Rng) -> Figure {
+  blank = Figure(dots_in_rows(rows))
+  center = Point { x: rows.max() else 0, y: rows.size }
+  first_step = blank.steps()[0]
+  loop {
+    symmetry = Symmetry.all[rng.below(Symmetry.all.size)]
+    if symmetry == :quarter_turn and center.x != center.y { continue }
+    for _ in 0..tries_per_symmetry {
+      figure = scatter(blank, center, symmetry, edit rng)
+      if is_handsome(figure) and lines.separate_loop(figure, first_step) is none { return figure }
+    }
+  }
+}
