@@ -1,0 +1,49 @@
+import ./figure { Mark }
+import ./grid { Point }
+import ./picture { read_figure }
+
+// The color at the top right of each dot.
+fn colors(coloring: Coloring, figure: Figure) -> List<Int?> {
+  figure.shape.dots.map(dot => coloring.of(grid.steps_round(dot)[0]))
+}
+
+test "strands run from one open gap to another" {
+  expect strands_of(read_figure("o x o . o")).map(strand => strand.steps.size) == [8, 4]
+  expect strands_of(read_figure("o . o . o")).map(strand => strand.steps.size) == [4, 2, 2, 4]
+}
+
+test "when two strands join, the longer one's color wins, and it keeps it when they part" {
+  apart = read_figure("o x o . o x o x o")
+  joined = apart.having(Point { x: 4, y: 1 }, :crossing)
+  first = Coloring().carried_to(apart)
+  expect colors(first, apart) == [1, 1, 0, 0, 0]
+  expect colors(first.carried_to(joined), joined) == [0, 0, 0, 0, 0]
+  expect colors(first.carried_to(joined).carried_to(apart), apart) == [1, 1, 0, 0, 0]
+}
+
+test "a strand keeps its color when a longer one appears elsewhere" {
+  before = read_figure("o x o . o . o . o")
+  after = read_figure("o x o . o x o x o")
+  expect colors(Coloring().carried_to(before), before) == [0, 0, none, none, none]
+  expect colors(Coloring().carried_to(before).carried_to(after), after) == [0, 0, 1, 1, 1]
+}
+
+test "two steps have the same color exactly when they're connected" (moves: List<(u8, Mark)>) {
+  var figure = read_figure("o . o . o\n\no . o . o\n\no . o . o"), coloring = Coloring()
+  for (gap, mark) in moves {
+    figure.set(figure.shape.gaps[gap % 12], mark)
+    coloring = coloring.carried_to(figure)
+  }
+
+  for step in figure.steps() {
+    reached = lines.follow(figure, step).steps + lines.follow(figure, step.reversed()).steps
+    color = coloring.of(step) else {
+      expect reached.all(other => figure.at(other.to) is none | some(:open))
+      continue
+    }
+
+    for other in figure.steps() {
+      expect (coloring.of(other) == color) == lines.passes(reached, other)
+    }
+  }
+}
