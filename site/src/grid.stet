@@ -30,11 +30,11 @@ pub fn sides(dot: Dot) -> [Point; 4] {
 pub data Step { from: Point, to: Point }
   where (from.x + from.y) % 2 == 1 and (to.x - from.x).abs() == 1 and (to.y - from.y).abs() == 1
 
-pub table Heading | across: Int | down: Int | arrow: Str | words: Str {
-  up_right        | 1           | -1        | "↗"        | "up and to the right"
-  down_right      | 1           | 1         | "↘"        | "down and to the right"
-  down_left       | -1          | 1         | "↙"        | "down and to the left"
-  up_left         | -1          | -1        | "↖"        | "up and to the left"
+pub table Heading | across: Int | down: Int | degrees: Int | arrow: Str | words: Str {
+  up_right        | 1           | -1        | -45          | "↗"        | "up and to the right"
+  down_right      | 1           | 1         | 45           | "↘"        | "down and to the right"
+  down_left       | -1          | 1         | 135          | "↙"        | "down and to the left"
+  up_left         | -1          | -1        | -135         | "↖"        | "up and to the left"
 }
 
 pub fn step_from(gap: Point, heading: Heading) -> Step {
@@ -59,6 +59,16 @@ pub fn steps_round(dot: Dot) -> [Step; 4] {
 // The dot that this step goes round.
 pub fn Step.dot(self) -> Dot {
   if @from.x % 2 == 1 { Point { x: @from.x, y: @to.y } } else { Point { x: @to.x, y: @from.y } }
+}
+
+pub fn Step.heading(self) -> Heading {
+  claim step_from(@from, result) == self
+
+  if @to.x > @from.x {
+    if @to.y > @from.y { :down_right } else { :up_right }
+  } else {
+    if @to.y > @from.y { :down_left } else { :up_left }
+  }
 }
 
 pub fn Step.reversed(self) -> Step { Step { from: @to, to: @from } }

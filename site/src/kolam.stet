@@ -5,6 +5,7 @@ import ./logic { Depth }
 import ./puzzle { Puzzle }
 
 pub type Kolam { pub readonly puzzle: Puzzle, pub readonly answer: Figure }
+  claim @puzzle.start.shape.dots.size > 0
   // It has an answer, and no other.
   claim @puzzle.is_answered_by(@answer)
   claim every other: Figure {

@@ -79,7 +79,7 @@ pub fn Puzzle.find_fault(self, figure: Figure, steps: [Step], guesses: Size) -> 
 
 pub fn Puzzle.is_solved(self, figure: Figure) -> Bool {
   proved require figure.extends(@start)
-  claim if figure.shape.dots.size > 0 { result == @is_answered_by(figure) }
+  claim result == (figure.shape.dots.size > 0 and @is_answered_by(figure))
 
   dot = figure.shape.dots.first() else return false
   figure.is_settled() and @find_fault(figure, [grid.steps_round(dot)[0]], 0) is none

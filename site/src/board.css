@@ -1,0 +1,54 @@
+.board {
+  display: block;
+  width: 100%;
+  height: 100%;
+  overflow: visible;
+  user-select: none;
+  -webkit-user-select: none;
+  -webkit-tap-highlight-color: transparent;
+  touch-action: manipulation;
+}
+
+text {
+  font: 700 21px var(--font-sans);
+  text-anchor: middle;
+  dominant-baseline: central;
+}
+
+.strands path {
+  fill: none;
+  stroke-width: 7;
+  stroke-linecap: round;
+  transition: d 0.18s ease-out, stroke 0.3s, stroke-width 0.3s;
+}
+
+.strands .loose { stroke: #a2705f; stroke-width: 4 }
+
+.flour { fill: var(--flour) }
+
+.clue circle, .clue text, .clue .arrow { transition: fill 0.25s, stroke 0.25s }
+.clue circle { fill: var(--flour) }
+.clue text { fill: var(--soot) }
+.clue.met circle { fill: #7d4535 }
+.clue.met text { fill: #f0d9c8 }
+
+.return circle { fill: var(--soot); stroke: var(--flour); stroke-width: 2.5 }
+.return text { fill: var(--flour); font-size: 19px }
+.return .arrow { fill: var(--flour); stroke: var(--soot); stroke-width: 2.5; stroke-linejoin: round }
+.return.met circle { stroke: #b98a77 }
+.return.met .arrow { fill: #b98a77 }
+
+/* A broken clue has a dashed edge as well as its color. */
+.clue.broken circle { fill: var(--alarm); stroke: white; stroke-width: 3; stroke-dasharray: 6 4.68 }
+.clue.broken text { fill: white }
+
+.gap { cursor: pointer; outline: none }
+.gap .target { fill: transparent }
+.gap .halo { fill: transparent; transition: fill 0.15s }
+.gap .seed { fill: none; stroke: #c99a85; stroke-width: 2; stroke-linejoin: round; opacity: 0; transition: opacity 0.15s }
+.gap.open .seed { opacity: 1 }
+.gap:focus-visible .halo { stroke: var(--flour); stroke-width: 2.5 }
+
+@media (hover: hover) {
+  .gap:hover .halo { fill: rgb(255 240 220 / 0.16) }
+}

@@ -1,0 +1,127 @@
+// The board: the dots and their clues, the strands, and a button for each gap.
+import ./curves { unit }
+import ./figure { Figure, Mark }
+import ./grid { Dot, Point }
+import ./puzzle { DotClue, Puzzle, count_beside }
+import ./returns { ReturnClue }
+import ./session { Session }
+import ./strands { Coloring }
+import ./words
+
+const margin = 14
+
+table next_mark(mark: Mark) -> Mark {
+  :open     => :crossing
+  :crossing => :turns
+  :turns    => :open
+}
+
+fn placed_at(point: Point) -> Text { "translate({point.x * unit} {point.y * unit})" }
+
+pub view Board(session: Session, on.mark: (Point, Mark)) {
+  live puzzle = session.attempt.kolam.puzzle
+  live figure = session.attempt.figure
+  live extent = curves.extent(@figure)
+
+  <svg
+    class="board"
+    viewBox="{-margin} {-margin} {@extent.0 + 2 * margin} {@extent.1 + 2 * margin}"
+    role="group"
+    aria-label="Kolam"
+  >
+    <Strands figure={@figure} coloring={session.coloring}/>
+    for dot in @figure.shape.dots key dot.index() {
+      <DotMark
+        dot={dot}
+        clue={@puzzle.dot_clues.first_where(clue => clue.dot == dot)}
+        figure={@figure}
+      />
+    }
+    for clue in @puzzle.return_clues key clue.gap().index() {
+      <ReturnMark clue={clue} figure={@figure}/>
+    }
+    for gap in @puzzle.start.open_gaps() key gap.index() {
+      <GapButton
+        gap={gap}
+        puzzle={@puzzle}
+        mark={@figure.at(gap) else :open}
+        on.mark={on.mark((gap, value))}
+      />
+    }
+  </svg>
+}
+
+// Each step is a path of its own, so that it can glide to its new shape and color.
+view Strands(figure: Figure, coloring: Coloring) {
+  <g class="strands">
+    for step in figure.steps() key step.index() {
+      color = coloring.of(step)
+      <path
+        d={curves.path(figure, [step])}
+        class.loose={color is none}
+        stroke="oklch({lightness(color else 0)}% 0.15 {hue(color else 0)})"
+      />
+    }
+  </g>
+}
+
+// Hues go round by the golden angle from turmeric yellow, which keeps any few of them far apart.
+// Those that do come close differ in lightness.
+fn hue(color: Int) -> Int { (88 + color * 137) % 360 }
+
+fn lightness(color: Int) -> Int { [85, 78, 72][color % 3] }
+
+view DotMark(dot: Dot, clue: DotClue?, figure: Figure) {
+  <g class="dot" transform={placed_at(dot)}>
+    <circle class="flour" r="6.5"/>
+    if clue is some(shown) {
+      is_broken = shown.fault(figure) is not none
+      <g
+        class="clue"
+        class.broken={is_broken}
+        class.met={not is_broken and count_beside(figure, dot, :open) == 0}
+      >
+        <circle r="17"/>
+        <text>"{shown.crossings}"</text>
+      </g>
+    }
+  </g>
+}
+
+view ReturnMark(clue: ReturnClue, figure: Figure) {
+  live is_broken = not clue.is_possible(figure, 0)
+  live has_returned = returns.route(figure, clue.leaving).has_returned
+
+  <g
+    class="clue return"
+    class.broken={@is_broken}
+    class.met={@has_returned and not @is_broken}
+    transform={placed_at(clue.gap())}
+  >
+    <path
+      class="arrow"
+      d="M 37 0 L 19 -11 L 19 11 Z"
+      transform="rotate({clue.leaving.heading().degrees})"
+    />
+    <circle r="17"/>
+    <text>"{clue.count}"</text>
+  </g>
+}
+
+view GapButton(gap: Point, puzzle: Puzzle, mark: Mark, on.mark: Mark) {
+  <g
+    id="gap-{gap.x}-{gap.y}"
+    class="gap"
+    class.open={mark == :open}
+    transform={placed_at(gap)}
+    role="button"
+    tabindex="0"
+    aria-label={words.gap_label(puzzle, gap, mark)}
+    on.click={on.mark(next_mark(mark))}
+    on.contextmenu.prevent={on.mark(next_mark(next_mark(mark)))}
+  >
+    <path class="target" d="M 0 -50 L 50 0 L 0 50 L -50 0 Z"/>
+    <circle class="halo" r="24"/>
+    <path class="seed" d="M 0 -7 L 7 0 L 0 7 L -7 0 Z"/>
+  </g>
+}
