@@ -13,3 +13,15 @@ test "a gap goes from open to a crossing to turns, and the other way by a right 
   tab.right_click(gap)
   expect tab.name_of(gap).ends_with("turns")
 }
+
+test "the keyboard moves between gaps and settles them" {
+  tab = open_tab("/")
+  tab.press_in(css("#gap-6-7"), "x")
+  expect tab.name_of(css("#gap-6-7")).ends_with("crossing")
+  tab.press("left")
+  tab.press("o")
+  expect tab.name_of(css("#gap-4-7")).ends_with("turns")
+  tab.press("backspace")
+  expect tab.name_of(css("#gap-4-7")).ends_with("open")
+  expect tab.attribute(css(".gap[tabindex='0']"), "id") == "gap-4-7"
+}

@@ -1,8 +1,10 @@
 // The board: the dots and their clues, the strands, and a button for each gap.
+import ./attempt { Attempt }
+import ./cursor { Arrow }
 import ./curves { unit }
 import ./figure { Figure, Mark }
 import ./grid { Dot, Point }
-import ./puzzle { DotClue, Puzzle, count_beside }
+import ./puzzle { DotClue, count_beside }
 import ./returns { ReturnClue }
 import ./session { Session }
 import ./strands { Coloring }
@@ -14,6 +16,22 @@ table next_mark(mark: Mark) -> Mark {
   :open     => :crossing
   :crossing => :turns
   :turns    => :open
+}
+
+table arrow_for(key: Str) -> Arrow? {
+  "ArrowLeft"  => :left
+  "ArrowRight" => :right
+  "ArrowUp"    => :up
+  "ArrowDown"  => :down
+  else         => none
+}
+
+table mark_for(key: Str, mark: Mark) -> Mark? {
+  "Enter" or " "          | _ => next_mark(mark)
+  "x" or "X"              | _ => :crossing
+  "o" or "O"              | _ => :turns
+  "Backspace" or "Delete" | _ => :open
+  _                       | _ => none
 }
 
 fn placed_at(point: Point) -> Text { "translate({point.x * unit} {point.y * unit})" }
@@ -40,14 +58,7 @@ pub view Board(session: Session, on.mark: (Point, Mark)) {
     for clue in @puzzle.return_clues key clue.gap().index() {
       <ReturnMark clue={clue} figure={@figure}/>
     }
-    for gap in @puzzle.start.open_gaps() key gap.index() {
-      <GapButton
-        gap={gap}
-        puzzle={@puzzle}
-        mark={@figure.at(gap) else :open}
-        on.mark={on.mark((gap, value))}
-      />
-    }
+    <Gaps attempt={session.attempt} on.mark={on.mark(value)}/>
   </svg>
 }
 
@@ -108,20 +119,40 @@ view ReturnMark(clue: ReturnClue, figure: Figure) {
   </g>
 }
 
-view GapButton(gap: Point, puzzle: Puzzle, mark: Mark, on.mark: Mark) {
-  <g
-    id="gap-{gap.x}-{gap.y}"
-    class="gap"
-    class.open={mark == :open}
-    transform={placed_at(gap)}
-    role="button"
-    tabindex="0"
-    aria-label={words.gap_label(puzzle, gap, mark)}
-    on.click={on.mark(next_mark(mark))}
-    on.contextmenu.prevent={on.mark(next_mark(next_mark(mark)))}
-  >
-    <path class="target" d="M 0 -50 L 50 0 L 0 50 L -50 0 Z"/>
-    <circle class="halo" r="24"/>
-    <path class="seed" d="M 0 -7 L 7 0 L 0 7 L -7 0 Z"/>
-  </g>
+// Tab stops at just one gap, and the arrow keys move from there.
+view Gaps(attempt: Attempt, on.mark: (Point, Mark)) {
+  var tab_stop = attempt.figure.shape.gaps[0]
+
+  fn press(event: KeyEvent, gap: Point, mark: Mark) {
+    if event.ctrl or event.meta or event.alt { return }
+    if arrow_for(event.key) is some(arrow) {
+      next = cursor.moved(attempt.figure.shape.gaps, gap, arrow)
+      Window.focus("gap-{next.x}-{next.y}")
+    } else {
+      on.mark((gap, mark_for(event.key, mark) else return))
+    }
+
+    event.prevent_default()
+  }
+
+  for gap in attempt.figure.shape.gaps key gap.index() {
+    mark = attempt.figure.at(gap) else continue
+    <g
+      id="gap-{gap.x}-{gap.y}"
+      class="gap"
+      class.open={mark == :open}
+      transform={placed_at(gap)}
+      role="button"
+      tabindex={if gap == @tab_stop { 0 } else { -1 }}
+      aria-label={words.gap_label(attempt.kolam.puzzle, gap, mark)}
+      on.focus={@tab_stop = gap}
+      on.click={on.mark((gap, next_mark(mark)))}
+      on.contextmenu.prevent={on.mark((gap, next_mark(next_mark(mark))))}
+      on.keydown={press(event, gap, mark)}
+    >
+      <path class="target" d="M 0 -50 L 50 0 L 0 50 L -50 0 Z"/>
+      <circle class="halo" r="24"/>
+      <path class="seed" d="M 0 -7 L 7 0 L 0 7 L -7 0 Z"/>
+    </g>
+  }
 }

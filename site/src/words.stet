@@ -22,5 +22,10 @@ fn gap_name(puzzle: Puzzle, gap: Point) -> Text {
 }
 
 pub fn gap_label(puzzle: Puzzle, gap: Point, mark: Mark) -> Text {
-  "{gap_name(puzzle, gap)}: {mark_words(mark)}"
+  name = gap_name(puzzle, gap)
+  if puzzle.return_clues.first_where(clue => clue.gap() == gap) is some(clue) {
+    return "{name}: marked crossing, {clue.count} going {clue.leaving.heading().words}"
+  }
+
+  "{name}: {mark_words(mark)}"
 }
