@@ -60,7 +60,7 @@ fn set_clues(answer: Figure, level: Level, edit rng: Rng) -> Kolam? {
   best
 }
 
-// Picks crossings whose counts are short enough to follow by eye, and keeps them apart.
+// Picks crossings whose counts are short enough to follow by eye, and keeps them apart and varied.
 fn choose_return_clues(answer: Figure, level: Level, edit rng: Rng) -> List<ReturnClue> {
   var candidates = List<ReturnClue>()
   for gap in answer.shape.gaps.filter(gap => answer.at(gap) == :crossing) {
@@ -75,7 +75,10 @@ fn choose_return_clues(answer: Figure, level: Level, edit rng: Rng) -> List<Retu
   var chosen = List<ReturnClue>()
   for clue in candidates {
     is_crowded = chosen.any(other => other.gap().distance(clue.gap()) <= 2)
-    if chosen.size < level.marked_crossings and not is_crowded { chosen.push(clue) }
+    is_stale = chosen.count(other => other.count == clue.count) >= 2
+    if chosen.size < level.marked_crossings and not is_crowded and not is_stale {
+      chosen.push(clue)
+    }
   }
 
   chosen
