@@ -10,6 +10,9 @@ pub data Move { gap: Point, choice: Choice }
 // to a marked crossing, and `rounds` is how many times it fills in what the dots' clues then force.
 pub data Depth { guesses: Size = 0, rounds: Size = 0 }
 
+// No puzzle needs more than this.
+pub const deepest = Depth { guesses: 4, rounds: 2 }
+
 // Making the move `tried` would force the moves in `forced`, and lead to `fault`.
 pub data Deduction { tried: Move, forced: List<Move>, fault: Fault }
 

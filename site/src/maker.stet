@@ -12,7 +12,7 @@ pub table Level | title: Str | marked_crossings: Size | longest_return: Size | d
   small         | "Small"    | 2                      | 6                    | Depth { guesses: 2 }
   medium        | "Medium"   | 4                      | 8                    | Depth { guesses: 3, rounds: 1 }
   large         | "Large"    | 6                      | 10                   | Depth { guesses: 3, rounds: 1 }
-  grand         | "Grand"    | 8                      | 12                   | Depth { guesses: 4, rounds: 2 }
+  grand         | "Grand"    | 8                      | 12                   | logic.deepest
 }
 
 // The number of dots in each row.
