@@ -1,17 +1,24 @@
 @import "stet/look";
 
-@palette { color: #e9a825; gray: warm }
+@palette { color: #f5bd45; gray: warm }
 
 /* A red-oxide threshold before dawn, with rice flour and turmeric on it. */
 :root {
   --flour: #fffaf0;
+  --pale: #ecd5c5;
   --soot: #24100c;
   --turmeric: #f5bd45;
   --alarm: #e0173c;
+  --floor: url(./grain.svg), radial-gradient(circle at 50% 45%, #5e2216, #3d140d);
+
+  --background: #190b08;
+  --foreground: var(--flour);
+  --card: #2a1510;
+  --popover: #2a1510;
+  --border: #4a2a21;
+  --radius: 0.7rem;
+  --font-size: 16px;
   --font-heading: "Iowan Old Style", "Palatino Linotype", Palatino, Georgia, serif;
 }
 
-.floor {
-  height: 100dvh;
-  background: radial-gradient(circle at 50% 45%, #5a2015, #3a130d);
-}
+main > .alert { max-width: 68rem; margin: 1rem auto 0 }

@@ -1,12 +1,24 @@
-import ./attempt { Attempt }
-import ./board { Board }
-import ./maker
-import ./session { Session }
+import site
+import ./home { Home }
+import ./picks { Pick }
+import ./places
+import ./play { Play }
 
-var game = Session(Attempt(Frozen.of(maker.make(:medium, 1))))
+const config = site.Config { base: "./" }
 
 view Page() {
-  <main class="floor dark">
-    <Board session={@game} on.mark={@game.set(value.0, value.1)}/>
+  <main>
+    if places.asked_id is some(id) {
+      if Pick.from_id(id) is some(pick) {
+        <Play key={pick.id()} pick={pick}/>
+      } else {
+        <p class="alert" role="alert">
+          "There’s no kolam at that address, but here are some others."
+        </p>
+        <Home/>
+      }
+    } else {
+      <Home/>
+    }
   </main>
 }

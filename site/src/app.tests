@@ -1,27 +1,40 @@
-import test_tabs { css, open_tab }
+import test_tabs { css, open_tab, role, wait }
 
 with test_tabs
 
-test "a gap goes from open to a crossing to turns, and the other way by a right click" {
+test "a tile opens its kolam, and there's a way back" {
   tab = open_tab("/")
-  gap = css("#gap-6-7")
-  for expected in ["crossing", "turns", "open"] {
-    tab.click(gap)
-    expect tab.name_of(gap).ends_with(expected)
-  }
-
-  tab.right_click(gap)
-  expect tab.name_of(gap).ends_with("turns")
+  expect tab.count(css(".tile")) == 16
+  tab.click("Sparrow")
+  expect tab.texts(css("hgroup")) == ["The doorstep · 6 of 16 Sparrow"]
+  expect tab.count(css(".dot")) == 13
+  tab.click("All kolam")
+  expect tab.is_visible("Begin")
 }
 
-test "the keyboard moves between gaps and settles them" {
+test "today's kolam is the same for everyone, and changes at midnight" {
   tab = open_tab("/")
-  tab.press_in(css("#gap-6-7"), "x")
-  expect tab.name_of(css("#gap-6-7")).ends_with("crossing")
-  tab.press("left")
-  tab.press("o")
-  expect tab.name_of(css("#gap-4-7")).ends_with("turns")
-  tab.press("backspace")
-  expect tab.name_of(css("#gap-4-7")).ends_with("open")
-  expect tab.attribute(css(".gap[tabindex='0']"), "id") == "gap-4-7"
+  tab.click("Today’s kolam")
+  expect tab.texts(css("h1")) == ["March 1, 2027"]
+  other = open_tab(tab.address(), browser: "phone")
+  expect other.texts(css(".clue")) == tab.texts(css(".clue"))
+  tab.back()
+  wait(15h + 1m)
+  tab.click("Today’s kolam")
+  expect tab.texts(css("h1")) == ["March 2, 2027"]
+}
+
+test "a fresh kolam has an address of its own" {
+  tab = open_tab("/")
+  tab.click("Small")
+  first = tab.address()
+  expect first.starts_with("/?kolam=small-")
+  tab.back()
+  tab.click("Small")
+  expect tab.address() != first
+}
+
+test "a bad address says so, and offers the book" {
+  tab = open_tab("/?kolam=99")
+  expect tab.has_text(role(:alert), "no kolam at that address") and tab.is_visible("Begin")
 }

@@ -1,0 +1,35 @@
+import test_tabs { css, open_tab }
+import ./helpers { gap, mark_at }
+
+with test_tabs
+
+test "a gap goes from open to a crossing to turns, and the other way by a right click" {
+  tab = open_tab("/?kolam=2")
+  for expected in ["crossing", "turns", "open"] {
+    tab.click(gap("2-1"))
+    expect tab.name_of(gap("2-1")) == "Between A1 and B1 (clue 3): {expected}"
+  }
+
+  tab.right_click(gap("2-1"))
+  expect mark_at(tab, "2-1") == "turns"
+}
+
+test "the keyboard moves between gaps and settles them" {
+  tab = open_tab("/?kolam=2")
+  tab.press_in(gap("4-3"), "x")
+  expect mark_at(tab, "4-3") == "crossing"
+  tab.press("left")
+  tab.press("o")
+  expect mark_at(tab, "2-3") == "turns"
+  tab.press("backspace")
+  expect mark_at(tab, "2-3") == "open"
+  expect tab.attribute(css(".gap[tabindex='0']"), "id") == "gap-2-3"
+}
+
+test "a marked crossing can't be changed" {
+  tab = open_tab("/?kolam=4")
+  tab.click(gap("4-1"))
+  tab.press_in(gap("4-1"), "o")
+  expect mark_at(tab, "4-1") == "marked crossing, 1 going up and to the right"
+  expect tab.count(css(".return.broken")) == 0
+}

@@ -1,0 +1,13 @@
+// Steps and questions that the page tests share. A gap is named by its point, such as "2-1".
+import test_tabs { BrowserTab, css }
+
+pub fn gap(name: Str) -> Text { css("#gap-{name}") }
+
+// Clicks each of the gaps, which are separated by spaces.
+pub fn click_gaps(tab: BrowserTab, names: Str) {
+  for name in names.split(' ') { tab.click(gap(name)) }
+}
+
+pub fn mark_at(tab: BrowserTab, name: Str) -> Text {
+  tab.name_of(gap(name)).cut_text(": ").1 else ""
+}

@@ -1,0 +1,71 @@
+// The first screen: what the puzzle is, and the kolam to choose from.
+import icons { Icon }
+import ./book
+import ./drawing { Miniature }
+import ./maker { Level }
+import ./picks { BookIndex }
+import ./places
+
+pub view Home() {
+  var today = places.today()
+
+  // The page may be left open overnight.
+  task follow_date {
+    loop {
+      await sleep(1m)
+      @today = places.today()
+    }
+  }
+
+  <title>"One Line Around the Dots"</title>
+  <div class="home">
+    <header class="welcome">
+      <div>
+        <h1>"One Line Around the Dots"</h1>
+        <p>
+          "At dawn in South India, kolam are drawn on the threshold in rice flour. Some are a single line that weaves around a grid of dots. Decide where it crosses itself and where it turns away, so that it circles every dot and closes as one stroke."
+        </p>
+        <div class="row">
+          <a class="button primary" href={places.address(:in_book(0))}>"Begin"</a>
+          <a class="button" href={places.address(:daily(@today))}>
+            <Icon name={icons.sunrise}/>"Today’s kolam"
+          </a>
+        </div>
+      </div>
+    </header>
+    <div class="chapters">
+      for chapter, title in book.chapters key chapter {
+        <section>
+          <h2>{title}</h2>
+          <ul>
+            for place in 0..book.chapter_size {
+              <li><Tile index={chapter * book.chapter_size + place}/></li>
+            }
+          </ul>
+        </section>
+      }
+    </div>
+    <section class="fresh">
+      <div>
+        <h2>"Fresh dots"</h2>
+        <p>
+          "A new kolam, made on the spot. Each has one answer, which you can reach without guessing."
+        </p>
+      </div>
+      <div class="row">
+        for level in Level.all {
+          <button on.click={places.go_to_fresh(level)}>{level.title}</button>
+        }
+      </div>
+    </section>
+  </div>
+}
+
+view Tile(index: BookIndex) {
+  live pattern = book.patterns[index]
+
+  <a class="tile" href={places.address(:in_book(index))}>
+    <span class="ground"><Miniature answer={@pattern.kolam.answer} is_drawn={false}/></span>
+    {@pattern.title}
+  </a>
+}

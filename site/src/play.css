@@ -1,0 +1,38 @@
+.play {
+  display: grid;
+  grid-template: "floor header" auto "floor side" minmax(0, 1fr) / minmax(0, 1fr) 23rem;
+  gap: 1.25rem 1.75rem;
+  height: 100dvh;
+  min-height: 20rem;
+  max-width: 90rem;
+  margin: auto;
+  padding: 1.5rem;
+}
+
+header { grid-area: header; display: flex; align-items: center; gap: 0.6rem }
+hgroup { flex: 1; display: block }
+hgroup p { margin: 0; color: var(--turmeric); font-size: 0.75rem; letter-spacing: 0.08em; text-transform: uppercase }
+h1 { font-size: 1.8rem; font-weight: 400; line-height: 1.15 }
+
+.floor {
+  grid-area: floor;
+  padding: clamp(0.25rem, 3vmin, 2rem);
+  border-radius: 1.5rem;
+  background: var(--floor);
+}
+
+aside { grid-area: side; display: flex; flex-direction: column; gap: 1rem; overflow-y: auto; margin: -4px; padding: 4px }
+.lesson { color: var(--pale); line-height: 1.5 }
+
+@media (max-width: 50rem) and (orientation: portrait) {
+  .play {
+    grid-template: "header" auto "floor" auto "side" 1fr / minmax(0, 1fr);
+    gap: 0.75rem;
+    height: auto;
+    padding: 0.75rem;
+  }
+
+  h1 { font-size: 1.4rem }
+  .floor { height: min(100vw - 1.5rem, 58dvh); border-radius: 1rem }
+  aside { overflow: visible; gap: 0.75rem }
+}
