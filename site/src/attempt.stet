@@ -25,8 +25,37 @@ pub fn Attempt.set(edit self, gap: Point, mark: Mark) {
   if @can_change(gap) { @figure.set(gap, mark) }
 }
 
+pub fn Attempt.is_blank(self) -> Bool { @figure == @kolam.puzzle.start }
+
 pub fn Attempt.is_solved(self) -> Bool {
   claim result == @kolam.puzzle.is_answered_by(@figure)
 
   @kolam.puzzle.is_solved(@figure)
+}
+
+table letter(mark: Mark) -> Char {
+  :open     => '.'
+  :crossing => 'x'
+  :turns    => 'o'
+}
+
+// A letter for each gap, for saving.
+pub fn Attempt.letters(self) -> Text {
+  var text = ""
+  for gap in @figure.shape.gaps { text.push_char(letter(@figure.at(gap) else :open)) }
+
+  text
+}
+
+// Anyone may have edited what was saved, so it's played back as moves. Letters that don't fit this
+// kolam are ignored.
+pub fn Attempt.from_letters(kolam: Frozen<Kolam>, letters: Str) -> Attempt {
+  var attempt = Attempt(kolam)
+  gaps = kolam.answer.shape.gaps
+  if letters.size != gaps.size { return attempt }
+  for i, gap in gaps {
+    attempt.set(gap, Mark.all.first_where(mark => letter(mark) == Char(letters[i])) else :open)
+  }
+
+  attempt
 }

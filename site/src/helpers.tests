@@ -11,3 +11,6 @@ pub fn click_gaps(tab: BrowserTab, names: Str) {
 pub fn mark_at(tab: BrowserTab, name: Str) -> Text {
   tab.name_of(gap(name)).cut_text(": ").1 else ""
 }
+
+// The first kolam is solved by a crossing in each of its gaps.
+pub const jasmine_gaps = "3-2 2-3 4-3 3-4"

@@ -5,6 +5,7 @@ import ./drawing { Miniature }
 import ./maker { Level }
 import ./picks { BookIndex }
 import ./places
+import ./progress
 
 pub view Home() {
   var today = places.today()
@@ -26,9 +27,16 @@ pub view Home() {
           "At dawn in South India, kolam are drawn on the threshold in rice flour. Some are a single line that weaves around a grid of dots. Decide where it crosses itself and where it turns away, so that it circles every dot and closes as one stroke."
         </p>
         <div class="row">
-          <a class="button primary" href={places.address(:in_book(0))}>"Begin"</a>
+          if progress.next_in_book(0) is some(index) {
+            <a class="button primary" href={places.address(:in_book(index))}>
+              if index == 0 { "Begin" } else { "Go on to {book.patterns[index].title}" }
+            </a>
+          }
           <a class="button" href={places.address(:daily(@today))}>
-            <Icon name={icons.sunrise}/>"Today’s kolam"
+            <Icon
+              name={if progress.is_finished(:daily(@today)) { icons.check } else { icons.sunrise }}
+            />
+            "Today’s kolam"
           </a>
         </div>
       </div>
@@ -63,9 +71,11 @@ pub view Home() {
 
 view Tile(index: BookIndex) {
   live pattern = book.patterns[index]
+  live is_finished = progress.is_finished(:in_book(index))
 
   <a class="tile" href={places.address(:in_book(index))}>
-    <span class="ground"><Miniature answer={@pattern.kolam.answer} is_drawn={false}/></span>
+    <span class="ground"><Miniature answer={@pattern.kolam.answer} is_drawn={@is_finished}/></span>
     {@pattern.title}
+    if @is_finished { <span class="sr-only">", finished"</span> }
   </a>
 }

@@ -36,3 +36,6 @@ aside { grid-area: side; display: flex; flex-direction: column; gap: 1rem; overf
   .floor { height: min(100vw - 1.5rem, 58dvh); border-radius: 1rem }
   aside { overflow: visible; gap: 0.75rem }
 }
+
+.tools { display: flex; gap: 0.5rem }
+.tools button { flex: 1; min-height: 2.75rem; padding-inline: 0.5rem }

@@ -1,16 +1,41 @@
 // The screen on which one kolam is played.
 import icons { Icon }
+import widgets/shortcuts
 import ./attempt { Attempt }
 import ./board { Board }
 import ./picks { Pick }
 import ./places
-import ./session { Session }
+import ./progress
+import ./session { Command, Session }
+
+const keys: List<shortcuts.Command<Command>> = [
+  shortcuts.Command { id: Command.undo, label: "Undo", keys: "mod+z" },
+  shortcuts.Command { id: Command.redo, label: "Redo", keys: "mod+shift+z" },
+]
 
 pub view Play(pick: Pick) {
-  var game = Session(Attempt(Frozen.of(pick.kolam())))
+  var game = Session(Attempt.from_letters(Frozen.of(pick.kolam()), progress.letters(pick)))
+  var listener = shortcuts.Listener()
+
+  live saved_letters = progress.letters(pick)
+
+  // If another tab plays the same kolam, this one follows it. Its history goes, so that Undo can't
+  // erase the other's work.
+  task follow_other_tabs {
+    restart on @saved_letters
+
+    if @saved_letters != @game.attempt.letters() and not @saved_letters.is_empty() {
+      @game = Session(Attempt.from_letters(@game.attempt.kolam, @saved_letters))
+    }
+  }
+
+  fn act(command: Command) {
+    @game.run(command)
+    progress.save(pick, @game.attempt)
+  }
 
   <title>"{places.title(pick)} · One Line Around the Dots"</title>
-  <div class="play">
+  <div class="play" on.keydown={if @listener.press(event, keys) is some(command) { act(command) }}>
     <header>
       <a class="button ghost icon" href={places.home} aria-label="All kolam">
         <Icon name={icons.arrow_left}/>
@@ -21,10 +46,21 @@ pub view Play(pick: Pick) {
       </hgroup>
     </header>
     <div class="floor">
-      <Board session={@game} on.mark={@game.set(value.0, value.1)}/>
+      <Board session={@game} on.mark={act(:mark(value.0, value.1))}/>
     </div>
     <aside>
       if pick.lesson() is some(lesson) { <p class="lesson">{lesson}</p> }
+      <div class="tools">
+        <button disabled={not @game.can_undo()} on.click={act(:undo)}>
+          <Icon name={icons.undo_2}/>"Undo"
+        </button>
+        <button disabled={not @game.can_redo()} on.click={act(:redo)}>
+          <Icon name={icons.redo_2}/>"Redo"
+        </button>
+        <button disabled={@game.attempt.is_blank()} on.click={act(:start_over)}>
+          <Icon name={icons.eraser}/>"Clear"
+        </button>
+      </div>
     </aside>
   </div>
 }

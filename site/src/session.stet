@@ -1,18 +1,41 @@
 // Everything that changes while one kolam is being played.
+import extra/undo
 import ./attempt { Attempt }
 import ./figure { Mark }
 import ./grid { Point }
 import ./strands { Coloring }
 
-pub type Session { pub readonly attempt: Attempt, pub readonly coloring: Coloring }
+pub type Command = mark(Point, Mark) | undo | redo | start_over
+
+pub type Session {
+  pub readonly attempt: Attempt,
+  pub readonly coloring: Coloring,
+  history: undo.History<Attempt>,
+}
 
 pub fn Session.new(attempt: Attempt) -> Session {
-  Session { attempt, coloring: Coloring().carried_to(attempt.figure) }
+  Session {
+    attempt,
+    coloring: Coloring().carried_to(attempt.figure),
+    history: undo.History<Attempt>.new(),
+  }
+}
+
+pub fn Session.can_undo(self) -> Bool { @history.can_undo() }
+pub fn Session.can_redo(self) -> Bool { @history.can_redo() }
+
+pub fn Session.run(edit self, command: Command) {
+  match command {
+    :mark(gap, mark) => @set(gap, mark)
+    :undo => @history.undo(edit @attempt)
+    :redo => @history.redo(edit @attempt)
+    :start_over => @history.change(edit @attempt, it => it = Attempt(it.kolam))
+  }
+
+  @coloring = @coloring.carried_to(@attempt.figure)
 }
 
 // A finished kolam stays as it is, so that a stray tap can't spoil it.
-pub fn Session.set(edit self, gap: Point, mark: Mark) {
-  if @attempt.is_solved() { return }
-  @attempt.set(gap, mark)
-  @coloring = @coloring.carried_to(@attempt.figure)
+fn Session.set(edit self, gap: Point, mark: Mark) {
+  if not @attempt.is_solved() { @history.change(edit @attempt, it => it.set(gap, mark)) }
 }

@@ -1,0 +1,77 @@
+import test_tabs { css, open_blank_tab, open_tab }
+import ./helpers { click_gaps, gap, jasmine_gaps, mark_at }
+
+with test_tabs
+
+test "moves can be undone and redone, by button or by key" {
+  tab = open_tab("/?kolam=2")
+  expect tab.is_disabled("Undo") and tab.is_disabled("Redo") and tab.is_disabled("Clear")
+  click_gaps(tab, "2-1 2-1 4-1")
+  tab.click("Undo")
+  tab.press("ctrl+z")
+  expect (mark_at(tab, "2-1"), mark_at(tab, "4-1")) == ("crossing", "open")
+  tab.press("ctrl+shift+z")
+  expect mark_at(tab, "2-1") == "turns"
+  click_gaps(tab, "1-2")
+  expect tab.is_disabled("Redo")
+}
+
+test "a click that changes nothing leaves nothing to undo" {
+  tab = open_tab("/?kolam=4")
+  click_gaps(tab, "4-1")
+  expect tab.is_disabled("Undo")
+}
+
+test "clearing keeps the marked crossings, and can be undone" {
+  tab = open_tab("/?kolam=4")
+  click_gaps(tab, "2-1 3-2")
+  tab.click("Clear")
+  expect tab.count(css(".gap.open")) == 8
+  tab.click("Undo")
+  expect tab.count(css(".gap.open")) == 6
+}
+
+test "each kolam's marks outlast a reload" {
+  tab = open_tab("/?kolam=2")
+  click_gaps(tab, "2-1 4-1 4-1 1-2")
+  tab.click("Undo")
+  tab.visit("/?kolam=3")
+  expect mark_at(tab, "2-1") == "open"
+  tab.visit("/?kolam=2")
+  expect ["2-1", "4-1", "1-2"].map(name => mark_at(tab, name)) == ["crossing", "turns", "open"]
+}
+
+test "two tabs on one kolam keep up with each other, and neither undoes the other's work" {
+  (first, second) = (open_tab("/?kolam=2"), open_tab("/?kolam=2"))
+  click_gaps(first, "2-1")
+  click_gaps(second, "4-1")
+  expect mark_at(second, "2-1") == "crossing" and mark_at(first, "4-1") == "crossing"
+  expect first.is_disabled("Undo")
+}
+
+test "saved marks that were tampered with can't move a marked crossing" {
+  tab = open_blank_tab()
+  letters = each("oooooooooooo", "x", "éééééé")
+  tab.store(:local, "kolam-progress", `{"by_id":{"4":{"letters":"` + letters + `"}}}`)
+  tab.visit("/?kolam=4")
+  expect tab.count(css(".gap.open")) == if letters.starts_with("o") { 0 } else { 8 }
+}
+
+test "play goes on when nothing can be saved" {
+  tab = open_tab("/?kolam=2")
+  click_gaps(tab, "2-1")
+  tab.set_storage_full(true)
+  click_gaps(tab, "4-1 1-2")
+  expect tab.count(css(".gap.open")) == 9
+}
+
+test "a finished kolam is drawn on its tile, even after it's cleared" {
+  tab = open_tab("/?kolam=1")
+  click_gaps(tab, jasmine_gaps)
+  tab.click("Clear")
+  tab.click("All kolam")
+  expect tab.count(css(".tile .line")) == 1
+  expect tab.count(css(".tile[href='?kolam=1'] .line")) == 1
+  tab.click("Go on to Two Garlands")
+  expect tab.address() == "/?kolam=2"
+}
