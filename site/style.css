@@ -15,10 +15,17 @@
   --foreground: var(--flour);
   --card: #2a1510;
   --popover: #2a1510;
+  --secondary: #3b2019;
+  --muted: #3b2019;
+  --accent: #4a2a21;
+  --muted-foreground: #cfae9d;
   --border: #4a2a21;
   --radius: 0.7rem;
   --font-size: 16px;
   --font-heading: "Iowan Old Style", "Palatino Linotype", Palatino, Georgia, serif;
 }
+
+h1, h2 { margin: 0; font-family: var(--font-heading); font-weight: 400; letter-spacing: 0 }
+p { margin: 0 }
 
 main > .alert { max-width: 68rem; margin: 1rem auto 0 }

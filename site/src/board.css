@@ -52,3 +52,8 @@ text {
 @media (hover: hover) {
   .gap:hover .halo { fill: rgb(255 240 220 / 0.16) }
 }
+
+/* When the line is whole, its color and the clues fade, and leave a guide for the flour. */
+.solved .strands { opacity: 0.3; transition: opacity 0.8s }
+.solved .strands path { stroke-width: 4 }
+.solved .clue { opacity: 0; visibility: hidden; transition: opacity 0.6s, visibility 0.6s }

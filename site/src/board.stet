@@ -2,6 +2,7 @@
 import ./attempt { Attempt }
 import ./cursor { Arrow }
 import ./curves { unit }
+import ./drawing { Tracing }
 import ./figure { Figure, Mark }
 import ./grid { Dot, Point }
 import ./puzzle { DotClue, count_beside }
@@ -10,7 +11,12 @@ import ./session { Session }
 import ./strands { Coloring }
 import ./words
 
-const margin = 14
+// A small figure gets a wider margin, so that it isn't blown up to fill the window.
+fn view_box(figure: Figure) -> Text {
+  (width, height) = curves.extent(figure)
+  margin = if max(width, height) < 8 * unit { 40 } else { 6 }
+  "{-margin} {-margin} {width + 2 * margin} {height + 2 * margin}"
+}
 
 table next_mark(mark: Mark) -> Mark {
   :open     => :crossing
@@ -36,14 +42,16 @@ table mark_for(key: Str, mark: Mark) -> Mark? {
 
 fn placed_at(point: Point) -> Text { "translate({point.x * unit} {point.y * unit})" }
 
-pub view Board(session: Session, on.mark: (Point, Mark)) {
+// A finished figure is traced again whenever `tracings` changes.
+pub view Board(session: Session, tracings: Int, on.mark: (Point, Mark)) {
   live puzzle = session.attempt.kolam.puzzle
   live figure = session.attempt.figure
-  live extent = curves.extent(@figure)
+  live is_solved = session.attempt.is_solved()
 
   <svg
     class="board"
-    viewBox="{-margin} {-margin} {@extent.0 + 2 * margin} {@extent.1 + 2 * margin}"
+    class.solved={@is_solved}
+    viewBox={view_box(@figure)}
     role="group"
     aria-label="Kolam"
   >
@@ -58,7 +66,11 @@ pub view Board(session: Session, on.mark: (Point, Mark)) {
     for clue in @puzzle.return_clues key clue.gap().index() {
       <ReturnMark clue={clue} figure={@figure}/>
     }
-    <Gaps attempt={session.attempt} on.mark={on.mark(value)}/>
+    if @is_solved {
+      <Tracing key={tracings} answer={@figure}/>
+    } else {
+      <Gaps attempt={session.attempt} on.mark={on.mark(value)}/>
+    }
   </svg>
 }
 

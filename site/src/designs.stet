@@ -10,7 +10,7 @@ const tries_per_symmetry = 200
 pub type Symmetry = quarter_turn | two_mirrors | half_turn | mirror
 
 // Lays out dots in centered rows, such as 1, 3, 5, 3, 1. Each row has an odd number.
-pub fn dots_in_rows(rows: [Int]) -> List<Dot> {
+fn dots_in_rows(rows: [Int]) -> List<Dot> {
   widest = rows.max() else 0
   var dots = List<Dot>()
   for row, width in rows {
@@ -53,18 +53,25 @@ fn is_handsome(figure: Figure) -> Bool {
   gaps.size <= 8 * turns <= 3 * gaps.size
 }
 
-// The rows have to read the same from the top and from the bottom, and there's an odd number of
-// them. Some layouts have no single line with some symmetries, so it tries one after another.
-pub fn invent(rows: [Int], edit rng: Rng) -> Figure {
-  blank = Figure(dots_in_rows(rows))
+// There's an odd number of rows, which read the same from the top and from the bottom. It's none
+// if no design turns up, since some layouts have no single line with some symmetries.
+fn with_symmetry(rows: [Int], symmetry: Symmetry, edit rng: Rng) -> Figure? {
   center = Point { x: rows.max() else 0, y: rows.size }
+  if symmetry == :quarter_turn and center.x != center.y { return none }
+
+  blank = Figure(dots_in_rows(rows))
   first_step = blank.steps()[0]
+  for _ in 0..tries_per_symmetry {
+    figure = scatter(blank, center, symmetry, edit rng)
+    if is_handsome(figure) and lines.separate_loop(figure, first_step) is none { return figure }
+  }
+
+  none
+}
+
+pub fn invent(rows: [Int], symmetries: [Symmetry], edit rng: Rng) -> Figure {
   loop {
-    symmetry = Symmetry.all[rng.below(Symmetry.all.size)]
-    if symmetry == :quarter_turn and center.x != center.y { continue }
-    for _ in 0..tries_per_symmetry {
-      figure = scatter(blank, center, symmetry, edit rng)
-      if is_handsome(figure) and lines.separate_loop(figure, first_step) is none { return figure }
-    }
+    symmetry = symmetries[rng.below(symmetries.size)]
+    if with_symmetry(rows, symmetry, edit rng) is some(figure) { return figure }
   }
 }

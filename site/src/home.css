@@ -16,8 +16,8 @@
   background: var(--floor);
 }
 
-h1 { font-size: clamp(2.2rem, 5vw, 3.7rem); line-height: 1.05; font-weight: 400 }
-h2 { font-size: 1.35rem; font-weight: 400 }
+h1 { font-size: clamp(2.2rem, 5vw, 3.7rem); line-height: 1.05 }
+h2 { font-size: 1.35rem }
 .welcome p { margin: 1.25rem 0 1.75rem; font-size: 1.1rem; line-height: 1.6; color: var(--pale) }
 .welcome .button { min-height: 3rem; padding-inline: 1.4rem; font-size: 1.05rem }
 

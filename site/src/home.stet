@@ -1,14 +1,24 @@
 // The first screen: what the puzzle is, and the kolam to choose from.
 import icons { Icon }
+import random
 import ./book
-import ./drawing { Miniature }
+import ./designs
+import ./drawing { Miniature, Showpiece }
+import ./figure { Figure }
 import ./maker { Level }
 import ./picks { BookIndex }
 import ./places
 import ./progress
 
+// Each visit has a different one.
+fn invent_showpiece() -> Figure {
+  var rng = random.new(Random.below(picks.seed_limit))
+  designs.invent([1, 3, 5, 7, 5, 3, 1], [:two_mirrors], edit rng)
+}
+
 pub view Home() {
   var today = places.today()
+  var showpiece = invent_showpiece()
 
   // The page may be left open overnight.
   task follow_date {
@@ -40,6 +50,7 @@ pub view Home() {
           </a>
         </div>
       </div>
+      <Showpiece answer={@showpiece}/>
     </header>
     <div class="chapters">
       for chapter, title in book.chapters key chapter {

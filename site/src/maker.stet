@@ -29,7 +29,7 @@ pub fn make(level: Level, seed: Int) -> Kolam {
   choices = layouts(level)
   rows = choices[rng.below(choices.size)]
   loop {
-    answer = designs.invent(rows, edit rng)
+    answer = designs.invent(rows, designs.Symmetry.all, edit rng)
     if set_clues(answer, level, edit rng) is some(kolam) { return kolam }
   }
 }

@@ -12,14 +12,18 @@
 header { grid-area: header; display: flex; align-items: center; gap: 0.6rem }
 hgroup { flex: 1; display: block }
 hgroup p { margin: 0; color: var(--turmeric); font-size: 0.75rem; letter-spacing: 0.08em; text-transform: uppercase }
-h1 { font-size: 1.8rem; font-weight: 400; line-height: 1.15 }
+h1 { font-size: 1.8rem; line-height: 1.15 }
 
 .floor {
   grid-area: floor;
   padding: clamp(0.25rem, 3vmin, 2rem);
   border-radius: 1.5rem;
   background: var(--floor);
+  transition: box-shadow 3s;
 }
+
+/* The sun comes up on a finished kolam. */
+.floor.dawn { box-shadow: inset 0 0 0 100vmax rgb(214 74 30 / 0.3) }
 
 aside { grid-area: side; display: flex; flex-direction: column; gap: 1rem; overflow-y: auto; margin: -4px; padding: 4px }
 .lesson { color: var(--pale); line-height: 1.5 }

@@ -3,6 +3,7 @@ import icons { Icon }
 import widgets/shortcuts
 import ./attempt { Attempt }
 import ./board { Board }
+import ./finished { Finished }
 import ./picks { Pick }
 import ./places
 import ./progress
@@ -15,8 +16,10 @@ const keys: List<shortcuts.Command<Command>> = [
 
 pub view Play(pick: Pick) {
   var game = Session(Attempt.from_letters(Frozen.of(pick.kolam()), progress.letters(pick)))
+  var tracings = 0
   var listener = shortcuts.Listener()
 
+  live is_solved = @game.attempt.is_solved()
   live saved_letters = progress.letters(pick)
 
   // If another tab plays the same kolam, this one follows it. Its history goes, so that Undo can't
@@ -45,11 +48,15 @@ pub view Play(pick: Pick) {
         <h1>{places.title(pick)}</h1>
       </hgroup>
     </header>
-    <div class="floor">
-      <Board session={@game} on.mark={act(:mark(value.0, value.1))}/>
+    <div class="floor" class.dawn={@is_solved}>
+      <Board session={@game} tracings={@tracings} on.mark={act(:mark(value.0, value.1))}/>
     </div>
     <aside>
-      if pick.lesson() is some(lesson) { <p class="lesson">{lesson}</p> }
+      if @is_solved {
+        <Finished pick={pick} answer={@game.attempt.figure} on.trace={@tracings += 1}/>
+      } else if pick.lesson() is some(lesson) {
+        <p class="lesson">{lesson}</p>
+      }
       <div class="tools">
         <button disabled={not @game.can_undo()} on.click={act(:undo)}>
           <Icon name={icons.undo_2}/>"Undo"

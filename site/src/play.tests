@@ -75,3 +75,37 @@ test "a finished kolam is drawn on its tile, even after it's cleared" {
   tab.click("Go on to Two Garlands")
   expect tab.address() == "/?kolam=2"
 }
+
+test "the last gap finishes the kolam, and Undo takes that back" {
+  tab = open_tab("/?kolam=1")
+  click_gaps(tab, "3-2 2-3 4-3")
+  expect tab.count(css(".tracing")) == 0 and not tab.is_visible("One unbroken line")
+  click_gaps(tab, "3-4")
+  expect tab.is_visible("One unbroken line") and tab.count(css(".gap")) == 0
+  expect tab.is_visible("It circles all 5 dots, crosses itself 4 times, and ends where it began.")
+  tab.click("Undo")
+  expect tab.count(css(".tracing")) == 0 and mark_at(tab, "3-4") == "open"
+}
+
+test "the white line is one closed stroke, through each crossing twice" {
+  tab = open_tab("/?kolam=1")
+  click_gaps(tab, jasmine_gaps)
+  stroke = (tab.attribute(css(".tracing .stroke"), "d") else "").split(' ').list()
+  expect stroke.count(word => word == "M") == 1 and stroke[1] == stroke[stroke.size - 1]
+  for crossing in ["150.0,100.0", "100.0,150.0", "200.0,150.0", "150.0,200.0"] {
+    expect stroke[2..].count(word => word == crossing) == 2
+  }
+
+  tab.click("Next: Two Garlands")
+  expect tab.count(css(".gap.open")) == 12 and tab.is_disabled("Undo")
+}
+
+test "one line that breaks a clue isn't finished" {
+  tab = open_tab("/?kolam=2")
+
+  // This is an H, where the clues ask for an I.
+  click_gaps(tab, "1-2 1-4 5-2 5-4 2-3 4-3 3-2 3-4 2-1 2-1 4-1 4-1 2-5 2-5 4-5 4-5")
+  expect tab.count(css(".gap.open")) == 0 and tab.count(css(".tracing")) == 0
+  expect tab.texts(css(".clue.broken")) == ["3", "1", "1", "3"]
+  expect tab.texts(css(".clue.met")) == ["4"]
+}

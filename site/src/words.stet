@@ -1,5 +1,5 @@
 // What the page says about a board.
-import ./figure { Mark }
+import ./figure { Figure, Mark }
 import ./grid { Dot, Point }
 import ./puzzle { Puzzle }
 
@@ -28,4 +28,9 @@ pub fn gap_label(puzzle: Puzzle, gap: Point, mark: Mark) -> Text {
   }
 
   "{name}: {mark_words(mark)}"
+}
+
+pub fn praise(answer: Figure) -> Text {
+  crossings = answer.shape.gaps.count(gap => answer.at(gap) == :crossing)
+  "It circles all {answer.shape.dots.size} dots, crosses itself {crossings.with_noun("time", "times")}, and ends where it began."
 }

@@ -1,0 +1,39 @@
+// What's offered once a kolam is finished.
+import icons { Icon }
+import ./book
+import ./figure { Figure }
+import ./maker { Level }
+import ./picks { Pick }
+import ./places
+import ./progress
+import ./words
+
+pub view Finished(pick: Pick, answer: Figure, on.trace) {
+  <section class="finished">
+    <h2 tabindex="-1" autofocus>"One unbroken line"</h2>
+    <p>{words.praise(answer)}</p>
+    match pick {
+      :in_book(index) => if progress.next_in_book(index + 1) is some(next) {
+        <a class="button primary" href={places.address(:in_book(next))}>
+          "Next: {book.patterns[next].title}"
+          <Icon name={icons.arrow_right}/>
+        </a>
+      } else {
+        <p>"That completes the book."</p>
+        <FreshButton level={:large}/>
+      }
+      :daily(date) => <FreshButton level={picks.daily_level(date)}/>
+      :fresh(level, _) => <FreshButton level={level}/>
+    }
+    <div class="row">
+      <button on.click={on.trace()}><Icon name={icons.rotate_cw}/>"Trace again"</button>
+    </div>
+  </section>
+}
+
+view FreshButton(level: Level) {
+  <button class="primary" on.click={places.go_to_fresh(level)}>
+    "A fresh {level.name} kolam"
+    <Icon name={icons.arrow_right}/>
+  </button>
+}
