@@ -2,6 +2,8 @@
 import ./figure { Figure, Mark }
 import ./grid { Point }
 import ./kolam { Kolam }
+import ./puzzle { Fault }
+import ./strands
 
 pub type Attempt { pub readonly kolam: Frozen<Kolam>, pub readonly figure: Figure }
   // Nothing that the player does can move a dot or change a marked crossing.
@@ -31,6 +33,14 @@ pub fn Attempt.is_solved(self) -> Bool {
   claim result == @kolam.puzzle.is_answered_by(@figure)
 
   @kolam.puzzle.is_solved(@figure)
+}
+
+// A fault that can be seen on the board as it stands.
+pub fn Attempt.fault(self) -> Fault? {
+  // There's never a complaint about marks that are all right.
+  claim if @kolam.answer.extends(@figure) { result is none }
+
+  @kolam.puzzle.find_fault(@figure, strands.strands_of(@figure).map(strand => strand.steps[0]), 0)
 }
 
 table letter(mark: Mark) -> Char {

@@ -41,17 +41,7 @@ text {
 /* A broken clue has a dashed edge as well as its color. */
 .clue.broken circle { fill: var(--alarm); stroke: white; stroke-width: 3; stroke-dasharray: 6 4.68 }
 .clue.broken text { fill: white }
-
-.gap { cursor: pointer; outline: none }
-.gap .target { fill: transparent }
-.gap .halo { fill: transparent; transition: fill 0.15s }
-.gap .seed { fill: none; stroke: #c99a85; stroke-width: 2; stroke-linejoin: round; opacity: 0; transition: opacity 0.15s }
-.gap.open .seed { opacity: 1 }
-.gap:focus-visible .halo { stroke: var(--flour); stroke-width: 2.5 }
-
-@media (hover: hover) {
-  .gap:hover .halo { fill: rgb(255 240 220 / 0.16) }
-}
+.clue.broken circle, .clue.broken text { transition-delay: 0.3s }
 
 /* When the line is whole, its color and the clues fade, and leave a guide for the flour. */
 .solved .strands { opacity: 0.3; transition: opacity 0.8s }

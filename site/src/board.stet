@@ -1,15 +1,14 @@
-// The board: the dots and their clues, the strands, and a button for each gap.
-import ./attempt { Attempt }
-import ./cursor { Arrow }
-import ./curves { unit }
+// The board: the dots and their clues, and the strands between them.
+import ./curves { placed_at, unit }
 import ./drawing { Tracing }
-import ./figure { Figure, Mark }
-import ./grid { Dot, Point }
+import ./figure { Figure }
+import ./gaps { Gaps }
+import ./grid { Dot }
+import ./overlays { LoopGlow, RouteGlow, RouteNumbers }
 import ./puzzle { DotClue, count_beside }
 import ./returns { ReturnClue }
-import ./session { Session }
+import ./session { Command, Session }
 import ./strands { Coloring }
-import ./words
 
 // A small figure gets a wider margin, so that it isn't blown up to fill the window.
 fn view_box(figure: Figure) -> Text {
@@ -18,35 +17,12 @@ fn view_box(figure: Figure) -> Text {
   "{-margin} {-margin} {width + 2 * margin} {height + 2 * margin}"
 }
 
-table next_mark(mark: Mark) -> Mark {
-  :open     => :crossing
-  :crossing => :turns
-  :turns    => :open
-}
-
-table arrow_for(key: Str) -> Arrow? {
-  "ArrowLeft"  => :left
-  "ArrowRight" => :right
-  "ArrowUp"    => :up
-  "ArrowDown"  => :down
-  else         => none
-}
-
-table mark_for(key: Str, mark: Mark) -> Mark? {
-  "Enter" or " "          | _ => next_mark(mark)
-  "x" or "X"              | _ => :crossing
-  "o" or "O"              | _ => :turns
-  "Backspace" or "Delete" | _ => :open
-  _                       | _ => none
-}
-
-fn placed_at(point: Point) -> Text { "translate({point.x * unit} {point.y * unit})" }
-
 // A finished figure is traced again whenever `tracings` changes.
-pub view Board(session: Session, tracings: Int, on.mark: (Point, Mark)) {
+pub view Board(session: Session, tracings: Int, on.command: Command) {
   live puzzle = session.attempt.kolam.puzzle
   live figure = session.attempt.figure
   live is_solved = session.attempt.is_solved()
+  live counted = if @is_solved { none } else { session.counted }
 
   <svg
     class="board"
@@ -55,21 +31,22 @@ pub view Board(session: Session, tracings: Int, on.mark: (Point, Mark)) {
     role="group"
     aria-label="Kolam"
   >
+    if @counted is some(clue) { <RouteGlow figure={@figure} clue={clue}/> }
+    for steps in strands.separate_loops(@figure) key steps[0].index() {
+      <LoopGlow figure={@figure} steps={steps}/>
+    }
     <Strands figure={@figure} coloring={session.coloring}/>
     for dot in @figure.shape.dots key dot.index() {
-      <DotMark
-        dot={dot}
-        clue={@puzzle.dot_clues.first_where(clue => clue.dot == dot)}
-        figure={@figure}
-      />
+      <DotMark dot={dot} clue={@puzzle.clue_on(dot)} figure={@figure}/>
     }
     for clue in @puzzle.return_clues key clue.gap().index() {
       <ReturnMark clue={clue} figure={@figure}/>
     }
+    if @counted is some(clue) { <RouteNumbers figure={@figure} clue={clue}/> }
     if @is_solved {
       <Tracing key={tracings} answer={@figure}/>
     } else {
-      <Gaps attempt={session.attempt} on.mark={on.mark(value)}/>
+      <Gaps attempt={session.attempt} on.command={on.command(value)}/>
     }
   </svg>
 }
@@ -129,42 +106,4 @@ view ReturnMark(clue: ReturnClue, figure: Figure) {
     <circle r="17"/>
     <text>"{clue.count}"</text>
   </g>
-}
-
-// Tab stops at just one gap, and the arrow keys move from there.
-view Gaps(attempt: Attempt, on.mark: (Point, Mark)) {
-  var tab_stop = attempt.figure.shape.gaps[0]
-
-  fn press(event: KeyEvent, gap: Point, mark: Mark) {
-    if event.ctrl or event.meta or event.alt { return }
-    if arrow_for(event.key) is some(arrow) {
-      next = cursor.moved(attempt.figure.shape.gaps, gap, arrow)
-      Window.focus("gap-{next.x}-{next.y}")
-    } else {
-      on.mark((gap, mark_for(event.key, mark) else return))
-    }
-
-    event.prevent_default()
-  }
-
-  for gap in attempt.figure.shape.gaps key gap.index() {
-    mark = attempt.figure.at(gap) else continue
-    <g
-      id="gap-{gap.x}-{gap.y}"
-      class="gap"
-      class.open={mark == :open}
-      transform={placed_at(gap)}
-      role="button"
-      tabindex={if gap == @tab_stop { 0 } else { -1 }}
-      aria-label={words.gap_label(attempt.kolam.puzzle, gap, mark)}
-      on.focus={@tab_stop = gap}
-      on.click={on.mark((gap, next_mark(mark)))}
-      on.contextmenu.prevent={on.mark((gap, next_mark(next_mark(mark))))}
-      on.keydown={press(event, gap, mark)}
-    >
-      <path class="target" d="M 0 -50 L 50 0 L 0 50 L -50 0 Z"/>
-      <circle class="halo" r="24"/>
-      <path class="seed" d="M 0 -7 L 7 0 L 0 7 L -7 0 Z"/>
-    </g>
-  }
 }

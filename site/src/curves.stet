@@ -49,6 +49,13 @@ pub fn path(figure: Figure, steps: [Step]) -> Text {
   text
 }
 
+// A place on the line just as it reaches a gap. The line passes each gap twice, and the two places
+// are far enough apart to have a label each.
+pub fn label_position(figure: Figure, step: Step) -> Vector {
+  [_, before_end, _, end] = second_half(figure, step)
+  (if figure.at(step.to) == :crossing { before_end } else { end }) * F64(unit)
+}
+
 fn pair(point: Vector) -> Text {
   scaled = point * F64(unit)
   "{scaled.x.to_fixed(1)},{scaled.y.to_fixed(1)}"
@@ -62,3 +69,6 @@ pub fn extent(figure: Figure) -> (Int, Int) {
     unit * (dots.map(dot => dot.y + 1).max() else 0),
   )
 }
+
+// An SVG transform that moves a shape from the origin to a point.
+pub fn placed_at(point: Point) -> Text { "translate({point.x * unit} {point.y * unit})" }

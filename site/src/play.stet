@@ -8,6 +8,7 @@ import ./picks { Pick }
 import ./places
 import ./progress
 import ./session { Command, Session }
+import ./status { Status }
 
 const keys: List<shortcuts.Command<Command>> = [
   shortcuts.Command { id: Command.undo, label: "Undo", keys: "mod+z" },
@@ -49,14 +50,9 @@ pub view Play(pick: Pick) {
       </hgroup>
     </header>
     <div class="floor" class.dawn={@is_solved}>
-      <Board session={@game} tracings={@tracings} on.mark={act(:mark(value.0, value.1))}/>
+      <Board session={@game} tracings={@tracings} on.command={act(value)}/>
     </div>
     <aside>
-      if @is_solved {
-        <Finished pick={pick} answer={@game.attempt.figure} on.trace={@tracings += 1}/>
-      } else if pick.lesson() is some(lesson) {
-        <p class="lesson">{lesson}</p>
-      }
       <div class="tools">
         <button disabled={not @game.can_undo()} on.click={act(:undo)}>
           <Icon name={icons.undo_2}/>"Undo"
@@ -68,6 +64,12 @@ pub view Play(pick: Pick) {
           <Icon name={icons.eraser}/>"Clear"
         </button>
       </div>
+      if @is_solved {
+        <Finished pick={pick} answer={@game.attempt.figure} on.trace={@tracings += 1}/>
+      } else {
+        if pick.lesson() is some(lesson) { <p class="lesson">{lesson}</p> }
+        <Status session={@game}/>
+      }
     </aside>
   </div>
 }

@@ -19,6 +19,14 @@ pub spec fn Puzzle.is_answered_by(self, figure: Figure) -> Bool {
     and every clue in @return_clues { clue.is_kept_by(figure) }
 }
 
+pub fn Puzzle.clue_on(self, dot: Dot) -> DotClue? {
+  @dot_clues.first_where(clue => clue.dot == dot)
+}
+
+pub fn Puzzle.clue_in(self, gap: Point) -> ReturnClue? {
+  @return_clues.first_where(clue => clue.gap() == gap)
+}
+
 pub fn count_beside(figure: Figure, dot: Dot, mark: Mark) -> Int {
   [top, right, bottom, left] = grid.sides(dot)
   Int(figure.at(top) == mark)

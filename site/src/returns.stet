@@ -71,8 +71,9 @@ fn may_return(figure: Figure, home: Point, step: Step, count: Size, guesses: Siz
     or may_return(figure.having(arriving.to, :turns), home, step, count, guesses - 1)
 }
 
-// The line from a marked crossing, as far as it's been settled, and the gaps that count toward it.
-pub data Route { steps: List<Step>, passed: List<Point>, has_returned: Bool }
+// The line from a marked crossing, as far as it's been settled. `passed` has the steps that end at
+// a gap that counts.
+pub data Route { steps: List<Step>, passed: List<Step>, has_returned: Bool }
 
 pub fn route(figure: Figure, leaving: Step) -> Route {
   line = lines.follow(figure, leaving).steps
@@ -80,7 +81,7 @@ pub fn route(figure: Figure, leaving: Step) -> Route {
   last = return_at else line.size - 1
   Route {
     steps: line[..last + 1],
-    passed: line[..last].map(step => step.to).filter(point => figure.at(point) is not none),
+    passed: line[..last].filter(step => figure.at(step.to) is not none),
     has_returned: return_at is not none,
   }
 }

@@ -22,7 +22,7 @@ test "the count depends on the direction, and leaves out bends on the rim" {
 test "turns count as crossings do, and a gap that's passed twice counts twice" {
   figure = read_figure("o x o x o\nx . - . .\no x o . .")
   step = leaving(4, 1, :down_left)
-  expect route(figure, step).passed.map(gap => (gap.x, gap.y))
+  expect route(figure, step).passed.map(passed => (passed.to.x, passed.to.y))
     == [(3, 2), (2, 1), (1, 2), (2, 3), (3, 2), (2, 3), (1, 2), (2, 1)]
   expect counts_that_fit("o x o x o\nx . - . .\no x o . .", step) == [8]
 }

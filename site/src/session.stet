@@ -3,13 +3,15 @@ import extra/undo
 import ./attempt { Attempt }
 import ./figure { Mark }
 import ./grid { Point }
+import ./returns { ReturnClue }
 import ./strands { Coloring }
 
-pub type Command = mark(Point, Mark) | undo | redo | start_over
+pub type Command = mark(Point, Mark) | count_along(ReturnClue) | undo | redo | start_over
 
 pub type Session {
   pub readonly attempt: Attempt,
   pub readonly coloring: Coloring,
+  pub readonly counted: ReturnClue? = none,  // The marked crossing whose gaps are numbered.
   history: undo.History<Attempt>,
 }
 
@@ -27,6 +29,7 @@ pub fn Session.can_redo(self) -> Bool { @history.can_redo() }
 pub fn Session.run(edit self, command: Command) {
   match command {
     :mark(gap, mark) => @set(gap, mark)
+    :count_along(clue) => @counted = if @counted == clue { none } else { some(clue) }
     :undo => @history.undo(edit @attempt)
     :redo => @history.redo(edit @attempt)
     :start_over => @history.change(edit @attempt, it => it = Attempt(it.kolam))

@@ -21,6 +21,11 @@ fn strand_through(figure: Figure, step: Step) -> Line {
   lines.follow(figure, backward.steps[backward.steps.size - 1].reversed())
 }
 
+// The strands that have closed, and left the rest of the figure out.
+pub fn separate_loops(figure: Figure) -> List<List<Step>> {
+  strands_of(figure).filter_map(strand => lines.separate_loop(figure, strand.steps[0]))
+}
+
 // A strand is loose until it has been led through a gap.
 fn is_loose(figure: Figure, strand: Line) -> Bool {
   strand.steps.all(step => figure.at(step.to) is none | some(:open))

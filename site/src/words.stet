@@ -1,7 +1,8 @@
 // What the page says about a board.
 import ./figure { Figure, Mark }
 import ./grid { Dot, Point }
-import ./puzzle { Puzzle }
+import ./puzzle { Fault, Puzzle }
+import ./returns { ReturnClue }
 
 table mark_words(mark: Mark) -> Str {
   :open     => "open"
@@ -12,7 +13,7 @@ table mark_words(mark: Mark) -> Str {
 // A screen reader knows a dot by its column's letter and its row's number, and hears its clue too.
 fn dot_name(puzzle: Puzzle, dot: Dot) -> Text {
   name = "{Char(u8('A' + dot.x / 2))}{dot.y / 2 + 1}"
-  clue = puzzle.dot_clues.first_where(clue => clue.dot == dot) else return name
+  clue = puzzle.clue_on(dot) else return name
   "{name} (clue {clue.crossings})"
 }
 
@@ -23,11 +24,31 @@ fn gap_name(puzzle: Puzzle, gap: Point) -> Text {
 
 pub fn gap_label(puzzle: Puzzle, gap: Point, mark: Mark) -> Text {
   name = gap_name(puzzle, gap)
-  if puzzle.return_clues.first_where(clue => clue.gap() == gap) is some(clue) {
+  if puzzle.clue_in(gap) is some(clue) {
     return "{name}: marked crossing, {clue.count} going {clue.leaving.heading().words}"
   }
 
   "{name}: {mark_words(mark)}"
+}
+
+pub fn fault(found: Fault, figure: Figure) -> Text {
+  match found {
+    :separate_loop(_) => "A loop has closed too soon, and left the rest of the line out."
+    :too_many_crossings(clue) => "A {clue.crossings} has too many crossings beside it."
+    :too_few_crossings(clue) =>
+      "A {clue.crossings} has too many turns beside it to get its crossings."
+    :wrong_return(clue) => {
+      followed = returns.route(figure, clue.leaving)
+      is_early = followed.has_returned and followed.passed.size < clue.count
+      "The line comes back to a marked {clue.count} too {if is_early { "soon" } else { "late" }}."
+    }
+  }
+}
+
+pub fn route(clue: ReturnClue, figure: Figure) -> Text {
+  followed = returns.route(figure, clue.leaving)
+  ending = if followed.has_returned { "and comes back" } else { "and reaches an open one" }
+  "From this {clue.count}, the line passes {followed.passed.size.with_noun("gap", "gaps")} {ending}."
 }
 
 pub fn praise(answer: Figure) -> Text {

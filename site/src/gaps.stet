@@ -1,0 +1,76 @@
+// A button for each gap, which lies over the board.
+import ./attempt { Attempt }
+import ./cursor { Arrow }
+import ./curves { placed_at }
+import ./figure { Mark }
+import ./grid { Point }
+import ./session { Command }
+import ./words
+
+table next_mark(mark: Mark) -> Mark {
+  :open     => :crossing
+  :crossing => :turns
+  :turns    => :open
+}
+
+table arrow_for(key: Str) -> Arrow? {
+  "ArrowLeft"  => :left
+  "ArrowRight" => :right
+  "ArrowUp"    => :up
+  "ArrowDown"  => :down
+  else         => none
+}
+
+table mark_for(key: Str, mark: Mark) -> Mark? {
+  "Enter" or " "          | _ => next_mark(mark)
+  "x" or "X"              | _ => :crossing
+  "o" or "O"              | _ => :turns
+  "Backspace" or "Delete" | _ => :open
+  _                       | _ => none
+}
+
+// Tab stops at just one gap, and the arrow keys move from there.
+pub view Gaps(attempt: Attempt, on.command: Command) {
+  var tab_stop = attempt.figure.shape.gaps[0]
+
+  // A marked crossing can't be changed, so pressing it counts along its line instead.
+  fn choose(gap: Point, mark: Mark) {
+    match attempt.kolam.puzzle.clue_in(gap) {
+      some(clue) => on.command(:count_along(clue))
+      none => on.command(:mark(gap, mark))
+    }
+  }
+
+  fn press(event: KeyEvent, gap: Point, mark: Mark) {
+    if event.ctrl or event.meta or event.alt { return }
+    if arrow_for(event.key) is some(arrow) {
+      next = cursor.moved(attempt.figure.shape.gaps, gap, arrow)
+      Window.focus("gap-{next.x}-{next.y}")
+    } else {
+      choose(gap, mark_for(event.key, mark) else return)
+    }
+
+    event.prevent_default()
+  }
+
+  for gap in attempt.figure.shape.gaps key gap.index() {
+    mark = attempt.figure.at(gap) else continue
+    <g
+      id="gap-{gap.x}-{gap.y}"
+      class="gap"
+      class.open={mark == :open}
+      transform={placed_at(gap)}
+      role="button"
+      tabindex={if gap == @tab_stop { 0 } else { -1 }}
+      aria-label={words.gap_label(attempt.kolam.puzzle, gap, mark)}
+      on.focus={@tab_stop = gap}
+      on.click={choose(gap, next_mark(mark))}
+      on.contextmenu.prevent={choose(gap, next_mark(next_mark(mark)))}
+      on.keydown={press(event, gap, mark)}
+    >
+      <path class="target" d="M 0 -50 L 50 0 L 0 50 L -50 0 Z"/>
+      <circle class="halo" r="24"/>
+      <path class="seed" d="M 0 -7 L 7 0 L 0 7 L -7 0 Z"/>
+    </g>
+  }
+}

@@ -1,0 +1,87 @@
+import test_tabs { css, open_tab, role }
+import ./helpers { click_gaps }
+
+with test_tabs
+
+test "each settled gap leaves one gap and two strands fewer, until a loop closes" {
+  tab = open_tab("/?kolam=1")
+  expect tab.texts(css("dd")) == ["4", "8"]
+  click_gaps(tab, "3-2")
+  expect tab.texts(css("dd")) == ["3", "6"] and tab.count(css(".loop")) == 0
+  click_gaps(tab, "3-2")
+  expect tab.texts(css("dd")) == ["3", "7"]
+}
+
+test "a loop that closes too soon glows, until it's opened again" {
+  tab = open_tab("/?kolam=1")
+  click_gaps(tab, "3-2 3-2")
+  expect tab.has_text(role(:status), "A loop has closed too soon")
+
+  // The glow is a circle round the top dot, at (150, 50).
+  glow = tab.attribute(css(".loop"), "d") else ""
+  for point in ["150.0,14.6", "185.4,50.0", "150.0,85.4", "114.6,50.0"] {
+    expect glow.contains(point)
+  }
+
+  click_gaps(tab, "3-2")
+  expect tab.count(css(".loop")) == 0
+    and not tab.has_text(role(:status), "A loop has closed too soon")
+}
+
+test "a dot's clue says which way it's wrong" {
+  tab = open_tab("/?kolam=2")
+  click_gaps(tab, "1-2 1-4")
+  expect tab.texts(role(:status)) == ["A 1 has too many crossings beside it."]
+  tab.click("Clear")
+  click_gaps(tab, "2-1 2-1")
+  expect tab.texts(role(:status)) == ["A 3 has too many turns beside it to get its crossings."]
+  expect tab.texts(css(".clue.broken")) == ["3"]
+}
+
+test "a marked crossing numbers the gaps on its line, as the line grows" {
+  tab = open_tab("/?kolam=4")
+  click_gaps(tab, "2-3")
+  expect tab.texts(role(:status))
+    == ["From this 4, the line passes 0 gaps and reaches an open one."]
+
+  // The line crosses up to the corner dot, rounds it, and comes back down.
+  click_gaps(tab, "1-2 2-1 2-1 1-4 1-4")
+  expect tab.texts(role(:status)) == ["From this 4, the line passes 4 gaps and comes back."]
+  expect tab.texts(css(".tally")) == ["1", "2", "3", "4"]
+  expect tab.texts(css(".tally[transform^='translate(85.3']")) == ["2"]
+  expect tab.texts(css(".return.met")) == ["4", "1"]
+  click_gaps(tab, "2-3")
+  expect tab.count(css(".tally")) == 0
+}
+
+test "a return count says whether the line is early or late" {
+  tab = open_tab("/?kolam=4")
+  click_gaps(tab, "5-2")
+  expect tab.texts(role(:status)) == ["The line comes back to a marked 1 too late."]
+  expect tab.texts(css(".return.broken")) == ["1"]
+  tab.click("Clear")
+  click_gaps(tab, "1-2 1-2 1-4 1-4")
+  expect tab.texts(role(:status)) == ["The line comes back to a marked 4 too soon."]
+}
+
+test "each arrow points the way that its count is taken" {
+  tab = open_tab("/?kolam=4")
+  arrows = [("200 50", -45), ("100 150", -135), ("200 150", 45), ("100 250", 135)]
+  for (place, degrees) in arrows {
+    expect tab.attribute(css(".return[transform='translate({place})'] .arrow"), "transform")
+      == "rotate({degrees})"
+  }
+}
+
+test "connected strands share a color, and separate ones don't" {
+  tab = open_tab("/?kolam=1")
+  click_gaps(tab, "3-2 3-4")
+
+  // Each dot has four paths, clockwise from its top right. The middle dot's are 8 to 11, and its
+  // upper half is now joined to the top dot, and its lower half to the bottom one.
+  strokes =
+    List.filled_by(20, i => tab.attribute(css(".strands path:nth-child({i + 1})"), "stroke"))
+  expect [1, 2, 3, 8, 11].all(i => strokes[i] == strokes[0])
+  expect [9, 10, 17, 18, 19].all(i => strokes[i] == strokes[16])
+  expect strokes[0] != strokes[16] and tab.count(css(".strands .loose")) == 8
+}
