@@ -11,6 +11,13 @@
   --alarm: #e0173c;
   --floor: url(./grain.svg), radial-gradient(circle at 50% 45%, #5e2216, #3d140d);
 
+  --radius: 0.7rem;
+  --font-size: 16px;
+  --font-heading: "Iowan Old Style", "Palatino Linotype", Palatino, Georgia, serif;
+}
+
+/* The page is always dark, since the flour has to show. */
+:root.dark {
   --background: #190b08;
   --foreground: var(--flour);
   --card: #2a1510;
@@ -20,12 +27,7 @@
   --accent: #4a2a21;
   --muted-foreground: #cfae9d;
   --border: #4a2a21;
-  --radius: 0.7rem;
-  --font-size: 16px;
-  --font-heading: "Iowan Old Style", "Palatino Linotype", Palatino, Georgia, serif;
 }
 
 h1, h2 { margin: 0; font-family: var(--font-heading); font-weight: 400; letter-spacing: 0 }
 p { margin: 0 }
-
-main > .alert { max-width: 68rem; margin: 1rem auto 0 }

@@ -12,7 +12,7 @@ pub type Attempt { pub readonly kolam: Frozen<Kolam>, pub readonly figure: Figur
 pub fn Attempt.new(kolam: Frozen<Kolam>) -> Attempt {
   claim result.figure == kolam.puzzle.start
 
-  Attempt { kolam, figure: kolam.puzzle.start }
+  Attempt { kolam, figure: copy kolam.puzzle.start }
 }
 
 pub fn Attempt.can_change(self, gap: Point) -> Bool { @kolam.puzzle.start.at(gap) == :open }

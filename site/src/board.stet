@@ -4,7 +4,7 @@ import ./drawing { Tracing }
 import ./figure { Figure }
 import ./gaps { Gaps }
 import ./grid { Dot }
-import ./overlays { LoopGlow, RouteGlow, RouteNumbers }
+import ./overlays { HintGlow, HintMarks, LoopGlow, RouteGlow, RouteNumbers }
 import ./puzzle { DotClue, count_beside }
 import ./returns { ReturnClue }
 import ./session { Command, Session }
@@ -35,6 +35,7 @@ pub view Board(session: Session, tracings: Int, on.command: Command) {
     for steps in strands.separate_loops(@figure) key steps[0].index() {
       <LoopGlow figure={@figure} steps={steps}/>
     }
+    if session.hint is some(:deduction(found)) { <HintGlow figure={@figure} deduction={found}/> }
     <Strands figure={@figure} coloring={session.coloring}/>
     for dot in @figure.shape.dots key dot.index() {
       <DotMark dot={dot} clue={@puzzle.clue_on(dot)} figure={@figure}/>
@@ -43,6 +44,7 @@ pub view Board(session: Session, tracings: Int, on.command: Command) {
       <ReturnMark clue={clue} figure={@figure}/>
     }
     if @counted is some(clue) { <RouteNumbers figure={@figure} clue={clue}/> }
+    if session.hint is some(hint) { <HintMarks figure={@figure} hint={hint}/> }
     if @is_solved {
       <Tracing key={tracings} answer={@figure}/>
     } else {

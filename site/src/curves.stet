@@ -49,6 +49,16 @@ pub fn path(figure: Figure, steps: [Step]) -> Text {
   text
 }
 
+// An SVG path of just the crossing or the turns in one gap.
+pub fn gap_path(figure: Figure, gap: Point) -> Text {
+  halves = grid.steps_from(gap).map(step => {
+    [middle, past_middle, near_end, end] = second_half(figure, step.reversed())
+    "M {pair(end)} C {pair(near_end)} {pair(past_middle)} {pair(middle)}"
+  })
+
+  halves.join(" ")
+}
+
 // A place on the line just as it reaches a gap. The line passes each gap twice, and the two places
 // are far enough apart to have a label each.
 pub fn label_position(figure: Figure, step: Step) -> Vector {

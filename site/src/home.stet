@@ -16,7 +16,8 @@ fn invent_showpiece() -> Figure {
   designs.invent([1, 3, 5, 7, 5, 3, 1], [:two_mirrors], edit rng)
 }
 
-pub view Home() {
+// `is_lost` is for an address that names no kolam.
+pub view Home(is_lost: Bool) {
   var today = places.today()
   var showpiece = invent_showpiece()
 
@@ -29,7 +30,12 @@ pub view Home() {
   }
 
   <title>"One Line Around the Dots"</title>
-  <div class="home">
+  <main class="home">
+    if is_lost {
+      <p class="alert" role="alert">
+        "There’s no kolam at that address, but here are some others."
+      </p>
+    }
     <header class="welcome">
       <div>
         <h1>"One Line Around the Dots"</h1>
@@ -77,7 +83,7 @@ pub view Home() {
         }
       </div>
     </section>
-  </div>
+  </main>
 }
 
 view Tile(index: BookIndex) {

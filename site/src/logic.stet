@@ -1,7 +1,7 @@
 // Solving by reasoning alone. Each deduction tries one choice for a gap, and shows that it leads to
 // a fault, so the gap has to hold the other.
 import ./figure { Choice, Figure }
-import ./grid { Heading, Point, Step }
+import ./grid { Point }
 import ./puzzle { DotClue, Fault, Puzzle, count_beside }
 
 pub data Move { gap: Point, choice: Choice }
@@ -46,12 +46,13 @@ pub fn rule_out(puzzle: Puzzle, figure: Figure, tried: Move, depth: Depth) -> De
     fill_in_forced(puzzle, edit supposed, edit moves)
   }
 
-  fault =
-    try puzzle.find_fault(supposed, moves.flat_map(move => steps_from(move.gap)), depth.guesses)
+  fault = try puzzle.find_fault(
+    supposed,
+    moves.flat_map(move => grid.steps_from(move.gap)),
+    depth.guesses,
+  )
   Deduction { tried, forced: moves[1..], fault }
 }
-
-fn steps_from(gap: Point) -> List<Step> { Heading.all.map(heading => grid.step_from(gap, heading)) }
 
 // Settles the open gaps of each dot whose clue now leaves no choice, and adds those to `moves`.
 fn fill_in_forced(puzzle: Puzzle, edit figure: Figure, edit moves: List<Move>) {

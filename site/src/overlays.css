@@ -10,3 +10,14 @@
 .tally text { fill: var(--soot); font: 700 14px var(--font-sans); text-anchor: middle; dominant-baseline: central }
 .tally.over circle { fill: var(--alarm) }
 .tally.over text { fill: white }
+
+.sketch { fill: none; stroke: var(--flour); stroke-width: 4.5; stroke-linecap: round; stroke-dasharray: 0 7.5 }
+.sketch.ruled-out { stroke: #ffb3bd }
+.clue-glow { fill: var(--alarm); opacity: 0.85 }
+.ring { fill: none; stroke: var(--turmeric); stroke-width: 3 }
+
+@media (prefers-reduced-motion: no-preference) {
+  .ring { animation: home-in 0.45s ease-out }
+}
+
+@keyframes home-in { from { r: 90px; opacity: 0 } }

@@ -1,7 +1,9 @@
 // What's drawn on the board to explain it.
-import ./curves
+import ./curves { placed_at }
 import ./figure { Figure }
-import ./grid { Step }
+import ./grid { Point, Step }
+import ./hints { Hint }
+import ./logic { Deduction, Move }
 import ./returns { ReturnClue }
 
 // A red glow, which goes under the strands.
@@ -22,5 +24,43 @@ pub view RouteNumbers(figure: Figure, clue: ReturnClue) {
       <circle r="11.5"/>
       <text>"{i + 1}"</text>
     </g>
+  }
+}
+
+// A dotted sketch of a move that hasn't been made.
+pub view Sketch(figure: Figure, move: Move, is_ruled_out: Bool) {
+  <path
+    class="sketch"
+    class.ruled-out={is_ruled_out}
+    d={curves.gap_path(figure.having(move.gap, move.choice), move.gap)}
+  />
+}
+
+// The part of a hint that goes under the strands.
+pub view HintGlow(figure: Figure, deduction: Deduction) {
+  live supposed = hints.supposed(figure, deduction)
+
+  match deduction.fault {
+    :separate_loop(steps) => <LoopGlow figure={@supposed} steps={steps}/>
+    :too_many_crossings(clue) | :too_few_crossings(clue) => <ClueGlow point={clue.dot}/>
+    :wrong_return(clue) => {
+      <RouteGlow figure={@supposed} clue={clue}/>
+      <ClueGlow point={clue.gap()}/>
+    }
+  }
+}
+
+view ClueGlow(point: Point) {
+  <circle class="clue-glow" r="27" transform={placed_at(point)}/>
+}
+
+// The part of a hint that goes over them.
+pub view HintMarks(figure: Figure, hint: Hint) {
+  <circle class="ring" key={hint.gap().index()} r="32" transform={placed_at(hint.gap())}/>
+  if hint is :deduction(found) {
+    <Sketch figure={figure} move={found.tried} is_ruled_out={true}/>
+    for move in found.forced key move.gap.index() {
+      <Sketch figure={figure} move={move} is_ruled_out={false}/>
+    }
   }
 }

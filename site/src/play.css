@@ -41,5 +41,5 @@ aside { grid-area: side; display: flex; flex-direction: column; gap: 1rem; overf
   aside { overflow: visible; gap: 0.75rem }
 }
 
-.tools { display: flex; gap: 0.5rem }
-.tools button { flex: 1; min-height: 2.75rem; padding-inline: 0.5rem }
+.tools { display: grid; grid-template-columns: 1.5fr repeat(3, 1fr); gap: 0.5rem }
+.tools button { flex-direction: column; gap: 0.2rem; min-width: 0; height: auto; padding: 0.55rem 0; font-size: 0.875rem }

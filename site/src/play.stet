@@ -11,6 +11,7 @@ import ./session { Command, Session }
 import ./status { Status }
 
 const keys: List<shortcuts.Command<Command>> = [
+  shortcuts.Command { id: Command.hint, label: "Show a hint, or follow it", keys: "h" },
   shortcuts.Command { id: Command.undo, label: "Undo", keys: "mod+z" },
   shortcuts.Command { id: Command.redo, label: "Redo", keys: "mod+shift+z" },
 ]
@@ -39,7 +40,7 @@ pub view Play(pick: Pick) {
   }
 
   <title>"{places.title(pick)} · One Line Around the Dots"</title>
-  <div class="play" on.keydown={if @listener.press(event, keys) is some(command) { act(command) }}>
+  <main class="play" on.keydown={if @listener.press(event, keys) is some(command) { act(command) }}>
     <header>
       <a class="button ghost icon" href={places.home} aria-label="All kolam">
         <Icon name={icons.arrow_left}/>
@@ -53,17 +54,7 @@ pub view Play(pick: Pick) {
       <Board session={@game} tracings={@tracings} on.command={act(value)}/>
     </div>
     <aside>
-      <div class="tools">
-        <button disabled={not @game.can_undo()} on.click={act(:undo)}>
-          <Icon name={icons.undo_2}/>"Undo"
-        </button>
-        <button disabled={not @game.can_redo()} on.click={act(:redo)}>
-          <Icon name={icons.redo_2}/>"Redo"
-        </button>
-        <button disabled={@game.attempt.is_blank()} on.click={act(:start_over)}>
-          <Icon name={icons.eraser}/>"Clear"
-        </button>
-      </div>
+      <Tools session={@game} on.command={act(value)}/>
       if @is_solved {
         <Finished pick={pick} answer={@game.attempt.figure} on.trace={@tracings += 1}/>
       } else {
@@ -71,5 +62,30 @@ pub view Play(pick: Pick) {
         <Status session={@game}/>
       }
     </aside>
+  </main>
+}
+
+view Tools(session: Session, on.command: Command) {
+  <div class="tools">
+    <button class="primary" disabled={session.attempt.is_solved()} on.click={on.command(:hint)}>
+      <Icon name={icons.lightbulb}/>
+      match session.hint {
+        none => "Hint"
+        some(:mistake(_)) => "Open it"
+        some(:deduction(_)) => "Settle it"
+      }
+    </button>
+    <button disabled={not session.can_undo()} on.click={on.command(:undo)}>
+      <Icon name={icons.undo_2}/>
+      "Undo"
+    </button>
+    <button disabled={not session.can_redo()} on.click={on.command(:redo)}>
+      <Icon name={icons.redo_2}/>
+      "Redo"
+    </button>
+    <button disabled={session.attempt.is_blank()} on.click={on.command(:start_over)}>
+      <Icon name={icons.eraser}/>
+      "Clear"
+    </button>
   </div>
 }

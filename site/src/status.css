@@ -9,6 +9,7 @@
 }
 
 .trouble { border-color: var(--alarm); transition-delay: 0.3s }
+.hinting { border-color: var(--turmeric); transition-delay: 0s }
 
 dl { display: flex; gap: 1.75rem; margin: 0 }
 dl div { display: flex; align-items: baseline; gap: 0.5rem }

@@ -8,17 +8,24 @@ pub view Status(session: Session) {
   live open_gaps = @figure.open_gaps().size
   live fault = session.attempt.fault()
 
-  <section class="status-card" class.trouble={@fault is not none}>
+  <section
+    class="status-card"
+    class.trouble={@fault is not none}
+    class.hinting={session.hint is not none}
+  >
     <dl>
       <div><dt>"Open gaps"</dt><dd>"{@open_gaps}"</dd></div>
       <div><dt>"Strands"</dt><dd>"{strands.strands_of(@figure).size}"</dd></div>
     </dl>
     <div class="message" role="status">
-      if @fault is some(found) { <p>{words.fault(found, @figure)}</p> }
-      if session.counted is some(clue) {
-        <p>{words.route(clue, @figure)}</p>
-      } else if @fault is none {
+      if session.hint is some(hint) {
+        <p class="sr-only">"{words.gap_name(session.attempt.kolam.puzzle, hint.gap())}."</p>
+        <p class="hint">{words.hint(hint)}</p>
+      } else if @fault is none and session.counted is none {
         <p class="muted">"Settle every gap, so that the strands join into one closed line."</p>
+      } else {
+        if @fault is some(found) { <p>{words.fault(found, @figure)}</p> }
+        if session.counted is some(clue) { <p>{words.route(clue, @figure)}</p> }
       }
     </div>
   </section>

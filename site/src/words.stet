@@ -1,6 +1,8 @@
 // What the page says about a board.
-import ./figure { Figure, Mark }
+import ./figure { Choice, Figure, Mark }
 import ./grid { Dot, Point }
+import ./hints { Hint }
+import ./logic { Deduction }
 import ./puzzle { Fault, Puzzle }
 import ./returns { ReturnClue }
 
@@ -17,7 +19,7 @@ fn dot_name(puzzle: Puzzle, dot: Dot) -> Text {
   "{name} (clue {clue.crossings})"
 }
 
-fn gap_name(puzzle: Puzzle, gap: Point) -> Text {
+pub fn gap_name(puzzle: Puzzle, gap: Point) -> Text {
   beside = puzzle.start.shape.dots.filter(dot => dot.distance(gap) == 1)
   "Between {beside.map(dot => dot_name(puzzle, dot)).join(" and ")}"
 }
@@ -49,6 +51,29 @@ pub fn route(clue: ReturnClue, figure: Figure) -> Text {
   followed = returns.route(figure, clue.leaving)
   ending = if followed.has_returned { "and comes back" } else { "and reaches an open one" }
   "From this {clue.count}, the line passes {followed.passed.size.with_noun("gap", "gaps")} {ending}."
+}
+
+fn choice_words(choice: Choice) -> Str {
+  if choice == :crossing { "a crossing" } else { "turns" }
+}
+
+pub fn hint(shown: Hint) -> Text {
+  match shown {
+    :mistake(_) => "The ringed gap doesn’t hold what the answer has there. Open it again, and go on from the rest."
+    :deduction(found) => "With {choice_words(found.tried.choice)} in the ringed gap, {consequence(found)}. So it holds {choice_words(found.conclusion().choice)}."
+  }
+}
+
+fn consequence(deduction: Deduction) -> Text {
+  outcome = match deduction.fault {
+    :separate_loop(_) => "the red loop would close too soon"
+    :too_many_crossings(clue) => "the glowing {clue.crossings} would have too many crossings"
+    :too_few_crossings(clue) => "the glowing {clue.crossings} would have too few crossings"
+    :wrong_return(clue) => "no route would come back to the glowing mark after exactly {clue.count.with_noun("gap", "gaps")}"
+  }
+
+  if deduction.forced.is_empty() { return outcome }
+  "the numbers on the dots would force {deduction.forced.size.with_noun("more gap", "more gaps")}, dotted in white, and then {outcome}"
 }
 
 pub fn praise(answer: Figure) -> Text {

@@ -1,0 +1,87 @@
+// Choosing the hint that's easiest to follow.
+import ./attempt { Attempt }
+import ./figure { Figure }
+import ./grid { Point }
+import ./logic { Deduction, Depth }
+import ./puzzle { Fault }
+
+pub type Hint = mistake(Point) | deduction(Deduction)
+
+pub fn Hint.gap(self) -> Point {
+  match self {
+    :mistake(gap) => gap
+    :deduction(found) => found.tried.gap
+  }
+}
+
+// From what can be seen at a glance to what takes most thought.
+const depths = [
+  Depth {},
+  Depth { guesses: 1 },
+  Depth { guesses: 2 },
+  Depth { rounds: 1 },
+  Depth { guesses: 4, rounds: 1 },
+  logic.deepest,
+]
+
+// Nothing follows from a wrong mark, so one of those comes before any deduction.
+pub fn find_hint(attempt: Attempt) -> Hint? {
+  spec figure = attempt.figure
+  spec answer = attempt.kolam.answer
+
+  // A hint never calls a right mark wrong, and never suggests a wrong one.
+  claim if result is some(:mistake(gap)) {
+    figure.at(gap) != :open and figure.at(gap) != answer.at(gap)
+  }
+
+  claim if result is some(:deduction(found)) {
+    figure.at(found.tried.gap) == :open and answer.at(found.tried.gap) == found.conclusion().choice
+  }
+
+  claim (result is some(:mistake(_))) == not answer.extends(figure)
+
+  if wrong_gap(attempt) is some(gap) { return :mistake(gap) }
+  for depth in depths {
+    if easiest_deduction(attempt, depth) is some(found) { return :deduction(found) }
+  }
+
+  none
+}
+
+fn wrong_gap(attempt: Attempt) -> Point? {
+  claim (result is none) == attempt.kolam.answer.extends(attempt.figure)
+
+  attempt.figure.shape.gaps.first_where(gap => {
+    attempt.figure.at(gap) != :open and attempt.figure.at(gap) != attempt.kolam.answer.at(gap)
+  })
+}
+
+fn easiest_deduction(attempt: Attempt, depth: Depth) -> Deduction? {
+  spec answer = attempt.kolam.answer
+  proved require answer.extends(attempt.figure)
+  claim if result is some(easiest) {
+    attempt.figure.at(easiest.tried.gap) == :open
+      and answer.at(easiest.tried.gap) == easiest.conclusion().choice
+  }
+
+  (puzzle, figure) = (attempt.kolam.puzzle, attempt.figure)
+  found = figure.open_gaps().filter_map(gap => logic.deduce(puzzle, figure, gap, depth))
+  found.min_by(deduction => (deduction.forced.size, rank(deduction.fault)))
+}
+
+// Loops come first, since they're the hardest thing to notice for oneself.
+fn rank(fault: Fault) -> Int {
+  match fault {
+    :separate_loop(_) => 0
+    :too_many_crossings(_) | :too_few_crossings(_) => 1
+    :wrong_return(clue) => 2 + clue.count
+  }
+}
+
+// The figure as it would be if the deduction's moves were made.
+pub fn supposed(figure: Figure, deduction: Deduction) -> Figure {
+  var changed = figure.having(deduction.tried.gap, deduction.tried.choice)
+  for move in deduction.forced { changed.set(move.gap, move.choice) }
+
+  changed
+}

@@ -1,0 +1,63 @@
+import test_tabs { css, open_tab }
+import ./helpers { click_gaps, mark_at }
+
+with test_tabs
+
+test "a hint shows the loop that a choice would close, and a second press makes the other choice" {
+  tab = open_tab("/?kolam=3")
+
+  // This is all that the numbers settle. Turns in the last gap would leave two loops.
+  click_gaps(tab, "2-1 4-1 1-2 3-2 5-2 2-3 1-4 1-4 3-4 5-4 5-4 2-5 4-5")
+  tab.click("Hint")
+  expect tab.texts(css(".hint"))
+    == ["With turns in the ringed gap, the red loop would close too soon. So it holds a crossing."]
+  expect tab.attribute(css(".ring"), "transform") == "translate(200 150)"
+  expect tab.count(css(".loop")) == 1 and mark_at(tab, "4-3") == "open"
+  tab.click("Settle it")
+  expect tab.is_visible("One unbroken line") and tab.is_disabled("Hint")
+  expect tab.count(css(".loop")) == 0
+}
+
+test "a hint points at the dot whose clue decides a gap" {
+  tab = open_tab("/?kolam=2")
+  tab.press("h")
+  expect tab.texts(css(".hint")) == [
+    "With turns in the ringed gap, the glowing 3 would have too few crossings. So it holds a crossing.",
+  ]
+  expect tab.attribute(css(".clue-glow"), "transform") == "translate(150 50)"
+  tab.press("h")
+  expect mark_at(tab, "2-1") == "crossing"
+}
+
+test "a hint finds a wrong mark that breaks no rule yet" {
+  tab = open_tab("/?kolam=2")
+  click_gaps(tab, "2-1 5-4")
+  expect tab.count(css(".broken")) == 0
+  tab.click("Hint")
+  expect tab.attribute(css(".ring"), "transform") == "translate(250 200)"
+  tab.click("Open it")
+  expect (mark_at(tab, "2-1"), mark_at(tab, "5-4")) == ("crossing", "open")
+}
+
+test "a hint goes away when the board changes under it" {
+  tab = open_tab("/?kolam=2")
+  click_gaps(tab, "3-2")
+  tab.click("Hint")
+  expect tab.count(css(".ring")) == 1
+  if each(true, false) { tab.click("Undo") } else { click_gaps(tab, "3-4") }
+  expect tab.count(css(".ring")) == 0 and tab.is_visible("Hint")
+}
+
+test "hints can be followed to the end of a kolam that needs looking ahead" {
+  tab = open_tab("/?kolam=10")
+  var has_looked_ahead = false
+  for _ in 0..tab.count(css(".gap.open")) {
+    tab.click("Hint")
+    sketched = tab.count(css(".sketch:not(.ruled-out)"))
+    expect tab.has_text(css(".hint"), "would force {sketched} more gap") == (sketched > 0)
+    has_looked_ahead = has_looked_ahead or sketched > 0
+    tab.click("Settle it")
+  }
+
+  expect has_looked_ahead and tab.is_visible("One unbroken line")
+}
