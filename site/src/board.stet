@@ -4,11 +4,12 @@ import ./drawing { Tracing }
 import ./figure { Figure }
 import ./gaps { Gaps }
 import ./grid { Dot }
-import ./overlays { HintGlow, HintMarks, LoopGlow, RouteGlow, RouteNumbers }
+import ./overlays { HintGlow, HintMarks, LoopGlow, RouteGlow, RouteNumbers, TrapFlag }
 import ./puzzle { DotClue, count_beside }
 import ./returns { ReturnClue }
 import ./session { Command, Session }
 import ./strands { Coloring }
+import ./traps
 
 // A small figure gets a wider margin, so that it isn't blown up to fill the window.
 fn view_box(figure: Figure) -> Text {
@@ -18,10 +19,11 @@ fn view_box(figure: Figure) -> Text {
 }
 
 // A finished figure is traced again whenever `tracings` changes.
-pub view Board(session: Session, tracings: Int, on.command: Command) {
+pub view Board(session: Session, shows_traps: Bool, tracings: Int, on.command: Command) {
   live puzzle = session.attempt.kolam.puzzle
   live figure = session.attempt.figure
   live is_solved = session.attempt.is_solved()
+  live flagged = if shows_traps { traps.loop_traps(@figure) } else { [] }
   live counted = if @is_solved { none } else { session.counted }
 
   <svg
@@ -44,11 +46,17 @@ pub view Board(session: Session, tracings: Int, on.command: Command) {
       <ReturnMark clue={clue} figure={@figure}/>
     }
     if @counted is some(clue) { <RouteNumbers figure={@figure} clue={clue}/> }
-    if session.hint is some(hint) { <HintMarks figure={@figure} hint={hint}/> }
+    if session.hint is some(hint) {
+      <HintMarks figure={@figure} hint={hint}/>
+    } else {
+      for trap in @flagged key (trap.gap.index(), trap.choice) {
+        <TrapFlag figure={@figure} trap={trap}/>
+      }
+    }
     if @is_solved {
       <Tracing key={tracings} answer={@figure}/>
     } else {
-      <Gaps attempt={session.attempt} on.command={on.command(value)}/>
+      <Gaps attempt={session.attempt} traps={@flagged} on.command={on.command(value)}/>
     }
   </svg>
 }

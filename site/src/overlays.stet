@@ -28,12 +28,17 @@ pub view RouteNumbers(figure: Figure, clue: ReturnClue) {
 }
 
 // A dotted sketch of a move that hasn't been made.
-pub view Sketch(figure: Figure, move: Move, is_ruled_out: Bool) {
+view Sketch(figure: Figure, move: Move, is_ruled_out: Bool) {
   <path
     class="sketch"
     class.ruled-out={is_ruled_out}
     d={curves.gap_path(figure.having(move.gap, move.choice), move.gap)}
   />
+}
+
+pub view TrapFlag(figure: Figure, trap: Move) {
+  <circle class="trap" r="25" transform={placed_at(trap.gap)}/>
+  <Sketch figure={figure} move={trap} is_ruled_out={true}/>
 }
 
 // The part of a hint that goes under the strands.

@@ -61,3 +61,15 @@ test "hints can be followed to the end of a kolam that needs looking ahead" {
 
   expect has_looked_ahead and tab.is_visible("One unbroken line")
 }
+
+test "the switch flags each choice that would close a loop, and is remembered" {
+  tab = open_tab("/?kolam=2")
+  click_gaps(tab, "2-1 1-2 3-2 5-4 5-4")
+  expect tab.count(css(".trap")) == 0
+  tab.click("Flag choices that would close a loop")
+  tab.reload()
+  expect tab.count(css(".trap")) == 1
+  expect mark_at(tab, "4-5") == "open, turns would close a loop"
+  tab.click("Flag choices that would close a loop")
+  expect tab.count(css(".trap")) == 0 and mark_at(tab, "4-5") == "open"
+}

@@ -1,5 +1,6 @@
 // The screen on which one kolam is played.
 import icons { Icon }
+import storage
 import widgets/shortcuts
 import ./attempt { Attempt }
 import ./board { Board }
@@ -15,6 +16,8 @@ const keys: List<shortcuts.Command<Command>> = [
   shortcuts.Command { id: Command.undo, label: "Undo", keys: "mod+z" },
   shortcuts.Command { id: Command.redo, label: "Redo", keys: "mod+shift+z" },
 ]
+
+live shows_traps = storage.slot("kolam-shows-traps", false)
 
 pub view Play(pick: Pick) {
   var game = Session(Attempt.from_letters(Frozen.of(pick.kolam()), progress.letters(pick)))
@@ -51,7 +54,12 @@ pub view Play(pick: Pick) {
       </hgroup>
     </header>
     <div class="floor" class.dawn={@is_solved}>
-      <Board session={@game} tracings={@tracings} on.command={act(value)}/>
+      <Board
+        session={@game}
+        shows_traps={@shows_traps.value}
+        tracings={@tracings}
+        on.command={act(value)}
+      />
     </div>
     <aside>
       <Tools session={@game} on.command={act(value)}/>
@@ -60,6 +68,15 @@ pub view Play(pick: Pick) {
       } else {
         if pick.lesson() is some(lesson) { <p class="lesson">{lesson}</p> }
         <Status session={@game}/>
+        <label>
+          <input
+            type="checkbox"
+            role="switch"
+            checked={@shows_traps.value}
+            on.change={@shows_traps.set(checked)}
+          />
+          "Flag choices that would close a loop"
+        </label>
       }
     </aside>
   </main>

@@ -2,7 +2,7 @@
 import ./figure { Choice, Figure, Mark }
 import ./grid { Dot, Point }
 import ./hints { Hint }
-import ./logic { Deduction }
+import ./logic { Deduction, Move }
 import ./puzzle { Fault, Puzzle }
 import ./returns { ReturnClue }
 
@@ -24,13 +24,16 @@ pub fn gap_name(puzzle: Puzzle, gap: Point) -> Text {
   "Between {beside.map(dot => dot_name(puzzle, dot)).join(" and ")}"
 }
 
-pub fn gap_label(puzzle: Puzzle, gap: Point, mark: Mark) -> Text {
+pub fn gap_label(puzzle: Puzzle, gap: Point, mark: Mark, traps: [Move]) -> Text {
   name = gap_name(puzzle, gap)
   if puzzle.clue_in(gap) is some(clue) {
     return "{name}: marked crossing, {clue.count} going {clue.leaving.heading().words}"
   }
 
-  "{name}: {mark_words(mark)}"
+  warnings = traps
+    .filter(trap => trap.gap == gap)
+    .map(trap => ", {choice_words(trap.choice)} would close a loop")
+  "{name}: {mark_words(mark)}{warnings.join("")}"
 }
 
 pub fn fault(found: Fault, figure: Figure) -> Text {
