@@ -7,7 +7,7 @@ test "a tile opens its kolam, and there's a way back" {
   expect tab.count(css(".tile")) == 16
   tab.click("Sparrow")
   expect tab.texts(css("hgroup")) == ["The doorstep · 6 of 16 Sparrow"]
-  expect tab.count(css(".dot")) == 13
+  expect tab.count(css(".board .dot")) == 13
   tab.click("All kolam")
   expect tab.is_visible("Begin")
 }
@@ -17,7 +17,7 @@ test "today's kolam is the same for everyone, and changes at midnight" {
   tab.click("Today’s kolam")
   expect tab.texts(css("h1")) == ["March 1, 2027"]
   other = open_tab(tab.address(), browser: "phone")
-  expect other.texts(css(".clue")) == tab.texts(css(".clue"))
+  expect other.texts(css(".board .clue")) == tab.texts(css(".board .clue"))
   tab.back()
   wait(15h + 1m)
   tab.click("Today’s kolam")

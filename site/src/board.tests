@@ -31,5 +31,11 @@ test "a marked crossing can't be changed" {
   tab.click(gap("4-1"))
   tab.press_in(gap("4-1"), "o")
   expect mark_at(tab, "4-1") == "marked crossing, 1 going up and to the right"
-  expect tab.count(css(".return.broken")) == 0
+  expect tab.count(css(".board .return.broken")) == 0
+}
+
+test "the rules' pictures keep the rules" {
+  tab = open_tab("/?kolam=2")
+  expect tab.texts(css(".rules .clue.met")) == ["2", "2"]
+  expect tab.texts(css(".rules .tally")) == ["1", "2"]
 }

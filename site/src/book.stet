@@ -61,7 +61,7 @@ pub const patterns: List<Pattern> = [
       .   .   .   .   .
       o   ↙1  o   .   o
       """,
-    lesson: "Leave a marked crossing by its arrow. The number is how many gaps the line passes, crossing or turning, before it's back. Tap one to count along.",
+    lesson: "Follow the arrow of the top 1 round the corner dot. The line may pass just one gap before it’s back at the mark, so that gap holds turns. Tap any mark to count along its line.",
   ),
   pattern(
     "Lotus Bud",

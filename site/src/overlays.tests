@@ -24,7 +24,7 @@ test "a hint points at the dot whose clue decides a gap" {
   expect tab.texts(css(".hint")) == [
     "With turns in the ringed gap, the glowing 3 would have too few crossings. So it holds a crossing.",
   ]
-  expect tab.attribute(css(".clue-glow"), "transform") == "translate(150 50)"
+  expect tab.attribute(css(".board .clue-glow"), "transform") == "translate(150 50)"
   tab.press("h")
   expect mark_at(tab, "2-1") == "crossing"
 }

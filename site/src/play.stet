@@ -8,6 +8,7 @@ import ./finished { Finished }
 import ./picks { Pick }
 import ./places
 import ./progress
+import ./rules { Rules }
 import ./session { Command, Session }
 import ./status { Status }
 
@@ -77,6 +78,7 @@ pub view Play(pick: Pick) {
           />
           "Flag choices that would close a loop"
         </label>
+        <Rules keys={keys}/>
       }
     </aside>
   </main>

@@ -106,6 +106,6 @@ test "one line that breaks a clue isn't finished" {
   // This is an H, where the clues ask for an I.
   click_gaps(tab, "1-2 1-4 5-2 5-4 2-3 4-3 3-2 3-4 2-1 2-1 4-1 4-1 2-5 2-5 4-5 4-5")
   expect tab.count(css(".gap.open")) == 0 and tab.count(css(".tracing")) == 0
-  expect tab.texts(css(".clue.broken")) == ["3", "1", "1", "3"]
-  expect tab.texts(css(".clue.met")) == ["4"]
+  expect tab.texts(css(".board .clue.broken")) == ["3", "1", "1", "3"]
+  expect tab.texts(css(".board .clue.met")) == ["4"]
 }

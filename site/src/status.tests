@@ -35,7 +35,7 @@ test "a dot's clue says which way it's wrong" {
   tab.click("Clear")
   click_gaps(tab, "2-1 2-1")
   expect tab.texts(role(:status)) == ["A 3 has too many turns beside it to get its crossings."]
-  expect tab.texts(css(".clue.broken")) == ["3"]
+  expect tab.texts(css(".board .clue.broken")) == ["3"]
 }
 
 test "a marked crossing numbers the gaps on its line, as the line grows" {
@@ -47,18 +47,18 @@ test "a marked crossing numbers the gaps on its line, as the line grows" {
   // The line crosses up to the corner dot, rounds it, and comes back down.
   click_gaps(tab, "1-2 2-1 2-1 1-4 1-4")
   expect tab.texts(role(:status)) == ["From this 4, the line passes 4 gaps and comes back."]
-  expect tab.texts(css(".tally")) == ["1", "2", "3", "4"]
-  expect tab.texts(css(".tally[transform^='translate(85.3']")) == ["2"]
-  expect tab.texts(css(".return.met")) == ["4", "1"]
+  expect tab.texts(css(".board .tally")) == ["1", "2", "3", "4"]
+  expect tab.texts(css(".board .tally[transform^='translate(85.3']")) == ["2"]
+  expect tab.texts(css(".board .return.met")) == ["4", "1"]
   click_gaps(tab, "2-3")
-  expect tab.count(css(".tally")) == 0
+  expect tab.count(css(".board .tally")) == 0
 }
 
 test "a return count says whether the line is early or late" {
   tab = open_tab("/?kolam=4")
   click_gaps(tab, "5-2")
   expect tab.texts(role(:status)) == ["The line comes back to a marked 1 too late."]
-  expect tab.texts(css(".return.broken")) == ["1"]
+  expect tab.texts(css(".board .return.broken")) == ["1"]
   tab.click("Clear")
   click_gaps(tab, "1-2 1-2 1-4 1-4")
   expect tab.texts(role(:status)) == ["The line comes back to a marked 4 too soon."]
@@ -68,7 +68,7 @@ test "each arrow points the way that its count is taken" {
   tab = open_tab("/?kolam=4")
   arrows = [("200 50", -45), ("100 150", -135), ("200 150", 45), ("100 250", 135)]
   for (place, degrees) in arrows {
-    expect tab.attribute(css(".return[transform='translate({place})'] .arrow"), "transform")
+    expect tab.attribute(css(".board .return[transform='translate({place})'] .arrow"), "transform")
       == "rotate({degrees})"
   }
 }
@@ -80,8 +80,8 @@ test "connected strands share a color, and separate ones don't" {
   // Each dot has four paths, clockwise from its top right. The middle dot's are 8 to 11, and its
   // upper half is now joined to the top dot, and its lower half to the bottom one.
   strokes =
-    List.filled_by(20, i => tab.attribute(css(".strands path:nth-child({i + 1})"), "stroke"))
+    List.filled_by(20, i => tab.attribute(css(".board .strands path:nth-child({i + 1})"), "stroke"))
   expect [1, 2, 3, 8, 11].all(i => strokes[i] == strokes[0])
   expect [9, 10, 17, 18, 19].all(i => strokes[i] == strokes[16])
-  expect strokes[0] != strokes[16] and tab.count(css(".strands .loose")) == 8
+  expect strokes[0] != strokes[16] and tab.count(css(".board .strands .loose")) == 8
 }

@@ -1,0 +1,74 @@
+// The strands, the dots and the clues, to be drawn inside an <svg>.
+import ./curves { placed_at }
+import ./figure { Figure }
+import ./grid { Dot }
+import ./puzzle { DotClue, Puzzle, count_beside }
+import ./returns { ReturnClue }
+import ./strands { Coloring }
+
+pub view Pieces(puzzle: Puzzle, figure: Figure, coloring: Coloring) {
+  <Strands figure={figure} coloring={coloring}/>
+  for dot in figure.shape.dots key dot.index() {
+    <DotMark dot={dot} clue={puzzle.clue_on(dot)} figure={figure}/>
+  }
+  for clue in puzzle.return_clues key clue.gap().index() {
+    <ReturnMark clue={clue} figure={figure}/>
+  }
+}
+
+// Each step is a path of its own, so that it can glide to its new shape and color.
+view Strands(figure: Figure, coloring: Coloring) {
+  <g class="strands">
+    for step in figure.steps() key step.index() {
+      color = coloring.of(step)
+      <path
+        d={curves.path(figure, [step])}
+        class.loose={color is none}
+        stroke="oklch({lightness(color else 0)}% 0.15 {hue(color else 0)})"
+      />
+    }
+  </g>
+}
+
+// Hues go round by the golden angle from turmeric yellow, which keeps any few of them far apart.
+// Those that do come close differ in lightness.
+fn hue(color: Int) -> Int { (88 + color * 137) % 360 }
+
+fn lightness(color: Int) -> Int { [86, 80, 75][color % 3] }
+
+view DotMark(dot: Dot, clue: DotClue?, figure: Figure) {
+  <g class="dot" transform={placed_at(dot)}>
+    <circle class="flour" r="6.5"/>
+    if clue is some(shown) {
+      is_broken = shown.fault(figure) is not none
+      <g
+        class="clue"
+        class.broken={is_broken}
+        class.met={not is_broken and count_beside(figure, dot, :open) == 0}
+      >
+        <circle r="19"/>
+        <text>"{shown.crossings}"</text>
+      </g>
+    }
+  </g>
+}
+
+view ReturnMark(clue: ReturnClue, figure: Figure) {
+  live is_broken = not clue.is_possible(figure, 0)
+  live has_returned = returns.route(figure, clue.leaving).has_returned
+
+  <g
+    class="clue return"
+    class.broken={@is_broken}
+    class.met={@has_returned and not @is_broken}
+    transform={placed_at(clue.gap())}
+  >
+    <path
+      class="arrow"
+      d="M 39 0 L 21 -11 L 21 11 Z"
+      transform="rotate({clue.leaving.heading().degrees})"
+    />
+    <circle r="19"/>
+    <text>"{clue.count}"</text>
+  </g>
+}

@@ -1,0 +1,55 @@
+// The rules and the keys, beside the board.
+import widgets/shortcuts
+import ./curves
+import ./overlays { RouteNumbers }
+import ./picture
+import ./pieces { Pieces }
+import ./puzzle { Puzzle }
+import ./session { Command }
+import ./strands { Coloring }
+
+const both_choices = picture.read_puzzle("o x o | o")
+const dot_clue = picture.read_puzzle("o x 2 x o")
+const return_clue = picture.read_puzzle("o ↗2 o x o")
+
+pub view Rules(keys: [shortcuts.Command<Command>]) {
+  <section class="rules" aria-label="Rules">
+    <Rule example={both_choices}>
+      "Each gap holds a " <b>"crossing"</b> " or a pair of " <b>"turns"</b> ". Tap it to change it."
+    </Rule>
+    <Rule example={dot_clue}>"A " <b>"numbered dot"</b> " has that many crossings beside it."</Rule>
+    <Rule example={return_clue}>
+      "Leave a "
+      <b>"marked crossing"</b>
+      " by its arrow, and the line passes that many gaps before it’s back. Every pass counts, whether it crosses or turns, but the outer rim doesn’t. Tap the mark to count along."
+    </Rule>
+    <details>
+      <summary>"Keys"</summary>
+      <p>
+        "On the board, the arrow keys move between gaps. "
+        <kbd>"X"</kbd>
+        " makes a crossing, "
+        <kbd>"O"</kbd>
+        " makes turns, and "
+        <kbd>"Delete"</kbd>
+        " opens a gap again. A right click goes straight to turns."
+      </p>
+      <shortcuts.Sheet commands={keys}/>
+    </details>
+  </section>
+}
+
+view Rule(example: Puzzle, children: view()) {
+  live figure = example.start
+  live extent = curves.extent(@figure)
+
+  <div class="rule">
+    <svg viewBox="0 0 {@extent.0} {@extent.1}" aria-hidden="true">
+      <Pieces puzzle={example} figure={@figure} coloring={Coloring().carried_to(@figure)}/>
+      for clue in example.return_clues key clue.gap().index() {
+        <RouteNumbers figure={@figure} clue={clue}/>
+      }
+    </svg>
+    <p>children()</p>
+  </div>
+}
