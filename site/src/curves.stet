@@ -2,6 +2,7 @@
 // a circle round the dot. That circle just touches the straight lines, so there are no corners.
 import ./figure { Figure }
 import ./grid { Point, Step }
+import ./lines
 
 // The drawing's units from a dot to the middle of a gap.
 pub const unit = 50
@@ -47,6 +48,11 @@ pub fn path(figure: Figure, steps: [Step]) -> Text {
   }
 
   text
+}
+
+// The path of a finished figure's one line.
+pub fn whole_line(figure: Figure) -> Text {
+  path(figure, lines.follow(figure, figure.steps()[0]).steps)
 }
 
 // An SVG path of just the crossing or the turns in one gap.

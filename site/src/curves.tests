@@ -1,4 +1,3 @@
-import ./lines
 import ./maker
 import ./picture { read_figure }
 
@@ -37,7 +36,7 @@ fn inked(path_text: Str) -> Set<(Int, Int)> {
 
 test "paint poured on a dot of a finished drawing stays in that dot's own space" {
   answer = maker.make(:medium, each(0..3)).answer
-  drawing = path(answer, lines.follow(answer, answer.steps()[0]).steps)
+  drawing = whole_line(answer)
   expect points_of(drawing).first() == points_of(drawing).last()
   ink = inked(drawing)
   for dot in answer.shape.dots {

@@ -2,12 +2,6 @@
 import random
 import ./curves { unit }
 import ./figure { Figure }
-import ./lines
-
-// The path of a finished figure's one line.
-pub fn whole_line(figure: Figure) -> Text {
-  curves.path(figure, lines.follow(figure, figure.steps()[0]).steps)
-}
 
 const dust_tile = 44
 
@@ -25,7 +19,7 @@ fn specks(count: Int) -> Text {
 // Draws the line in one stroke, inside an <svg>. Two wider strokes of specks give it the edge of
 // poured flour, which costs far less in each frame than a filter would.
 pub view Tracing(answer: Figure) {
-  live line = whole_line(answer)
+  live line = curves.whole_line(answer)
 
   <g class="tracing" style.--duration="{900 + 150 * answer.shape.dots.size}ms">
     <defs>
@@ -81,7 +75,7 @@ pub view Miniature(answer: Figure, is_drawn: Bool) {
     style.--dots-across={max(@extent.0, @extent.1) / (2 * unit)}
     aria-hidden="true"
   >
-    if is_drawn { <path class="line" d={whole_line(answer)}/> }
+    if is_drawn { <path class="line" d={curves.whole_line(answer)}/> }
     <Dots answer={answer} radius={8}/>
   </svg>
 }

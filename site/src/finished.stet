@@ -1,10 +1,12 @@
 // What's offered once a kolam is finished.
+import browser
 import icons { Icon }
 import ./book
 import ./figure { Figure }
 import ./maker { Level }
 import ./picks { Pick }
 import ./places
+import ./poster
 import ./progress
 import ./words
 
@@ -27,6 +29,14 @@ pub view Finished(pick: Pick, answer: Figure, on.trace) {
     }
     <div class="row">
       <button on.click={on.trace()}><Icon name={icons.rotate_cw}/>"Trace again"</button>
+      <button
+        on.click={Files.download(
+          File([poster.svg(answer)], "kolam-{pick.id()}.svg", type: "image/svg+xml")
+        )}
+      >
+        <Icon name={icons.download}/>
+        "Save picture"
+      </button>
     </div>
   </section>
 }

@@ -109,3 +109,14 @@ test "one line that breaks a clue isn't finished" {
   expect tab.texts(css(".board .clue.broken")) == ["3", "1", "1", "3"]
   expect tab.texts(css(".board .clue.met")) == ["4"]
 }
+
+test "the saved picture has the dots and the line that are on the screen" {
+  tab = open_tab("/?kolam=1")
+  click_gaps(tab, jasmine_gaps)
+  tab.click("Save picture")
+  [file] = tab.downloads() else panic("there isn't one download")
+  picture = file.body.utf8_lossy()
+  expect file.name == "kolam-1.svg" and picture.contains("viewBox='0 0 440 440'")
+  expect picture.split_text("<circle").list().size == 1 + 5
+  expect picture.contains(tab.attribute(css(".tracing .stroke"), "d") else "no line")
+}
