@@ -1,4 +1,5 @@
-import test_tabs { css, open_tab, role, wait }
+import test_tabs { css, open_blank_tab, open_tab, role, wait }
+import ./helpers { click_gaps, gap, jasmine_gaps, mark_at }
 
 with test_tabs
 
@@ -37,4 +38,44 @@ test "a fresh kolam has an address of its own" {
 test "a bad address says so, and offers the book" {
   tab = open_tab("/?kolam=99")
   expect tab.has_text(role(:alert), "no kolam at that address") and tab.is_visible("Begin")
+}
+
+test "a finished fresh kolam leads to another of its size" {
+  tab = open_tab("/?kolam=small-1")
+  for _ in 0..2 * tab.count(css(".gap.open")) { tab.press("h") }
+  tab.click("A fresh small kolam")
+  expect tab.address().starts_with("/?kolam=small-") and tab.address() != "/?kolam=small-1"
+  expect tab.is_disabled("Clear") and tab.count(css(".tracing")) == 0
+}
+
+test "the last kolam to be finished completes the book" {
+  tab = open_blank_tab()
+  others = List.filled_by(15, i => `"` + "{i + 2}" + `":{"is_finished":true}`)
+  tab.store(:local, "kolam-progress", `{"by_id":{` + others.join(",") + "}}")
+  tab.visit("/?kolam=1")
+  click_gaps(tab, jasmine_gaps)
+  expect tab.is_visible("That completes the book.")
+  tab.click("All kolam")
+  expect tab.count(css(".tile .line")) == 16 and tab.texts(css(".welcome a")) == ["Today’s kolam"]
+}
+
+test "on a phone, the largest kolam opens with its board and its tools in view" {
+  tab = open_blank_tab()
+  tab.add_touch_screen()
+  tab.resize(360, 640)
+  tab.visit("/")
+  expect not tab.overflows_horizontally(css("html"))
+  tab.tap("Pongal")
+  expect not tab.overflows_horizontally(css("html"))
+  expect tab.bounding_box(css("h1")).y >= 0.0
+  hint = tab.bounding_box("Hint")
+  expect hint.y + hint.height <= 640.0
+  expect tab.bounding_box(gap("4-1")).width >= 44.0
+  tab.tap(gap("4-1"))
+  expect mark_at(tab, "4-1") == "crossing"
+}
+
+test "nothing that's done at random breaks the page" {
+  set_time_limit(120s)
+  open_tab(each("/", "/?kolam=4")).run_random_steps(60)
 }
