@@ -1,7 +1,7 @@
 /* Small kolam are drawn smaller than large ones, though not in proportion. */
 .miniature {
-  width: calc(40% + var(--dots-across) * 7%);
-  height: calc(40% + var(--dots-across) * 7%);
+  width: calc(42% + var(--dots-across) * 6%);
+  height: calc(42% + var(--dots-across) * 6%);
   fill: #e2b9a2;
 }
 

@@ -21,6 +21,9 @@ h2 { font-size: 1.35rem }
 .welcome p { margin: 1.25rem 0 1.75rem; font-size: 1.1rem; line-height: 1.6; color: var(--pale) }
 .welcome .button { min-height: 3rem; padding-inline: 1.4rem; font-size: 1.05rem }
 
+.welcome .button:not(.primary) { background: rgb(255 235 215 / 0.14) }
+.welcome .button:not(.primary):hover { background: rgb(255 235 215 / 0.22) }
+
 .chapters { display: grid; grid-template-columns: 1fr 1fr; gap: 2rem 3rem }
 
 ul {

@@ -1,6 +1,6 @@
 .play {
   display: grid;
-  grid-template: "floor header" auto "floor side" minmax(0, 1fr) / minmax(0, 1fr) 23rem;
+  grid-template: "floor header" auto "floor side" minmax(0, 1fr) / minmax(0, 1fr) min(23rem, 42%);
   gap: 1.25rem 1.75rem;
   height: 100dvh;
   min-height: 20rem;

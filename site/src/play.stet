@@ -78,6 +78,9 @@ pub view Play(pick: Pick) {
           />
           "Flag choices that would close a loop"
         </label>
+        if @shows_traps.value {
+          <small class="muted">"In a red gap, the dotted choice is the one to avoid."</small>
+        }
         <Rules keys={keys}/>
       }
     </aside>

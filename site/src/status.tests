@@ -31,10 +31,10 @@ test "a loop that closes too soon glows, until it's opened again" {
 test "a dot's clue says which way it's wrong" {
   tab = open_tab("/?kolam=2")
   click_gaps(tab, "1-2 1-4")
-  expect tab.texts(role(:status)) == ["A 1 has too many crossings beside it."]
+  expect tab.texts(role(:status)) == ["A red 1 has too many crossings beside it."]
   tab.click("Clear")
   click_gaps(tab, "2-1 2-1")
-  expect tab.texts(role(:status)) == ["A 3 has too many turns beside it to get its crossings."]
+  expect tab.texts(role(:status)) == ["A red 3 has too many turns beside it to get its crossings."]
   expect tab.texts(css(".board .clue.broken")) == ["3"]
 }
 

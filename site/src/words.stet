@@ -39,9 +39,9 @@ pub fn gap_label(puzzle: Puzzle, gap: Point, mark: Mark, traps: [Move]) -> Text 
 pub fn fault(found: Fault, figure: Figure) -> Text {
   match found {
     :separate_loop(_) => "A loop has closed too soon, and left the rest of the line out."
-    :too_many_crossings(clue) => "A {clue.crossings} has too many crossings beside it."
+    :too_many_crossings(clue) => "A red {clue.crossings} has too many crossings beside it."
     :too_few_crossings(clue) =>
-      "A {clue.crossings} has too many turns beside it to get its crossings."
+      "A red {clue.crossings} has too many turns beside it to get its crossings."
     :wrong_return(clue) => {
       followed = returns.route(figure, clue.leaving)
       is_early = followed.has_returned and followed.passed.size < clue.count
