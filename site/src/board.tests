@@ -1,5 +1,5 @@
 import test_tabs { css, open_tab }
-import ./helpers { gap, mark_at }
+import ./helpers { gap, has_points, mark_at }
 
 with test_tabs
 
@@ -38,4 +38,29 @@ test "the rules' pictures keep the rules" {
   tab = open_tab("/?kolam=2")
   expect tab.texts(css(".rules .clue.met")) == ["2", "2"]
   expect tab.texts(css(".rules .tally")) == ["1", "2"]
+}
+
+test "each arrow key moves its own way, and the browser keeps its shortcuts" {
+  tab = open_tab("/?kolam=2")
+  tab.focus(gap("2-3"))
+  for (key, reached) in [("up", "3-2"), ("right", "5-2"), ("down", "4-3"), ("left", "2-3")] {
+    tab.press(key)
+    expect tab.is_focused(gap(reached))
+  }
+
+  tab.press("ctrl+x")
+  expect mark_at(tab, "2-3") == "open"
+  tab.press("enter")
+  expect mark_at(tab, "2-3") == "crossing"
+}
+
+test "a strand reaches the middle of a crossing, and bends short of a pair of turns" {
+  tab = open_tab("/?kolam=2")
+
+  // This path runs from the top of the first dot, at (50, 50), to the gap on its right.
+  path = ".board .strands path:first-child"
+  tab.click(gap("2-1"))
+  expect has_points(tab, path, "50.0,14.6 100.0,50.0")
+  tab.click(gap("2-1"))
+  expect has_points(tab, path, "50.0,14.6 85.4,50.0")
 }

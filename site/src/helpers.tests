@@ -14,3 +14,9 @@ pub fn mark_at(tab: BrowserTab, name: Str) -> Text {
 
 // The first kolam is solved by a crossing in each of its gaps.
 pub const jasmine_gaps = "3-2 2-3 4-3 3-4"
+
+// Whether a path goes through, or is steered by, each of the points, which are separated by spaces.
+pub fn has_points(tab: BrowserTab, selector: Str, points: Str) -> Bool {
+  words = (tab.attribute(css(selector), "d") else "").split(' ').list()
+  points.split(' ').all(point => words.has(point))
+}

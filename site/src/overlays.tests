@@ -1,5 +1,5 @@
 import test_tabs { css, open_tab }
-import ./helpers { click_gaps, mark_at }
+import ./helpers { click_gaps, has_points, mark_at }
 
 with test_tabs
 
@@ -72,4 +72,36 @@ test "the switch flags each choice that would close a loop, and is remembered" {
   expect mark_at(tab, "4-5") == "open, turns would close a loop"
   tab.click("Flag choices that would close a loop")
   expect tab.count(css(".trap")) == 0 and mark_at(tab, "4-5") == "open"
+}
+
+test "a hint sketches the choice that it rules out, and the loop as it would be" {
+  tab = open_tab("/?kolam=1")
+  tab.click("Hint")
+
+  // Turns at (150, 100) would ring the top dot.
+  expect has_points(tab, ".sketch.ruled-out", "150.0,85.4 150.0,114.6")
+  expect has_points(tab, ".loop", "150.0,14.6 185.4,50.0 150.0,85.4 114.6,50.0")
+}
+
+test "a hint can reason from a full dot" {
+  tab = open_tab("/?kolam=2")
+  click_gaps(tab, "2-1 4-1 3-2 2-3")
+  tab.click("Hint")
+  expect tab.has_text(
+    css(".hint"),
+    "a crossing in the ringed gap, the glowing 1 would have too many crossings. So it holds turns.",
+  )
+  expect tab.attribute(css(".ring"), "transform") == "translate(50 100)"
+}
+
+test "a hint can reason from a return count" {
+  tab = open_tab("/?kolam=4")
+  click_gaps(tab, "3-2 3-4")
+  tab.click("Hint")
+  expect tab.has_text(
+    css(".hint"),
+    "no route would come back to the glowing mark after exactly 1 gap. So it holds turns.",
+  )
+  expect tab.attribute(css(".ring"), "transform") == "translate(250 100)"
+  expect tab.attribute(css(".clue-glow"), "transform") == "translate(200 50)"
 }

@@ -120,3 +120,13 @@ test "the saved picture has the dots and the line that are on the screen" {
   expect picture.split_text("<circle").list().size == 1 + 5
   expect picture.contains(tab.attribute(css(".tracing .stroke"), "d") else "no line")
 }
+
+test "turns aren't counted as crossings, and Next goes forward past a kolam that was skipped" {
+  tab = open_tab("/?kolam=2")
+  click_gaps(tab, "2-1 4-1 3-2 2-3 4-3 3-4 2-5 4-5 1-2 1-2 1-4 1-4 5-2 5-2 5-4 5-4")
+  expect tab.is_visible("It circles all 9 dots, crosses itself 8 times, and ends where it began.")
+  expect tab.is_visible("Next: Clay Lamp")
+  line = tab.attribute(css(".tracing .stroke"), "d")
+  tab.click("All kolam")
+  expect tab.attribute(css(".tile .line"), "d") == line
+}

@@ -85,3 +85,10 @@ test "connected strands share a color, and separate ones don't" {
   expect [9, 10, 17, 18, 19].all(i => strokes[i] == strokes[16])
   expect strokes[0] != strokes[16] and tab.count(css(".board .strands .loose")) == 8
 }
+
+test "the numbers along a line turn red once they pass its count" {
+  tab = open_tab("/?kolam=4")
+  click_gaps(tab, "4-1 5-2 5-4 5-4")
+  expect tab.texts(css(".board .tally")) == ["1", "2"]
+  expect tab.texts(css(".board .tally.over")) == ["2"]
+}
