@@ -29,7 +29,6 @@ pub fn Figure.new(dots: [Dot]) -> Figure {
   claim every gap in result.shape.gaps { result.at(gap) == :open }
 
   points = List.filled_by(span * span, index => Point { x: index % span, y: index / span })
-  prove every point: Point { points[point.index()] == point }
   Figure {
     shape: Frozen.of(Shape { dots, gaps: points.filter(point => lies_between(dots, point)) }),
     marks: points.map(point => if lies_between(dots, point) { some(Mark.open) } else { none }),

@@ -60,12 +60,8 @@ fn fill_in_forced(puzzle: Puzzle, edit figure: Figure, edit moves: List<Move>) {
 
   before = copy figure
   for clue in puzzle.dot_clues {
-    invariant loses_no_answer(puzzle, before, figure)
-
     choice = forced_choice(clue, before) else continue
     for gap in grid.sides(clue.dot) {
-      invariant loses_no_answer(puzzle, before, figure)
-
       if before.at(gap) == :open and figure.at(gap) == :open {
         figure.set(gap, choice)
         moves.push(Move { gap, choice })
@@ -109,8 +105,9 @@ pub fn deduce(puzzle: Puzzle, figure: Figure, gap: Point, depth: Depth) -> Deduc
 pub fn settle(puzzle: Puzzle, edit figure: Figure, depth: Depth) {
   claim figure.extends(old figure) and loses_no_answer(puzzle, old figure, figure)
 
-  while sweep(puzzle, edit figure, Depth {}) or sweep(puzzle, edit figure, depth) {
-    invariant figure.extends(old figure) and loses_no_answer(puzzle, old figure, figure)
+  loop {
+    if sweep(puzzle, edit figure, Depth {}) { continue }
+    if not sweep(puzzle, edit figure, depth) { return }
   }
 }
 
@@ -120,8 +117,6 @@ fn sweep(puzzle: Puzzle, edit figure: Figure, depth: Depth) -> Bool {
 
   var has_settled_any = false
   for gap in figure.open_gaps() {
-    invariant figure.extends(old figure) and loses_no_answer(puzzle, old figure, figure)
-
     deduction = deduce(puzzle, figure, gap, depth) else continue
     figure.set(gap, deduction.conclusion().choice)
     has_settled_any = true

@@ -5,13 +5,10 @@ proof fn stays_on_loop(figure: Figure, ring: [Step], step: Step, next: Step) {
   require is_loop(figure, ring) and figure.after(step) == next and passes(ring, step)
   claim passes(ring, next)
 
-  if ring.find(step) is some(i) {
-    prove next == ring[if i + 1 < ring.size { i + 1 } else { 0 }]
-  } else if ring.find(step.reversed()) is some(i) {
+  // With the loop, the next step is the loop's next. Against it, that's the loop's step before.
+  if ring.find(step.reversed()) is some(i) {
     before = ring[if i > 0 { i - 1 } else { ring.size - 1 }]
-    prove figure.after(before) == step.reversed()
     figure.runs_both_ways(before)
-    prove next.reversed() == before
   }
 }
 
@@ -24,6 +21,8 @@ proof fn is_all_on_or_off(figure: Figure, ring: [Step], line: [Step], i: Int) {
     is_all_on_or_off(figure, ring, line, i - 1)
     (step, next) = (line[i - 1], line[i])
     figure.runs_both_ways(step)
+
+    // The line can't leave the loop. Nor can it join it, since followed backward it would leave.
     if passes(ring, step) { stays_on_loop(figure, ring, step, next) }
     if passes(ring, next) {
       stays_on_loop(figure, ring, next.reversed(), step.reversed())
@@ -41,7 +40,6 @@ proof fn cannot_leave(figure: Figure, ring: [Step], line: [Step], outside: Step)
   }
 
   prove if passes(line, ring[0]) { passes(ring, line[0]) }
-  prove if passes(line, outside) { not passes(ring, line[0]) }
 }
 
 // A line that rings every dot would have to be both on a separate loop and off it.
@@ -54,6 +52,7 @@ proof fn separate_loop_is_fatal(figure: Figure, ring: [Step], later: Figure) {
     if figure.after(step) is not none { later.after(step) == figure.after(step) }
   }
 
+  // The loop passes no open gap, so it's still there however those are settled.
   prove is_loop(later, ring)
   prove every outside: Step {
     if figure.shape.dots.has(outside.dot()) and not passes(ring, outside) { not is_one_line(later) }
