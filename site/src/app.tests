@@ -35,6 +35,30 @@ test "a fresh kolam has an address of its own" {
   expect tab.address() != first
 }
 
+// picks.tests pins many more, but a browser runs the maker as JavaScript, and those tests don't.
+test "an address shows the clues that it always has" {
+  (id, clues) = each(
+    ("day-2027-03-01", "4 2 4 4 2 2 1 5 8 5 8"),
+    ("large-5", "2 2 2 2 4 4 2 2 2 2 4 8 2 8 6 6"),
+    ("grand-999999", "2 3 4 4 4 3 1 4 4 4 4 3 3 2 10 12 12 2 10 5 5"),
+  )
+  expect open_tab("/?kolam={id}").texts(css(".board .clue")).join(" ") == clues
+}
+
+test "marks that an earlier version saved come back in the same gaps" {
+  tab = open_blank_tab()
+  id = each("small-1", "day-2027-03-01")
+  (letters, crossing, turns) = if id == "small-1" {
+    ("ox...x........", "2-3", "4-1")
+  } else {
+    ("x..o" + ".".repeat(32), "7-2", "5-4")
+  }
+
+  tab.store(:local, "kolam-progress", `{"by_id":{"` + id + `":{"letters":"` + letters + `"}}}`)
+  tab.visit("/?kolam={id}")
+  expect (mark_at(tab, crossing), mark_at(tab, turns)) == ("crossing", "turns")
+}
+
 test "a bad address says so, and offers the book" {
   tab = open_tab("/?kolam=99")
   expect tab.has_text(role(:alert), "no kolam at that address") and tab.is_visible("Begin")

@@ -39,7 +39,9 @@ fn scatter(blank: Figure, center: Point, symmetry: Symmetry, edit rng: Rng) -> F
   var figure = copy blank
   for gap in blank.shape.gaps {
     if figure.at(gap) != :open { continue }
-    choice: Choice = if rng.chance(crossing_chance) { :crossing } else { :turns }
+
+    // Old links rely on these numbers, and Stet promises to keep `float`'s but not `chance`'s.
+    choice: Choice = if rng.float() < crossing_chance { :crossing } else { :turns }
     for image in images(gap, center, symmetry) { figure.set(image, choice) }
   }
 
