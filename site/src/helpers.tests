@@ -1,4 +1,5 @@
 // Steps and questions that the page tests share. A gap is named by its point, such as "2-1".
+import colors
 import test_tabs { BrowserTab, css }
 
 pub fn gap(name: Str) -> Text { css("#gap-{name}") }
@@ -19,4 +20,12 @@ pub const jasmine_gaps = "3-2 2-3 4-3 3-4"
 pub fn has_points(tab: BrowserTab, selector: Str, points: Str) -> Bool {
   words = (tab.attribute(css(selector), "d") else "").split(' ').list()
   points.split(' ').all(point => words.has(point))
+}
+
+// The distance in Oklab between two of CSS's colors. Side by side, the eye can just see 0.02.
+pub fn color_difference(first: Str, second: Str) -> F64 {
+  [one, other] = [first, second].map(
+    text => (colors.parse(text) else panic("not a color")).to_oklab()
+  ) else panic("there aren't two")
+  ((one.0 - other.0).pow(2.0) + (one.1 - other.1).pow(2.0) + (one.2 - other.2).pow(2.0)).sqrt()
 }

@@ -1,7 +1,7 @@
 // The rules again, written from the brief in another way, to check the real ones against. Here the
 // line circles a dot, and at a crossing it hops to the next dot and circles that the other way.
-import ./figure { Figure }
-import ./grid { Point }
+import ./figure { Figure, Mark }
+import ./grid { Dot, Point }
 import ./puzzle { Puzzle }
 
 // Clockwise from the top.
@@ -58,4 +58,57 @@ pub fn is_answer(puzzle: Puzzle, figure: Figure) -> Bool {
 pub fn completions(figure: Figure) -> List<Figure> {
   gap = figure.open_gaps().first() else return [figure]
   completions(figure.having(gap, :crossing)) + completions(figure.having(gap, :turns))
+}
+
+// Each dot has four quarters of line, clockwise from its top right, and a strand is a set of those.
+pub data Quarter { strand: Int, is_led_through: Bool, has_open_end: Bool }
+
+// The quarters of each dot in turn. Nothing is followed here: strands merge wherever two ends meet.
+pub fn quarters(figure: Figure) -> List<Quarter> {
+  dots = figure.shape.dots
+  var all = List.filled_by(4 * dots.size, strand => {
+    Quarter { strand, is_led_through: false, has_open_end: false }
+  })
+
+  for i, dot in dots {
+    for side, (across, down) in toward {
+      mark = figure.at(Point { x: dot.x + across, y: dot.y + down })
+      (before, after) = (4 * i + (side + 3) % 4, 4 * i + side)
+      for end in [before, after] {
+        if mark == :open { all[end].has_open_end = true }
+        if mark is some(:crossing | :turns) { all[end].is_led_through = true }
+      }
+
+      if mark is none | some(:turns) { merge(edit all, before, after) }
+      if mark != :crossing { continue }
+      beyond = Point { x: dot.x + 2 * across, y: dot.y + 2 * down }
+      j = dots.find_where(other => other == beyond) else panic("a gap has just one dot")
+      merge(edit all, after, 4 * j + (side + 2) % 4)
+      merge(edit all, before, 4 * j + (side + 1) % 4)
+    }
+  }
+
+  all.map(quarter => {
+    whole = all.filter(other => other.strand == quarter.strand)
+    Quarter {
+      strand: quarter.strand,
+      is_led_through: whole.any(other => other.is_led_through),
+      has_open_end: whole.any(other => other.has_open_end),
+    }
+  })
+}
+
+fn merge(edit all: [Quarter], first: Int, second: Int) {
+  (kept, lost) = (all[first].strand, all[second].strand)
+  for edit quarter in all {
+    if quarter.strand == lost { quarter.strand = kept }
+  }
+}
+
+// Seven dots by seven, which is the largest board, with a mark for each of its gaps.
+pub fn largest_board(marks: [Mark; 84]) -> Figure {
+  var figure = Figure(List.filled_by(49, i => Dot(Point { x: i % 7 * 2 + 1, y: i / 7 * 2 + 1 })))
+  for i, gap in figure.open_gaps() { figure.set(gap, marks[i]) }
+
+  figure
 }

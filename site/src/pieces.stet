@@ -2,6 +2,7 @@
 import ./curves { placed_at }
 import ./figure { Figure }
 import ./grid { Dot }
+import ./palette
 import ./puzzle { DotClue, Puzzle, count_beside }
 import ./returns { ReturnClue }
 import ./strands { Coloring }
@@ -24,17 +25,11 @@ view Strands(figure: Figure, coloring: Coloring) {
       <path
         d={curves.path(figure, [step])}
         class.loose={color is none}
-        stroke="oklch({lightness(color else 0)}% 0.15 {hue(color else 0)})"
+        stroke="{palette.strand_colors[color else 0]}"
       />
     }
   </g>
 }
-
-// Hues go round by the golden angle from turmeric yellow, which keeps any few of them far apart.
-// Those that do come close differ in lightness.
-fn hue(color: Int) -> Int { (88 + color * 137) % 360 }
-
-fn lightness(color: Int) -> Int { [86, 80, 75][color % 3] }
 
 view DotMark(dot: Dot, clue: DotClue?, figure: Figure) {
   <g class="dot" transform={placed_at(dot)}>

@@ -1,5 +1,7 @@
 import ./figure { Mark }
 import ./grid { Point }
+import ./model
+import ./palette
 import ./picture { read_figure }
 
 // The color at the top right of each dot.
@@ -46,4 +48,37 @@ test "two steps have the same color exactly when they're connected" (moves: List
       expect (coloring.of(other) == color) == lines.passes(reached, other)
     }
   }
+}
+
+fn expect_colors_to_match_the_model(coloring: Coloring, figure: Figure) {
+  numbers = figure.steps().map(step => coloring.of(step))
+  quarters = model.quarters(figure)
+  for i, quarter in quarters {
+    expect (numbers[i] is not none) == quarter.is_led_through
+    number = numbers[i] else continue
+    expect 0 <= number < palette.strand_colors.size
+    expect numbers.map(other => other == number)
+      == quarters.map(other => other.strand == quarter.strand)
+  }
+}
+
+test "on the largest board, colors carried from any marks to any others match the model's strands" (
+  earlier: [Mark; 84],
+  later: [Mark; 84],
+) {
+  figure = model.largest_board(later)
+  expect_colors_to_match_the_model(
+    Coloring().carried_to(model.largest_board(earlier)).carried_to(figure),
+    figure,
+  )
+  expect strands_of(figure).size
+    == Set.of(model.quarters(figure).map(quarter => quarter.strand)).size
+}
+
+test "there are colors enough when every gap across is settled, and no two strands join" {
+  var figure = model.largest_board([:open; 84])
+  for gap in figure.open_gaps().filter(gap => gap.y % 2 == 1) { figure.set(gap, :turns) }
+
+  expect strands_of(figure).size == 84
+  expect_colors_to_match_the_model(Coloring().carried_to(figure), figure)
 }
