@@ -41,7 +41,11 @@ pub fn step_from(gap: Point, heading: Heading) -> Step {
   Step { from: gap, to: Point { x: gap.x + heading.across, y: gap.y + heading.down } }
 }
 
-pub fn steps_from(gap: Point) -> List<Step> { Heading.all.map(heading => step_from(gap, heading)) }
+pub fn steps_from(gap: Point) -> List<Step> {
+  claim every step: Step { result.has(step) == (step.from == gap) }
+
+  Heading.all.map(heading => step_from(gap, heading))
+}
 
 // The four steps that ring a dot.
 pub fn steps_round(dot: Dot) -> [Step; 4] {

@@ -52,9 +52,17 @@ pub fn follow(figure: Figure, first: Step) -> Line {
   Line { steps, is_closed: false }
 }
 
-// The loop that this step is on, if that has closed too soon and left some of the figure out.
+// Whether the steps have closed too soon, and left some of the figure out.
+pub spec fn is_separate_loop(figure: Figure, steps: [Step]) -> Bool {
+  is_loop(figure, steps) and not rings_every_dot(figure, steps)
+}
+
+// The separate loop that this step is on, if there is one.
 pub fn separate_loop(figure: Figure, step: Step) -> List<Step>? {
-  claim if result is some(steps) { is_loop(figure, steps) and steps[0] == step }
+  claim if result is some(steps) { is_separate_loop(figure, steps) and steps[0] == step }
+  claim every ring: List<Step> {
+    if is_separate_loop(figure, ring) and passes(ring, step) { result is not none }
+  }
 
   // No way of settling the other gaps can mend it.
   claim every later: Figure {
@@ -65,6 +73,14 @@ pub fn separate_loop(figure: Figure, step: Step) -> List<Step>? {
 
   if not figure.shape.dots.has(step.dot()) { panic("the step isn't in the figure") }
   line = follow(figure, step)
+  prove every ring: List<Step> {
+    if is_separate_loop(figure, ring) and passes(ring, step) {
+      line.is_closed and not rings_every_dot(figure, line.steps)
+    }
+  } by {
+    is_confined_to_loop(figure, ring, line.steps)
+  }
+
   if not line.is_closed or rings_every_dot(figure, line.steps) { return none }
 
   prove every later: Figure {

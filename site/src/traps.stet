@@ -1,20 +1,30 @@
 // The choices that would close a loop too soon.
 import ./figure { Choice, Figure }
-import ./grid
+import ./grid { Point, Step }
 import ./lines
 import ./logic { Move }
 
 pub fn loop_traps(figure: Figure) -> List<Move> {
+  // Every such choice is flagged, and no other.
+  claim every move: Move { result.has(move) == closes_too_soon(figure, move) }
   claim every trap in result { is_fatal(figure, trap) }
 
-  var traps = List<Move>()
-  for gap in figure.open_gaps() {
-    for choice in [Choice(:crossing), Choice(:turns)] {
-      if closes_loop(figure, Move { gap, choice }) { traps.push(Move { gap, choice }) }
-    }
-  }
+  open_moves(figure).filter(move => closes_loop(figure, move))
+}
 
-  traps
+fn open_moves(figure: Figure) -> List<Move> {
+  claim every move: Move { result.has(move) == (figure.at(move.gap) == :open) }
+
+  figure.open_gaps()
+    .flat_map(gap => [Move { gap, choice: :crossing }, Move { gap, choice: :turns }])
+}
+
+// Whether this move settles an open gap, and makes a separate loop that wasn't closed before.
+pub spec fn closes_too_soon(figure: Figure, move: Move) -> Bool {
+  figure.at(move.gap) == :open and any ring: List<Step> {
+    lines.is_separate_loop(figure.having(move.gap, move.choice), ring)
+      and not lines.is_loop(figure, ring)
+  }
 }
 
 // Whether this move leaves no way to finish as one line.
@@ -25,12 +35,44 @@ pub spec fn is_fatal(figure: Figure, move: Move) -> Bool {
 }
 
 fn closes_loop(figure: Figure, move: Move) -> Bool {
+  proved require figure.at(move.gap) == :open
+  claim result == closes_too_soon(figure, move)
   claim if result { is_fatal(figure, move) }
 
   after = figure.having(move.gap, move.choice)
-  for step in grid.steps_from(move.gap) {
+  steps = grid.steps_from(move.gap)
+  prove every ring: List<Step> {
+    if lines.is_loop(after, ring) and not lines.is_loop(figure, ring) {
+      any step in steps { lines.passes(ring, step) }
+    }
+  } by {
+    new_loop_passes_gap(figure, after, move.gap, steps, ring)
+  }
+
+  for step in steps {
     if lines.separate_loop(after, step) is not none { return true }
   }
 
   false
+}
+
+// The line goes on as it did from every other point, so a new loop has to pass this one.
+proof fn new_loop_passes_gap(
+  before: Figure,
+  after: Figure,
+  gap: Point,
+  from_gap: [Step],
+  ring: [Step],
+) {
+  require every point: Point { point == gap or after.at(point) == before.at(point) }
+  require every step: Step { from_gap.has(step) == (step.from == gap) }
+  require lines.is_loop(after, ring) and not lines.is_loop(before, ring)
+  claim any step in from_gap { lines.passes(ring, step) }
+
+  prove every step: Step { step.to == gap or after.after(step) == before.after(step) }
+  prove any step in ring { step.to == gap }
+
+  if ring.first_where(step => step.to == gap) is some(arriving) {
+    prove from_gap.has(arriving.reversed()) and lines.passes(ring, arriving.reversed())
+  }
 }

@@ -1,4 +1,5 @@
 import ./figure { Mark }
+import ./model
 import ./picture { read_figure }
 import ./strands
 
@@ -22,5 +23,32 @@ test "a choice is flagged exactly when it adds a separate loop" (marks: [Mark; 1
       expect loop_traps(figure).has(Move { gap, choice })
         == (loops.size > strands.separate_loops(figure).size)
     }
+  }
+}
+
+// The strands that have no open end, unless one of them is the whole figure.
+fn loops_in_model(figure: Figure) -> Int {
+  quarters = model.quarters(figure)
+  if quarters.all(quarter => quarter.strand == quarters[0].strand) { return 0 }
+  Set.of(quarters.filter(it => not it.has_open_end).map(it => it.strand)).size
+}
+
+test "on the largest board, the flags are the choices that add a loop in the model" (
+  crosses: [Bool; 84],
+  reopened: [u8; 6],
+) {
+  // With few gaps open, strands are long and many of them are one move from closing.
+  var marks = [Mark.open; 84]
+  for i in 0..84 {
+    marks[i] = if crosses[i] { :crossing } else { :turns }
+  }
+
+  for i in reopened { marks[i % 84] = :open }
+
+  figure = model.largest_board(marks)
+  (flagged, loops) = (loop_traps(figure), loops_in_model(figure))
+  expect strands.separate_loops(figure).size == loops
+  for move in open_moves(figure) {
+    expect flagged.has(move) == (loops_in_model(figure.having(move.gap, move.choice)) > loops)
   }
 }

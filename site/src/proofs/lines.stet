@@ -42,6 +42,35 @@ proof fn cannot_leave(figure: Figure, ring: [Step], line: [Step], outside: Step)
   prove if passes(line, ring[0]) { passes(ring, line[0]) }
 }
 
+// A line that starts on a loop never meets an open gap, and passes nothing that the loop doesn't.
+proof fn is_confined_to_loop(figure: Figure, ring: [Step], line: [Step]) {
+  require is_loop(figure, ring) and is_line(figure, line) and passes(ring, line[0])
+  claim figure.at(line[line.size - 1].to) != :open
+  claim every step: Step {
+    if passes(line, step) { passes(ring, step) }
+  }
+
+  prove every i in 0..line.size { passes(ring, line[i]) } by {
+    is_all_on_or_off(figure, ring, line, i)
+  }
+
+  goes_on(figure, ring, line[line.size - 1])
+}
+
+// Neither end of a step on a loop is at an open gap.
+proof fn goes_on(figure: Figure, ring: [Step], step: Step) {
+  require is_loop(figure, ring) and passes(ring, step)
+  claim figure.at(step.to) != :open
+
+  if ring.find(step) is some(i) {
+    prove figure.after(step) == ring[if i + 1 < ring.size { i + 1 } else { 0 }]
+  }
+
+  if ring.find(step.reversed()) is some(i) {
+    figure.runs_both_ways(ring[if i > 0 { i - 1 } else { ring.size - 1 }])
+  }
+}
+
 // A line that rings every dot would have to be both on a separate loop and off it.
 proof fn separate_loop_is_fatal(figure: Figure, ring: [Step], later: Figure) {
   require is_loop(figure, ring) and later.extends(figure)
