@@ -24,21 +24,21 @@ const depths = [
   logic.deepest,
 ]
 
+// A hint never calls a right mark wrong, and never suggests a wrong one.
+pub spec fn Hint.is_true_of(self, attempt: Attempt) -> Bool {
+  (figure, answer) = (attempt.figure, attempt.kolam.answer)
+  match self {
+    :mistake(gap) => figure.at(gap) != :open and figure.at(gap) != answer.at(gap)
+    :deduction(found) => answer.extends(figure)
+      and figure.at(found.tried.gap) == :open
+      and answer.at(found.tried.gap) == found.conclusion().choice
+  }
+}
+
 // Nothing follows from a wrong mark, so one of those comes before any deduction.
 pub fn find_hint(attempt: Attempt) -> Hint? {
-  spec figure = attempt.figure
-  spec answer = attempt.kolam.answer
-
-  // A hint never calls a right mark wrong, and never suggests a wrong one.
-  claim if result is some(:mistake(gap)) {
-    figure.at(gap) != :open and figure.at(gap) != answer.at(gap)
-  }
-
-  claim if result is some(:deduction(found)) {
-    figure.at(found.tried.gap) == :open and answer.at(found.tried.gap) == found.conclusion().choice
-  }
-
-  claim (result is some(:mistake(_))) == not answer.extends(figure)
+  claim if result is some(hint) { hint.is_true_of(attempt) }
+  claim (result is some(:mistake(_))) == not attempt.kolam.answer.extends(attempt.figure)
 
   if wrong_gap(attempt) is some(gap) { return :mistake(gap) }
   for depth in depths {

@@ -48,6 +48,16 @@ test "a hint goes away when the board changes under it" {
   expect tab.count(css(".ring")) == 0 and tab.is_visible("Hint")
 }
 
+test "a hint goes away when another tab changes the board, and the next is about the new board" {
+  (tab, other) = (open_tab("/?kolam=2"), open_tab("/?kolam=2"))
+  tab.click("Hint")
+  expect tab.attribute(css(".ring"), "transform") == "translate(100 50)"
+  click_gaps(other, "2-1")
+  expect tab.count(css(".ring")) == 0
+  tab.click("Hint")
+  expect tab.attribute(css(".ring"), "transform") == "translate(200 50)"
+}
+
 test "hints can be followed to the end of a kolam that needs looking ahead" {
   tab = open_tab("/?kolam=10")
   var has_looked_ahead = false

@@ -16,8 +16,12 @@ pub type Session {
   pub readonly hint: Hint? = none,
   history: undo.History<Attempt>,
 }
+  // The hint on show is about the board as it now stands.
+  claim if @hint is some(shown) { shown.is_true_of(@attempt) }
 
 pub fn Session.new(attempt: Attempt) -> Session {
+  claim result.attempt == attempt and result.hint is none
+
   Session {
     attempt,
     coloring: Coloring().carried_to(attempt.figure),
@@ -28,7 +32,40 @@ pub fn Session.new(attempt: Attempt) -> Session {
 pub fn Session.can_undo(self) -> Bool { @history.can_undo() }
 pub fn Session.can_redo(self) -> Bool { @history.can_redo() }
 
+// Whether `later` has this mark in this gap, and is the same as `earlier` everywhere else.
+spec fn differs_only_by(earlier: Attempt, later: Attempt, gap: Point, mark: Mark) -> Bool {
+  later.kolam == earlier.kolam and every point: Point {
+    later.figure.at(point) == if point == gap { some(mark) } else { earlier.figure.at(point) }
+  }
+}
+
 pub fn Session.run(edit self, command: Command) {
+  spec before = old @attempt
+
+  // The first press of Hint shows one, and changes no mark.
+  claim if command == :hint and old @hint is none {
+    @attempt == before and @hint == hints.find_hint(before)
+  }
+
+  // The second press makes the answer's choice in the ringed gap, or opens the wrong mark there.
+  claim if command == :hint and old @hint is some(shown) {
+    gap = shown.gap()
+    before.kolam.answer.at(gap) is some(right)
+      and differs_only_by(before, @attempt, gap, if shown is :mistake(_) { :open } else { right })
+  }
+
+  // A move is made unless its gap is fixed or the kolam is finished.
+  claim if command is :mark(gap, mark) {
+    if before.can_change(gap) and not before.kolam.puzzle.is_answered_by(before.figure) {
+      differs_only_by(before, @attempt, gap, mark)
+    } else {
+      @attempt == before
+    }
+  }
+
+  claim if command is :count_along(_) { @attempt == before }
+  claim if command == :start_over { @attempt.kolam == before.kolam and @attempt.is_blank() }
+
   // A hint is about the board as it stood, so any command puts it away.
   shown = @hint.take()
   match command {
@@ -45,6 +82,8 @@ pub fn Session.run(edit self, command: Command) {
 
 // A finished kolam stays as it is, so that a stray tap can't spoil it.
 fn Session.set(edit self, gap: Point, mark: Mark) {
+  proved require @hint is none
+
   if not @attempt.is_solved() { @history.change(edit @attempt, it => it.set(gap, mark)) }
 }
 
@@ -54,6 +93,8 @@ fn Session.show_hint(edit self) {
 }
 
 fn Session.follow(edit self, hint: Hint) {
+  proved require @hint is none
+
   match hint {
     :mistake(gap) => @set(gap, :open)
     :deduction(found) => @set(found.tried.gap, found.conclusion().choice)
