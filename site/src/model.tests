@@ -27,7 +27,7 @@ fn is_one_stroke(figure: Figure) -> Bool {
   length == 4 * figure.shape.dots.size
 }
 
-fn gaps_before_return(figure: Figure, home: Point, next: Point) -> Int {
+pub fn gaps_before_return(figure: Figure, home: Point, next: Point) -> Int {
   (x, y) = if home.x % 2 == 0 { (next.x, home.y) } else { (home.x, next.y) }
   side = toward.find((next.x - x, next.y - y)) else panic("no such side")
   came_from = toward.find((home.x - x, home.y - y)) else panic("no such side")
@@ -111,4 +111,13 @@ pub fn largest_board(marks: [Mark; 84]) -> Figure {
   for i, gap in figure.open_gaps() { figure.set(gap, marks[i]) }
 
   figure
+}
+
+pub fn settled(crosses: [Bool; 84]) -> [Mark; 84] {
+  var marks = [Mark.turns; 84]
+  for i in 0..84 {
+    if crosses[i] { marks[i] = :crossing }
+  }
+
+  marks
 }

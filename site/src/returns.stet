@@ -3,6 +3,8 @@ import ./figure { Figure, Mark }
 import ./grid { Point, Step }
 import ./lines
 
+part proofs/returns
+
 // `leaving` starts at the marked crossing, and gives the direction.
 pub data ReturnClue { leaving: Step, count: Size }
 
@@ -24,6 +26,22 @@ pub spec fn ReturnClue.is_kept_by(self, figure: Figure) -> Bool {
   returns_after(figure, @gap(), @leaving, @count)
 }
 
+// The same, except that a line that reaches an open gap is let off, if it has that gap to spare.
+spec fn is_within_reach(figure: Figure, home: Point, step: Step, count: Int) -> Bool {
+  decreases max(count, 0)
+
+  arriving = up_to_gap(figure, step)
+  if arriving.to == home { return count == 0 }
+  if count <= 0 { return false }
+  next = figure.after(arriving) else return true
+  is_within_reach(figure, home, next, count - 1)
+}
+
+// A marked crossing is shown in red when this is false.
+pub spec fn ReturnClue.is_within_reach_in(self, figure: Figure) -> Bool {
+  is_within_reach(figure, @gap(), @leaving, @count)
+}
+
 // The step by which the line reaches its next gap. It's come from a gap, so at most three of this
 // dot's sides are on the rim.
 fn up_to_gap(figure: Figure, step: Step) -> Step {
@@ -42,6 +60,7 @@ pub fn ReturnClue.is_possible(self, figure: Figure, guesses: Size) -> Bool {
   }
 
   claim if figure.is_settled() { result == @is_kept_by(figure) }
+  claim if guesses == 0 { result == @is_within_reach_in(figure) }
 
   may_return(figure, @gap(), @leaving, @count, guesses)
 }
@@ -52,6 +71,7 @@ fn may_return(figure: Figure, home: Point, step: Step, count: Size, guesses: Siz
   }
 
   claim if figure.is_settled() { result == returns_after(figure, home, step, count) }
+  claim if guesses == 0 { result == is_within_reach(figure, home, step, count) }
 
   arriving = up_to_gap(figure, step)
 
@@ -75,10 +95,49 @@ fn may_return(figure: Figure, home: Point, step: Step, count: Size, guesses: Siz
 // a gap that counts.
 pub data Route { steps: List<Step>, passed: List<Step>, has_returned: Bool }
 
+// Whether the steps run along the line until it first comes to `home`, or else to an open gap.
+spec fn is_route(figure: Figure, home: Point, steps: [Step]) -> Bool {
+  lines.is_line(figure, steps)
+    and (steps[steps.size - 1].to == home or figure.at(steps[steps.size - 1].to) == :open)
+    and every i in 0..steps.size - 1 { steps[i].to != home }
+}
+
+// The steps that end at a gap, apart from the last.
+spec fn gaps_passed(figure: Figure, steps: [Step]) -> [Step] {
+  require steps.size > 0
+
+  steps[..steps.size - 1].filter(step => figure.at(step.to) is not none)
+}
+
 pub fn route(figure: Figure, leaving: Step) -> Route {
+  claim is_route(figure, leaving.from, result.steps) and result.steps[0] == leaving
+  claim result.passed == gaps_passed(figure, result.steps)
+  claim result.has_returned == (result.steps[result.steps.size - 1].to == leaving.from)
+
+  // The numbers that are shown agree with the rule, and with the verdict that turns a mark red.
+  claim every count: Size {
+    if figure.at(leaving.from) is not none {
+      clue = ReturnClue { leaving, count }
+      is_exact = result.has_returned and count == result.passed.size
+      has_room = not result.has_returned and count > result.passed.size
+      clue.is_kept_by(figure) == is_exact
+        and clue.is_within_reach_in(figure) == (is_exact or has_room)
+    }
+  }
+
   line = lines.follow(figure, leaving).steps
   return_at = line.find_where(step => step.to == leaving.from)
   last = return_at else line.size - 1
+  prove is_route(figure, leaving.from, line[..last + 1])
+  prove every count: Size {
+    if figure.at(leaving.from) is not none {
+      counts_agree(figure, leaving.from, line[..last + 1], count)
+    }
+  } by {
+    reaches_a_gap(figure, leaving)
+    counts_agree_along(figure, leaving.from, line[..last + 1], count)
+  }
+
   Route {
     steps: line[..last + 1],
     passed: line[..last].filter(step => figure.at(step.to) is not none),

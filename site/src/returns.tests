@@ -1,4 +1,5 @@
 import ./grid
+import ./model
 import ./picture { read_figure }
 
 fn leaving(x: Int, y: Int, heading: grid.Heading) -> Step {
@@ -53,5 +54,14 @@ test "the route that's shown has the count that's judged" (
   for count in 0..24 {
     expect ReturnClue { leaving: step, count }.is_possible(figure, 0)
       == (count == shown.passed.size)
+  }
+}
+
+test "on the largest board, a route has the model's count" (crosses: [Bool; 84]) {
+  figure = model.largest_board(model.settled(crosses))
+  for gap in figure.shape.gaps.filter(gap => figure.at(gap) == :crossing) {
+    for step in grid.steps_from(gap) {
+      expect route(figure, step).passed.size == model.gaps_before_return(figure, gap, step.to)
+    }
   }
 }

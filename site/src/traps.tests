@@ -38,11 +38,7 @@ test "on the largest board, the flags are the choices that add a loop in the mod
   reopened: [u8; 6],
 ) {
   // With few gaps open, strands are long and many of them are one move from closing.
-  var marks = [Mark.open; 84]
-  for i in 0..84 {
-    marks[i] = if crosses[i] { :crossing } else { :turns }
-  }
-
+  var marks = model.settled(crosses)
   for i in reopened { marks[i % 84] = :open }
 
   figure = model.largest_board(marks)
