@@ -8,6 +8,7 @@ import ./strands
 pub type Attempt { pub readonly kolam: Frozen<Kolam>, pub readonly figure: Figure }
   // Nothing that the player does can move a dot or change a marked crossing.
   claim @figure.extends(@kolam.puzzle.start)
+  claim every clue in @kolam.puzzle.return_clues { @figure.at(clue.gap()) == :crossing }
 
 pub fn Attempt.new(kolam: Frozen<Kolam>) -> Attempt {
   claim result.figure == kolam.puzzle.start

@@ -6,6 +6,7 @@ import ./puzzle { Puzzle }
 
 pub type Kolam { pub readonly puzzle: Puzzle, pub readonly answer: Figure }
   claim @puzzle.start.shape.dots.size > 0
+  claim @puzzle.has_clues_in_place()
   // It has an answer, and no other.
   claim @puzzle.is_answered_by(@answer)
   claim every other: Figure {
@@ -14,10 +15,12 @@ pub type Kolam { pub readonly puzzle: Puzzle, pub readonly answer: Figure }
     }
   }
 
-// It's none unless the puzzle can be solved by deductions that look no further ahead than `depth`.
+// It's none unless the clues are in place, and the puzzle can be solved by deductions that look no
+// further ahead than `depth`.
 pub fn Kolam.of(puzzle: Puzzle, depth: Depth) -> Kolam? {
   claim if result is some(kolam) { kolam.puzzle == puzzle }
 
+  if not puzzle.has_clues_in_place() { return none }
   var answer = copy puzzle.start
   logic.settle(puzzle, edit answer, depth)
   if puzzle.is_solved(answer) { Kolam { puzzle, answer } } else { none }

@@ -34,3 +34,16 @@ test "only a puzzle with exactly one answer is a kolam" {
   expect Kolam.of(read_puzzle("1 . o\n. . .\no . o"), depth) is none
   expect Kolam.of(read_puzzle("1 . o\n. . .\no . 1"), depth) is none
 }
+
+test "a puzzle isn't a kolam if a marked crossing could be changed, or a clue would be hidden" {
+  var puzzle = read_puzzle("1 ↗2 o . o")
+  expect Kolam.of(puzzle, deepest) is not none
+  (gap, off_board) = (Point { x: 2, y: 1 }, Point { x: 1, y: 3 })
+  match each(0..3) {
+    0 => puzzle.start.set(gap, :open)
+    1 => puzzle.dot_clues.push(DotClue { dot: off_board, crossings: 0 })
+    else => puzzle.return_clues.extend(read_puzzle("o ↖0 o . o").return_clues)
+  }
+
+  expect Kolam.of(puzzle, deepest) is none
+}

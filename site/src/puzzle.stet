@@ -19,6 +19,14 @@ pub spec fn Puzzle.is_answered_by(self, figure: Figure) -> Bool {
     and every clue in @return_clues { clue.is_kept_by(figure) }
 }
 
+// Whether the board can show every clue: each has a dot or a fixed crossing to itself.
+pub fn Puzzle.has_clues_in_place(self) -> Bool {
+  @dot_clues.all(clue => @start.shape.dots.has(clue.dot) and @clue_on(clue.dot) == clue)
+    and @return_clues.all(
+      clue => @start.at(clue.gap()) == :crossing and @clue_in(clue.gap()) == clue
+    )
+}
+
 pub fn Puzzle.clue_on(self, dot: Dot) -> DotClue? {
   @dot_clues.first_where(clue => clue.dot == dot)
 }
