@@ -65,7 +65,13 @@ pub fn Figure.is_settled(self) -> Bool {
 }
 
 // Every piece of line in the figure, once each.
-pub fn Figure.steps(self) -> List<Step> { @shape.dots.flat_map(dot => grid.steps_round(dot)) }
+pub fn Figure.steps(self) -> List<Step> {
+  claim every step: Step {
+    @shape.dots.has(step.dot()) == (result.has(step) or result.has(step.reversed()))
+  }
+
+  @shape.dots.flat_map(dot => grid.steps_round(dot))
+}
 
 // Where the line goes next. It's none at a gap that's still open. On the rim, where a dot has no
 // neighbor, the line always turns.

@@ -1,6 +1,6 @@
 // Choosing the hint that's easiest to follow.
 import ./attempt { Attempt }
-import ./figure { Figure }
+import ./figure { Figure, Mark }
 import ./grid { Point }
 import ./logic { Deduction, Depth }
 import ./puzzle { Fault }
@@ -11,6 +11,14 @@ pub fn Hint.gap(self) -> Point {
   match self {
     :mistake(gap) => gap
     :deduction(found) => found.tried.gap
+  }
+}
+
+// What following the hint puts in its gap.
+pub fn Hint.mark(self) -> Mark {
+  match self {
+    :mistake(_) => :open
+    :deduction(found) => found.conclusion().choice
   }
 }
 

@@ -37,12 +37,19 @@ pub data Line { steps: List<Step>, is_closed: Bool }
 // to happen, since lines never merge.
 pub fn follow(figure: Figure, first: Step) -> Line {
   claim is_line(figure, result.steps) and result.steps[0] == first
+  claim if figure.shape.dots.has(first.dot()) {
+    every step in result.steps { figure.shape.dots.has(step.dot()) }
+  }
+
   claim if result.is_closed { is_loop(figure, result.steps) }
   claim if not result.is_closed { figure.at(result.steps[result.steps.size - 1].to) == :open }
 
   var steps: List<Step> = [first], last = first
   while figure.after(last) is some(next) {
     invariant is_line(figure, steps) and steps[0] == first and steps[steps.size - 1] == last
+    invariant if figure.shape.dots.has(first.dot()) {
+      every step in steps { figure.shape.dots.has(step.dot()) }
+    }
 
     if next == first { return Line { steps, is_closed: true } }
     steps.push(next)
@@ -50,6 +57,34 @@ pub fn follow(figure: Figure, first: Step) -> Line {
   }
 
   Line { steps, is_closed: false }
+}
+
+// Whether some line takes in both of these steps.
+pub spec fn are_connected(figure: Figure, one: Step, other: Step) -> Bool {
+  any steps: List<Step> {
+    is_line(figure, steps) and passes(steps, one) and passes(steps, other)
+  }
+}
+
+// Whether the steps are a line that can't be followed any further, in either direction.
+pub spec fn is_strand(figure: Figure, steps: [Step]) -> Bool {
+  is_line(figure, steps) and every step: Step {
+    if passes(steps, step) and figure.after(step) is some(next) { passes(steps, next) }
+  }
+}
+
+// The strand that this step is on, from end to end.
+pub fn strand_through(figure: Figure, step: Step) -> Line {
+  claim is_strand(figure, result.steps) and passes(result.steps, step)
+  claim if figure.shape.dots.has(step.dot()) { figure.shape.dots.has(result.steps[0].dot()) }
+
+  backward = follow(figure, step.reversed())
+  end = backward.steps[backward.steps.size - 1]
+  strand = follow(figure, end.reversed())
+  proof if backward.is_closed { is_confined_to_loop(figure, backward.steps, strand.steps) }
+  proof ends_make_a_strand(figure, strand.steps)
+  proof is_all_on_or_off(figure, strand.steps, backward.steps, backward.steps.size - 1)
+  strand
 }
 
 // Whether the steps have closed too soon, and left some of the figure out.

@@ -16,7 +16,8 @@ pub type Session {
   pub readonly hint: Hint? = none,
   history: undo.History<Attempt>,
 }
-  // The hint on show is about the board as it now stands.
+  // The colors, and the hint on show, are about the board as it now stands.
+  claim @coloring.is_true_of(@attempt.figure)
   claim if @hint is some(shown) { shown.is_true_of(@attempt) }
 
 pub fn Session.new(attempt: Attempt) -> Session {
@@ -69,9 +70,12 @@ pub fn Session.run(edit self, command: Command) {
   // A hint is about the board as it stood, so any command puts it away.
   shown = @hint.take()
   match command {
-    :mark(gap, mark) => @set(gap, mark)
+    :mark(gap, mark) => make_move(edit @attempt, edit @history, gap, mark)
     :count_along(clue) => @counted = if @counted == clue { none } else { some(clue) }
-    :hint => if shown is some(hint) { @follow(hint) } else { @show_hint() }
+    :hint => match shown {
+      some(hint) => make_move(edit @attempt, edit @history, hint.gap(), hint.mark())
+      none => (@hint, @counted) = (hints.find_hint(@attempt), none)
+    }
     :undo => @history.undo(edit @attempt)
     :redo => @history.redo(edit @attempt)
     :start_over => @history.change(edit @attempt, it => it = Attempt(it.kolam))
@@ -81,22 +85,6 @@ pub fn Session.run(edit self, command: Command) {
 }
 
 // A finished kolam stays as it is, so that a stray tap can't spoil it.
-fn Session.set(edit self, gap: Point, mark: Mark) {
-  proved require @hint is none
-
-  if not @attempt.is_solved() { @history.change(edit @attempt, it => it.set(gap, mark)) }
-}
-
-fn Session.show_hint(edit self) {
-  @hint = hints.find_hint(@attempt)
-  @counted = none
-}
-
-fn Session.follow(edit self, hint: Hint) {
-  proved require @hint is none
-
-  match hint {
-    :mistake(gap) => @set(gap, :open)
-    :deduction(found) => @set(found.tried.gap, found.conclusion().choice)
-  }
+fn make_move(edit attempt: Attempt, edit history: undo.History<Attempt>, gap: Point, mark: Mark) {
+  if not attempt.is_solved() { history.change(edit attempt, it => it.set(gap, mark)) }
 }

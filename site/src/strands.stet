@@ -1,24 +1,76 @@
 // The separate strands of an unfinished figure, and a color for each.
 import ./figure { Figure }
 import ./grid { Step, span }
-import ./lines { Line }
+import ./lines { Line, passes }
+
+part proofs/strands
+
+// A number for some of the steps, which is the same in either direction.
+type Numbering { by_index: List<Int?> = List.filled(span * span, none) }
+  where by_index.size == span * span
+
+fn Numbering.of(self, step: Step) -> Int? { @by_index[step.index()] }
+
+fn Numbering.set_along(edit self, steps: [Step], number: Int) {
+  claim every step: Step {
+    @of(step) == if passes(steps, step) { some(number) } else { old @of(step) }
+  }
+
+  for i, step in steps {
+    invariant every other: Step {
+      @of(other) == if passes(steps[..i], other) { some(number) } else { old @of(other) }
+    }
+
+    @by_index[step.index()] = number
+  }
+}
 
 // Each strand once, from end to end.
 pub fn strands_of(figure: Figure) -> List<Line> {
-  var strands = List<Line>(), is_taken = List.filled(span * span, false)
-  for step in figure.steps() {
-    if is_taken[step.index()] { continue }
-    strand = strand_through(figure, step)
-    for part_of_strand in strand.steps { is_taken[part_of_strand.index()] = true }
+  claim every strand in result {
+    lines.is_strand(figure, strand.steps) and figure.shape.dots.has(strand.steps[0].dot())
+  }
+
+  claim every step: Step {
+    if figure.shape.dots.has(step.dot()) {
+      any strand in result { passes(strand.steps, step) }
+    }
+  }
+
+  claim every step: Step {
+    every i, strand in result {
+      if passes(strand.steps, step) {
+        every other in result[..i] { not passes(other.steps, step) }
+      }
+    }
+  }
+
+  var strands = List<Line>(), places = Numbering {}
+  steps = figure.steps()
+  for i, step in steps {
+    invariant every strand in strands {
+      lines.is_strand(figure, strand.steps) and figure.shape.dots.has(strand.steps[0].dot())
+    }
+
+    invariant places.gives_places_in(strands)
+    invariant every done in steps[..i] { places.of(done) is not none }
+
+    if places.of(step) is not none { continue }
+    strand = lines.strand_through(figure, step)
+    proof new_strand_is_apart(figure, strands, places, strand, step)
+    places.set_along(strand.steps, strands.size)
     strands.push(strand)
   }
 
-  strands
-}
+  prove every step: Step {
+    if figure.shape.dots.has(step.dot()) {
+      places.of(step) is some(place) and passes(strands[place].steps, step)
+    }
+  } by {
+    prove step.index() == step.reversed().index()
+  }
 
-fn strand_through(figure: Figure, step: Step) -> Line {
-  backward = lines.follow(figure, step.reversed())
-  lines.follow(figure, backward.steps[backward.steps.size - 1].reversed())
+  strands
 }
 
 // The strands that have closed, and left the rest of the figure out.
@@ -31,36 +83,110 @@ fn is_loose(figure: Figure, strand: Line) -> Bool {
   strand.steps.all(step => figure.at(step.to) is none | some(:open))
 }
 
+// Whether this step is connected to one that ends at a settled gap.
+spec fn is_led_through(figure: Figure, step: Step) -> Bool {
+  any other: Step {
+    lines.are_connected(figure, step, other) and figure.at(other.to) is some(:crossing | :turns)
+  }
+}
+
+// The strands that aren't loose, with the longest first.
+fn strands_to_color(figure: Figure) -> List<Line> {
+  claim every strand in result {
+    lines.is_strand(figure, strand.steps) and not is_loose(figure, strand)
+  }
+
+  claim every step: Step {
+    if figure.shape.dots.has(step.dot()) and is_led_through(figure, step) {
+      any strand in result { passes(strand.steps, step) }
+    }
+  }
+
+  all = strands_of(figure)
+  prove every step: Step {
+    every strand in all {
+      if passes(strand.steps, step) { is_loose(figure, strand) != is_led_through(figure, step) }
+    }
+  } by {
+    loose_means_not_led_through(figure, strand, step)
+  }
+
+  all.filter(strand => not is_loose(figure, strand)).sorted_by(strand => -strand.steps.size)
+}
+
 // A number for each strand's color. No two strands have the same one, and a loose strand has none.
-pub type Coloring { by_step: List<Int?> = List.filled(span * span, none) }
+pub type Coloring { numbers: Numbering = Numbering {} }
 
 pub fn Coloring.new() -> Coloring { Coloring {} }
 
-pub fn Coloring.of(self, step: Step) -> Int? { @by_step[step.index()] }
+pub fn Coloring.of(self, step: Step) -> Int? { @numbers.of(step) }
+
+// The rule that strands are colored by connection.
+pub spec fn Coloring.is_true_of(self, figure: Figure) -> Bool {
+  @follows_connections(figure) and every step: Step {
+    if figure.shape.dots.has(step.dot()) { (@of(step) is not none) == is_led_through(figure, step) }
+  }
+}
+
+// Whether each step that has a color shares it with just the steps that it's connected to.
+spec fn Coloring.follows_connections(self, figure: Figure) -> Bool {
+  every step: Step {
+    if @of(step) is some(color) {
+      is_led_through(figure, step) and every other: Step {
+        (@of(other) == color) == lines.are_connected(figure, step, other)
+      }
+    }
+  }
+}
 
 // Colors a figure that has just changed. So that the eye can follow a strand from move to move, it
 // keeps the color that most of it had, and when one is cut in two, the longer part does.
 pub fn Coloring.carried_to(self, figure: Figure) -> Coloring {
-  strands = strands_of(figure).filter(strand => not is_loose(figure, strand))
+  claim result.is_true_of(figure)
+
+  strands = strands_to_color(figure)
   var next = Coloring {}, taken = Set<Int>(), newcomers = List<Line>()
-  for strand in strands.sorted_by(strand => -strand.steps.size) {
+  for i, strand in strands {
+    invariant next.follows_connections(figure) and next.uses_only(taken)
+    invariant every waiting in newcomers { strands.has(waiting) }
+    invariant every done in strands[..i] { newcomers.has(done) or next.covers(done) }
+
     had = strand.steps.filter_map(step => @of(step)).filter(color => not taken.has(color))
     match had.max_by(color => had.count(other => other == color)) {
-      some(color) => next.paint(strand, color, edit taken)
+      some(color) => next.paint(figure, strand, color, edit taken)
       none => newcomers.push(strand)
     }
   }
 
   var spare = 0
-  for strand in newcomers {
+  for i, strand in newcomers {
+    invariant next.follows_connections(figure) and next.uses_only(taken)
+    invariant every done in strands { newcomers[i..].has(done) or next.covers(done) }
+
     while taken.has(spare) { spare += 1 }
-    next.paint(strand, spare, edit taken)
+    next.paint(figure, strand, spare, edit taken)
   }
 
   next
 }
 
-fn Coloring.paint(edit self, strand: Line, color: Int, edit taken: Set<Int>) {
+fn Coloring.paint(edit self, figure: Figure, strand: Line, color: Int, edit taken: Set<Int>) {
+  proved require lines.is_strand(figure, strand.steps) and not is_loose(figure, strand)
+  proved require @follows_connections(figure) and @uses_only(taken) and not taken.has(color)
+  claim @follows_connections(figure) and @uses_only(taken) and @covers(strand)
+  claim every step: Step {
+    if old @of(step) is not none { @of(step) is not none }
+  }
+
+  prove every step: Step {
+    if passes(strand.steps, step) {
+      is_led_through(figure, step) and lines.is_connected_to_just(figure, step, strand.steps)
+    }
+  } by {
+    loose_means_not_led_through(figure, strand, step)
+    lines.strand_has_all_connected(figure, strand.steps, step)
+  }
+
   taken.add(color)
-  for step in strand.steps { @by_step[step.index()] = color }
+  @numbers.set_along(strand.steps, color)
 }
