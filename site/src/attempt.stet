@@ -1,6 +1,6 @@
 // A player's work on a kolam.
 import ./figure { Figure, Mark }
-import ./grid { Point }
+import ./grid { Point, Step }
 import ./kolam { Kolam }
 import ./puzzle { Fault }
 import ./strands
@@ -41,7 +41,17 @@ pub fn Attempt.fault(self) -> Fault? {
   // There's never a complaint about marks that are all right.
   claim if @kolam.answer.extends(@figure) { result is none }
 
-  @kolam.puzzle.find_fault(@figure, strands.strands_of(@figure).map(strand => strand.steps[0]), 0)
+  // The complaint is true, and there is one whenever a rule is broken.
+  claim if result is some(fault) { @kolam.puzzle.has_fault(@figure, fault) }
+  claim if result is none {
+    @kolam.puzzle.has_no_broken_clue(@figure)
+      and every steps: List<Step> { not @kolam.puzzle.has_fault(@figure, :separate_loop(steps)) }
+  }
+
+  // So a full board is never left unfinished without a word.
+  claim if result is none and @figure.is_settled() { @kolam.puzzle.is_answered_by(@figure) }
+
+  @kolam.puzzle.find_fault(@figure, strands.first_steps(@figure), 0)
 }
 
 table letter(mark: Mark) -> Char {

@@ -50,6 +50,35 @@ pub type Fault =
   | too_few_crossings(DotClue)
   | wrong_return(ReturnClue)
 
+// Whether the figure really has this fault. A return count is lost if no way of settling the open
+// gaps can keep it.
+pub spec fn Puzzle.has_fault(self, figure: Figure, fault: Fault) -> Bool {
+  match fault {
+    :separate_loop(steps) =>
+      lines.is_separate_loop(figure, steps) and figure.shape.dots.has(steps[0].dot())
+    :too_many_crossings(clue) => @dot_clues.has(clue) and clue.has_too_many(figure)
+    :too_few_crossings(clue) => @dot_clues.has(clue) and clue.has_too_few(figure)
+    :wrong_return(clue) => @return_clues.has(clue) and every later: Figure {
+      if later.extends(figure) { not clue.is_kept_by(later) }
+    }
+  }
+}
+
+spec fn DotClue.has_too_many(self, figure: Figure) -> Bool {
+  count_beside(figure, @dot, :crossing) > @crossings
+}
+
+spec fn DotClue.has_too_few(self, figure: Figure) -> Bool {
+  count_beside(figure, @dot, :crossing) + count_beside(figure, @dot, :open) < @crossings
+}
+
+// Whether no clue is broken by the gaps that have been settled so far.
+pub spec fn Puzzle.has_no_broken_clue(self, figure: Figure) -> Bool {
+  every clue in @dot_clues {
+    not clue.has_too_many(figure) and not clue.has_too_few(figure)
+  } and every clue in @return_clues { clue.is_within_reach_in(figure) }
+}
+
 pub fn DotClue.fault(self, figure: Figure) -> Fault? {
   claim every later: Figure {
     if result is not none and later.extends(figure) {
@@ -72,6 +101,14 @@ pub fn DotClue.fault(self, figure: Figure) -> Fault? {
 pub fn Puzzle.find_fault(self, figure: Figure, steps: [Step], guesses: Size) -> Fault? {
   claim every answer: Figure {
     if result is not none and answer.extends(figure) { not @is_answered_by(answer) }
+  }
+
+  claim if result is some(fault) { @has_fault(figure, fault) }
+  claim if result is none and guesses == 0 { @has_no_broken_clue(figure) }
+  claim every ring: List<Step> {
+    if result is none and lines.is_separate_loop(figure, ring) {
+      every step in steps { not lines.passes(ring, step) }
+    }
   }
 
   claim if result is none and figure.extends(@start) and figure.is_settled() and steps.size > 0 {

@@ -73,9 +73,46 @@ pub fn strands_of(figure: Figure) -> List<Line> {
   strands
 }
 
+// Whether each separate loop of the figure passes at least one of these steps.
+pub spec fn touches_every_loop(figure: Figure, steps: [Step]) -> Bool {
+  every ring: List<Step> {
+    if lines.is_separate_loop(figure, ring) and figure.shape.dots.has(ring[0].dot()) {
+      any step in steps { passes(ring, step) }
+    }
+  }
+}
+
+// One step of each strand.
+pub fn first_steps(figure: Figure) -> List<Step> {
+  claim touches_every_loop(figure, result)
+
+  strands = strands_of(figure)
+  firsts = strands.map(strand => strand.steps[0])
+  prove every ring: List<Step> {
+    if lines.is_separate_loop(figure, ring) and figure.shape.dots.has(ring[0].dot()) {
+      any step in firsts { passes(ring, step) }
+    }
+  } by {
+    if strands.find_where(strand => passes(strand.steps, ring[0])) is some(i) {
+      lines.ends_make_a_strand(figure, ring)
+      lines.cannot_leave(figure, ring, strands[i].steps, ring[0])
+      prove passes(ring, firsts[i])
+    }
+  }
+
+  firsts
+}
+
 // The strands that have closed, and left the rest of the figure out.
 pub fn separate_loops(figure: Figure) -> List<List<Step>> {
-  strands_of(figure).filter_map(strand => lines.separate_loop(figure, strand.steps[0]))
+  claim every found in result { lines.is_separate_loop(figure, found) }
+  claim every ring: List<Step> {
+    if lines.is_separate_loop(figure, ring) and figure.shape.dots.has(ring[0].dot()) {
+      any found in result { passes(ring, found[0]) }
+    }
+  }
+
+  first_steps(figure).filter_map(step => lines.separate_loop(figure, step))
 }
 
 // A strand is loose until it has been led through a gap.

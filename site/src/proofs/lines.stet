@@ -1,7 +1,7 @@
 part of lines
 
 // A line is a whole strand if it's a loop, or if both of its ends are at open gaps.
-proof fn ends_make_a_strand(figure: Figure, line: [Step]) {
+pub proof fn ends_make_a_strand(figure: Figure, line: [Step]) {
   require is_line(figure, line)
   require is_loop(figure, line)
     or (figure.at(line[0].from) == :open and figure.at(line[line.size - 1].to) == :open)
