@@ -34,7 +34,7 @@ pub view Board(session: Session, shows_traps: Bool, tracings: Int, on.command: C
     for steps in strands.separate_loops(@figure) key steps[0].index() {
       <LoopGlow figure={@figure} steps={steps}/>
     }
-    if session.hint is some(:deduction(found)) { <HintGlow figure={@figure} deduction={found}/> }
+    if session.hint is some(:deduction(found)) { <HintGlow deduction={found}/> }
     <Pieces puzzle={session.attempt.kolam.puzzle} figure={@figure} coloring={session.coloring}/>
     if @counted is some(clue) { <RouteNumbers figure={@figure} clue={clue}/> }
     if session.hint is some(hint) {

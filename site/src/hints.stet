@@ -1,6 +1,6 @@
 // Choosing the hint that's easiest to follow.
 import ./attempt { Attempt }
-import ./figure { Figure, Mark }
+import ./figure { Mark }
 import ./grid { Point }
 import ./logic { Deduction, Depth }
 import ./puzzle { Fault }
@@ -32,7 +32,7 @@ const depths = [
   logic.deepest,
 ]
 
-// A hint never calls a right mark wrong, and never suggests a wrong one.
+// A hint never calls a right mark wrong, never suggests a wrong one, and gives a true reason.
 pub spec fn Hint.is_true_of(self, attempt: Attempt) -> Bool {
   (figure, answer) = (attempt.figure, attempt.kolam.answer)
   match self {
@@ -40,6 +40,7 @@ pub spec fn Hint.is_true_of(self, attempt: Attempt) -> Bool {
     :deduction(found) => answer.extends(figure)
       and figure.at(found.tried.gap) == :open
       and answer.at(found.tried.gap) == found.conclusion().choice
+      and found.has_true_reason(attempt.kolam.puzzle, figure)
   }
 }
 
@@ -65,12 +66,8 @@ fn wrong_gap(attempt: Attempt) -> Point? {
 }
 
 fn easiest_deduction(attempt: Attempt, depth: Depth) -> Deduction? {
-  spec answer = attempt.kolam.answer
-  proved require answer.extends(attempt.figure)
-  claim if result is some(easiest) {
-    attempt.figure.at(easiest.tried.gap) == :open
-      and answer.at(easiest.tried.gap) == easiest.conclusion().choice
-  }
+  proved require attempt.kolam.answer.extends(attempt.figure)
+  claim if result is some(easiest) { Hint.deduction(easiest).is_true_of(attempt) }
 
   (puzzle, figure) = (attempt.kolam.puzzle, attempt.figure)
   found = figure.open_gaps().filter_map(gap => logic.deduce(puzzle, figure, gap, depth))
@@ -84,12 +81,4 @@ fn rank(fault: Fault) -> Int {
     :too_many_crossings(_) | :too_few_crossings(_) => 1
     :wrong_return(clue) => 2 + clue.count
   }
-}
-
-// The figure as it would be if the deduction's moves were made.
-pub fn supposed(figure: Figure, deduction: Deduction) -> Figure {
-  var changed = figure.having(deduction.tried.gap, deduction.tried.choice)
-  for move in deduction.forced { changed.set(move.gap, move.choice) }
-
-  changed
 }

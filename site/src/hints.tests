@@ -33,6 +33,20 @@ test "hints lead to the answer from any marks at all" (choice: u8, moves: List<(
   finish_by_hints(attempt)
 }
 
+test "there's a hint for a fresh kolam, whichever of its gaps have been filled in rightly" (
+  level: maker.Level,
+  seed: u32,
+  is_filled: [Bool; 84],
+) {
+  var attempt = start(maker.make(level, seed))
+  answer = copy attempt.kolam.answer
+  for i, gap in answer.shape.gaps {
+    if is_filled[i] { attempt.set(gap, answer.at(gap) else panic("not a gap")) }
+  }
+
+  finish_by_hints(attempt)
+}
+
 test "a choice that would close a loop comes before a dot's clue" {
   // Lotus Bud has a 4, whose gaps are all forced, and four tips.
   expect find_hint(start(book.patterns[4].kolam)) is some(:deduction(found))

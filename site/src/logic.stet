@@ -13,8 +13,34 @@ pub data Depth { guesses: Size = 0, rounds: Size = 0 }
 // No puzzle needs more than this.
 pub const deepest = Depth { guesses: 4, rounds: 2 }
 
-// Making the move `tried` would force the moves in `forced`, and lead to `fault`.
-pub data Deduction { tried: Move, forced: List<Move>, fault: Fault }
+// Making the move `tried` would force the moves in `forced`, and give the figure `supposed`, which
+// has `fault`.
+pub data Deduction { tried: Move, forced: List<Move>, supposed: Figure, fault: Fault }
+
+// Whether all of that is true, starting from this figure.
+pub spec fn Deduction.has_true_reason(self, puzzle: Puzzle, figure: Figure) -> Bool {
+  adds_just(figure, [@tried] + @forced, @supposed)
+    and dots_force(puzzle, figure.having(@tried.gap, @tried.choice), @supposed)
+    and puzzle.has_fault(@supposed, @fault)
+}
+
+// Whether `later` is `figure` with these moves made in its open gaps, and no others.
+spec fn adds_just(figure: Figure, moves: [Move], later: Figure) -> Bool {
+  later.extends(figure) and every move: Move {
+    moves.has(move) == (figure.at(move.gap) == :open and later.at(move.gap) == move.choice)
+  }
+}
+
+// Whether every way of finishing `figure` that meets the dots' clues goes by way of `later`.
+spec fn dots_force(puzzle: Puzzle, figure: Figure, later: Figure) -> Bool {
+  every finished: Figure {
+    if finished.extends(figure)
+        and finished.is_settled()
+        and puzzle.has_dot_clues_met_by(finished) {
+      finished.extends(later)
+    }
+  }
+}
 
 pub fn Deduction.conclusion(self) -> Move {
   Move { gap: @tried.gap, choice: if @tried.choice == :crossing { :turns } else { :crossing } }
@@ -29,6 +55,7 @@ pub spec fn loses_no_answer(puzzle: Puzzle, figure: Figure, later: Figure) -> Bo
 
 pub fn rule_out(puzzle: Puzzle, figure: Figure, tried: Move, depth: Depth) -> Deduction? {
   claim if result is some(deduction) { deduction.tried == tried and figure.at(tried.gap) == :open }
+  claim if result is some(deduction) { deduction.has_true_reason(puzzle, figure) }
 
   // A move that's ruled out is in no answer, so following a deduction never spoils a puzzle.
   claim every answer: Figure {
@@ -41,9 +68,10 @@ pub fn rule_out(puzzle: Puzzle, figure: Figure, tried: Move, depth: Depth) -> De
   var supposed = figure.having(tried.gap, tried.choice), moves: List<Move> = [tried]
   spec first = supposed
   for _ in 0..depth.rounds {
-    invariant loses_no_answer(puzzle, first, supposed)
+    invariant dots_force(puzzle, first, supposed)
+    invariant adds_just(figure, moves, supposed) and moves.size > 0 and moves[0] == tried
 
-    fill_in_forced(puzzle, edit supposed, edit moves)
+    moves.append(fill_in_forced(puzzle, edit supposed))
   }
 
   fault = try puzzle.find_fault(
@@ -51,23 +79,32 @@ pub fn rule_out(puzzle: Puzzle, figure: Figure, tried: Move, depth: Depth) -> De
     moves.flat_map(move => grid.steps_from(move.gap)),
     depth.guesses,
   )
-  Deduction { tried, forced: moves[1..], fault }
+  prove moves == [tried] + moves[1..]
+  Deduction { tried, forced: moves[1..], supposed, fault }
 }
 
-// Settles the open gaps of each dot whose clue now leaves no choice, and adds those to `moves`.
-fn fill_in_forced(puzzle: Puzzle, edit figure: Figure, edit moves: List<Move>) {
-  claim loses_no_answer(puzzle, old figure, figure)
+// Settles the open gaps of each dot whose clue now leaves no choice, and returns those moves.
+fn fill_in_forced(puzzle: Puzzle, edit figure: Figure) -> List<Move> {
+  claim dots_force(puzzle, old figure, figure)
+  claim adds_just(old figure, result, figure)
 
   before = copy figure
+  var moves = List<Move>()
   for clue in puzzle.dot_clues {
+    invariant adds_just(before, moves, figure)
+
     choice = forced_choice(clue, before) else continue
     for gap in grid.sides(clue.dot) {
+      invariant adds_just(before, moves, figure)
+
       if before.at(gap) == :open and figure.at(gap) == :open {
         figure.set(gap, choice)
         moves.push(Move { gap, choice })
       }
     }
   }
+
+  moves
 }
 
 fn forced_choice(clue: DotClue, figure: Figure) -> Choice? {
@@ -91,6 +128,7 @@ fn forced_choice(clue: DotClue, figure: Figure) -> Choice? {
 // A deduction that settles this gap, if there's one within `depth`.
 pub fn deduce(puzzle: Puzzle, figure: Figure, gap: Point, depth: Depth) -> Deduction? {
   claim if result is some(deduction) { deduction.tried.gap == gap and figure.at(gap) == :open }
+  claim if result is some(deduction) { deduction.has_true_reason(puzzle, figure) }
   claim every answer: Figure {
     if result is some(deduction) and puzzle.is_answered_by(answer) and answer.extends(figure) {
       answer.at(gap) == deduction.conclusion().choice

@@ -42,14 +42,12 @@ pub view TrapFlag(figure: Figure, trap: Move) {
 }
 
 // The part of a hint that goes under the strands.
-pub view HintGlow(figure: Figure, deduction: Deduction) {
-  live supposed = hints.supposed(figure, deduction)
-
+pub view HintGlow(deduction: Deduction) {
   match deduction.fault {
-    :separate_loop(steps) => <LoopGlow figure={@supposed} steps={steps}/>
+    :separate_loop(steps) => <LoopGlow figure={deduction.supposed} steps={steps}/>
     :too_many_crossings(clue) | :too_few_crossings(clue) => <ClueGlow point={clue.dot}/>
     :wrong_return(clue) => {
-      <RouteGlow figure={@supposed} clue={clue}/>
+      <RouteGlow figure={deduction.supposed} clue={clue}/>
       <ClueGlow point={clue.gap()}/>
     }
   }

@@ -15,8 +15,12 @@ pub spec fn Puzzle.is_answered_by(self, figure: Figure) -> Bool {
   figure.extends(@start)
     and figure.is_settled()
     and lines.is_one_line(figure)
-    and every clue in @dot_clues { count_beside(figure, clue.dot, :crossing) == clue.crossings }
+    and @has_dot_clues_met_by(figure)
     and every clue in @return_clues { clue.is_kept_by(figure) }
+}
+
+pub spec fn Puzzle.has_dot_clues_met_by(self, figure: Figure) -> Bool {
+  every clue in @dot_clues { count_beside(figure, clue.dot, :crossing) == clue.crossings }
 }
 
 // Whether the board can show every clue: each has a dot or a fixed crossing to itself.
