@@ -54,16 +54,24 @@ pub fn Attempt.fault(self) -> Fault? {
   @kolam.puzzle.find_fault(@figure, strands.first_steps(@figure), 0)
 }
 
-table letter(mark: Mark) -> Char {
+table letter(mark: Mark) -> u8 {
   :open     => '.'
   :crossing => 'x'
   :turns    => 'o'
 }
 
+// Whether the text has the letter for each of the figure's gaps, in order.
+spec fn spells(text: Str, figure: Figure) -> Bool {
+  text.size == figure.shape.gaps.size
+    and every i, gap in figure.shape.gaps { text[i] == letter(figure.at(gap) else :open) }
+}
+
 // A letter for each gap, for saving.
 pub fn Attempt.letters(self) -> Text {
+  claim spells(result, @figure)
+
   var text = ""
-  for gap in @figure.shape.gaps { text.push_char(letter(@figure.at(gap) else :open)) }
+  for gap in @figure.shape.gaps { text.push(letter(@figure.at(gap) else :open)) }
 
   text
 }
@@ -71,11 +79,27 @@ pub fn Attempt.letters(self) -> Text {
 // Anyone may have edited what was saved, so it's played back as moves. Letters that don't fit this
 // kolam are ignored.
 pub fn Attempt.from_letters(kolam: Frozen<Kolam>, letters: Str) -> Attempt {
+  claim result.kolam == kolam
+
+  // What `letters` wrote comes back as it was.
+  claim every saved: Figure {
+    if saved.extends(kolam.puzzle.start) and spells(letters, saved) {
+      every point: Point { result.figure.at(point) == saved.at(point) }
+    }
+  }
+
   var attempt = Attempt(kolam)
   gaps = kolam.answer.shape.gaps
   if letters.size != gaps.size { return attempt }
   for i, gap in gaps {
-    attempt.set(gap, Mark.all.first_where(mark => letter(mark) == Char(letters[i])) else :open)
+    invariant attempt.kolam == kolam
+    invariant every saved: Figure {
+      if saved.extends(kolam.puzzle.start) and spells(letters, saved) {
+        every done in gaps[..i] { attempt.figure.at(done) == saved.at(done) }
+      }
+    }
+
+    attempt.set(gap, Mark.all.first_where(mark => letter(mark) == letters[i]) else :open)
   }
 
   attempt
