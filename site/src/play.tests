@@ -100,6 +100,17 @@ test "the white line is one closed stroke, through each crossing twice" {
   expect tab.count(css(".gap.open")) == 12 and tab.is_disabled("Undo")
 }
 
+// test/tracing.py watches it being drawn.
+test "Trace again draws the same line, and isn't a move" {
+  tab = open_tab("/?kolam=1")
+  click_gaps(tab, jasmine_gaps)
+  line = tab.attribute(css(".tracing .stroke"), "d")
+  tab.click("Trace again")
+  expect tab.count(css(".tracing")) == 1 and tab.attribute(css(".tracing .stroke"), "d") == line
+  tab.click("Undo")
+  expect mark_at(tab, "3-4") == "open" and tab.count(css(".gap.open")) == 1
+}
+
 test "one line that breaks a clue isn't finished" {
   tab = open_tab("/?kolam=2")
 
