@@ -1,5 +1,5 @@
 import test_tabs { css, open_blank_tab, open_tab, role, wait }
-import ./helpers { click_gaps, gap, jasmine_gaps, mark_at }
+import ./helpers { click_gaps, gap, jasmine_gaps, mark_at, open_with_marks }
 
 with test_tabs
 
@@ -46,16 +46,11 @@ test "an address shows the clues that it always has" {
 }
 
 test "marks that an earlier version saved come back in the same gaps" {
-  tab = open_blank_tab()
-  id = each("small-1", "day-2027-03-01")
-  (letters, crossing, turns) = if id == "small-1" {
-    ("ox...x........", "2-3", "4-1")
-  } else {
-    ("x..o" + ".".repeat(32), "7-2", "5-4")
-  }
-
-  tab.store(:local, "kolam-progress", `{"by_id":{"` + id + `":{"letters":"` + letters + `"}}}`)
-  tab.visit("/?kolam={id}")
+  (id, letters, crossing, turns) = each(
+    ("small-1", "ox...x........", "2-3", "4-1"),
+    ("day-2027-03-01", "x..o................................", "7-2", "5-4"),
+  )
+  tab = open_with_marks(id, letters)
   expect (mark_at(tab, crossing), mark_at(tab, turns)) == ("crossing", "turns")
 }
 

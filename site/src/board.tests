@@ -1,5 +1,10 @@
+import random
 import test_tabs { css, open_tab }
-import ./helpers { gap, has_points, mark_at }
+import ./attempt { Attempt }
+import ./book
+import ./figure { Mark }
+import ./helpers { gap, has_points, mark_at, open_with_marks }
+import ./returns
 
 with test_tabs
 
@@ -63,4 +68,61 @@ test "a strand reaches the middle of a crossing, and bends short of a pair of tu
   expect has_points(tab, path, "50.0,14.6 100.0,50.0")
   tab.click(gap("2-1"))
   expect has_points(tab, path, "50.0,14.6 85.4,50.0")
+}
+
+// The proofs end at the functions that the views call. These tests read back what's then drawn.
+fn pinwheel_at_random(seed: Int) -> Attempt {
+  var attempt = Attempt(Frozen.of(book.patterns[3].kolam)), rng = random.new(seed)
+  for point in attempt.figure.open_gaps() { attempt.set(point, Mark.all[rng.below(3)]) }
+
+  attempt
+}
+
+test "with marks at random, each loop glows, and each flag is drawn in its gap" {
+  attempt = pinwheel_at_random(each(0..24))
+  (figure, tab) = (attempt.figure, open_with_marks("4", attempt.letters()))
+  loops = strands.separate_loops(figure)
+  expect tab.count(css(".loop")) == loops.size
+  expect loops.all(steps => tab.count(css(".loop[d='{curves.path(figure, steps)}']")) == 1)
+
+  tab.click("Flag choices that would close a loop")
+  flagged = traps.loop_traps(figure)
+  expect tab.count(css(".trap")) == flagged.size
+  for trap in flagged {
+    sketch = curves.gap_path(figure.having(trap.gap, trap.choice), trap.gap)
+    expect tab.count(css(".trap[transform='{curves.placed_at(trap.gap)}'] + [d='{sketch}']")) == 1
+    choice = if trap.choice == :crossing { "a crossing" } else { "turns" }
+    expect mark_at(tab, "{trap.gap.x}-{trap.gap.y}").contains("{choice} would close a loop")
+  }
+}
+
+test "with marks at random, a marked crossing is red just when its numbers show why" {
+  attempt = pinwheel_at_random(each(0..24))
+  tab = open_with_marks("4", attempt.letters())
+  for clue in attempt.kolam.puzzle.return_clues {
+    tab.click(gap("{clue.gap().x}-{clue.gap().y}"))
+    route = returns.route(attempt.figure, clue.leaving)
+    expect tab.attribute(css(".board .route"), "d") == curves.path(attempt.figure, route.steps)
+    expect tab.texts(css(".board .tally")) == List.filled_by(route.passed.size, i => "{i + 1}")
+
+    mark = ".board .return[transform='{curves.placed_at(clue.gap())}']"
+    is_met = route.has_returned and route.passed.size == clue.count
+    has_room = not route.has_returned and route.passed.size < clue.count
+    expect tab.count(css("{mark}.met")) == Int(is_met)
+    expect tab.count(css("{mark}.broken")) == Int(not is_met and not has_room)
+  }
+}
+
+test "a crossing can be flagged too, beside a pair of turns" {
+  tab = open_with_marks("2", "xoxx...o....")
+  tab.click("Flag choices that would close a loop")
+  expect tab.count(css(".trap")) == 3
+  expect mark_at(tab, "2-3") == "open, a crossing would close a loop"
+  expect has_points(tab, ".trap[transform='translate(100 150)'] + .sketch", "100.0,150.0")
+  expect mark_at(tab, "5-2") == "open, turns would close a loop"
+  expect has_points(
+    tab,
+    ".trap[transform='translate(250 100)'] + .sketch",
+    "250.0,85.4 250.0,114.6",
+  )
 }

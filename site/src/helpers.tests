@@ -1,12 +1,20 @@
 // Steps and questions that the page tests share. A gap is named by its point, such as "2-1".
 import colors
-import test_tabs { BrowserTab, css }
+import test_tabs { BrowserTab, css, open_blank_tab }
 
 pub fn gap(name: Str) -> Text { css("#gap-{name}") }
 
 // Clicks each of the gaps, which are separated by spaces.
 pub fn click_gaps(tab: BrowserTab, names: Str) {
   for name in names.split(' ') { tab.click(gap(name)) }
+}
+
+// Opens a kolam for which these marks were saved, with a letter for each gap.
+pub fn open_with_marks(id: Str, letters: Str) -> BrowserTab {
+  tab = open_blank_tab()
+  tab.store(:local, "kolam-progress", `{"by_id":{"` + id + `":{"letters":"` + letters + `"}}}`)
+  tab.visit("/?kolam={id}")
+  tab
 }
 
 pub fn mark_at(tab: BrowserTab, name: Str) -> Text {

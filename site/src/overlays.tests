@@ -1,4 +1,6 @@
 import test_tabs { css, open_tab }
+import ./attempt { Attempt }
+import ./book
 import ./helpers { click_gaps, has_points, mark_at }
 
 with test_tabs
@@ -114,4 +116,38 @@ test "a hint can reason from a return count" {
   )
   expect tab.attribute(css(".ring"), "transform") == "translate(250 100)"
   expect tab.attribute(css(".clue-glow"), "transform") == "translate(200 50)"
+}
+
+test "each hint sketches the moves of its reason, and glows along the line as they'd leave it" {
+  tab = open_tab("/?kolam=10")
+  var attempt = Attempt(Frozen.of(book.patterns[9].kolam))
+  while hints.find_hint(attempt) is some(:deduction(found)) {
+    tab.click("Hint")
+    for move in [found.tried] + found.forced {
+      kind = if move == found.tried { ".ruled-out" } else { ":not(.ruled-out)" }
+      expect tab.count(css(".sketch{kind}[d='{curves.gap_path(found.supposed, move.gap)}']")) == 1
+    }
+
+    if found.fault is :separate_loop(steps) {
+      expect tab.attribute(css(".loop"), "d") == curves.path(found.supposed, steps)
+    }
+
+    if found.fault is :wrong_return(clue) {
+      steps = returns.route(found.supposed, clue.leaving).steps
+      expect tab.attribute(css(".route"), "d") == curves.path(found.supposed, steps)
+    }
+
+    tab.click("Settle it")
+    attempt.set(found.tried.gap, found.conclusion().choice)
+  }
+
+  expect tab.is_visible("One unbroken line")
+}
+
+test "a hint puts away the numbers along a line, which aren't about its reason" {
+  tab = open_tab("/?kolam=4")
+  click_gaps(tab, "5-2 5-2 4-1")
+  expect tab.texts(css(".board .tally")) == ["1"]
+  tab.click("Hint")
+  expect tab.count(css(".board .tally")) == 0
 }

@@ -1,5 +1,5 @@
 import test_tabs { css, open_tab, role }
-import ./helpers { click_gaps }
+import ./helpers { click_gaps, open_with_marks }
 
 with test_tabs
 
@@ -62,6 +62,15 @@ test "a return count says whether the line is early or late" {
   tab.click("Clear")
   click_gaps(tab, "1-2 1-2 1-4 1-4")
   expect tab.texts(role(:status)) == ["The line comes back to a marked 4 too soon."]
+}
+
+test "a line that has come back after too many gaps is late" {
+  tab = open_with_marks("4", "xxxxoxxxxox.")
+  click_gaps(tab, "2-3")
+  expect tab.texts(css(".message p")) == [
+    "The line comes back to a marked 4 too late.",
+    "From this 4, the line passes 10 gaps and comes back.",
+  ]
 }
 
 test "each arrow points the way that its count is taken" {
