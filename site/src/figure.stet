@@ -51,6 +51,11 @@ pub fn Figure.set(edit self, gap: Point, mark: Mark) {
 
 // A copy of the figure, in which one gap is different.
 pub fn Figure.having(self, gap: Point, mark: Mark) -> Figure {
+  claim result.shape == @shape
+  claim every point: Point {
+    result.at(point) == if point == gap and @at(gap) is not none { some(mark) } else { @at(point) }
+  }
+
   var changed = copy self
   changed.set(gap, mark)
   changed

@@ -42,6 +42,7 @@ spec fn differs_only_by(earlier: Attempt, later: Attempt, gap: Point, mark: Mark
 
 pub fn Session.run(edit self, command: Command) {
   spec before = old @attempt
+  spec puzzle = before.kolam.puzzle
 
   // The first press of Hint shows one, and changes no mark.
   claim if command == :hint and old @hint is none {
@@ -57,7 +58,7 @@ pub fn Session.run(edit self, command: Command) {
 
   // A move is made unless its gap is fixed or the kolam is finished.
   claim if command is :mark(gap, mark) {
-    if before.can_change(gap) and not before.kolam.puzzle.is_answered_by(before.figure) {
+    if puzzle.start.at(gap) == :open and not puzzle.is_answered_by(before.figure) {
       differs_only_by(before, @attempt, gap, mark)
     } else {
       @attempt == before
@@ -65,7 +66,9 @@ pub fn Session.run(edit self, command: Command) {
   }
 
   claim if command is :count_along(_) { @attempt == before }
-  claim if command == :start_over { @attempt.kolam == before.kolam and @attempt.is_blank() }
+  claim if command == :start_over {
+    @attempt.kolam == before.kolam and @attempt.figure == puzzle.start
+  }
 
   // A hint is about the board as it stood, so any command puts it away.
   shown = @hint.take()
