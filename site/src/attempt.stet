@@ -92,7 +92,6 @@ pub fn Attempt.from_letters(kolam: Frozen<Kolam>, letters: Str) -> Attempt {
   gaps = kolam.answer.shape.gaps
   if letters.size != gaps.size { return attempt }
   for i, gap in gaps {
-    invariant attempt.kolam == kolam
     invariant every saved: Figure {
       if saved.extends(kolam.puzzle.start) and spells(letters, saved) {
         every done in gaps[..i] { attempt.figure.at(done) == saved.at(done) }

@@ -66,20 +66,13 @@ pub fn rule_out(puzzle: Puzzle, figure: Figure, tried: Move, depth: Depth) -> De
 
   if figure.at(tried.gap) != :open { return none }
   var supposed = figure.having(tried.gap, tried.choice), moves: List<Move> = [tried]
-  spec first = supposed
-  for _ in 0..depth.rounds {
-    invariant dots_force(puzzle, first, supposed)
-    invariant adds_just(figure, moves, supposed) and moves.size > 0 and moves[0] == tried
-
-    moves.append(fill_in_forced(puzzle, edit supposed))
-  }
+  for _ in 0..depth.rounds { moves.append(fill_in_forced(puzzle, edit supposed)) }
 
   fault = try puzzle.find_fault(
     supposed,
     moves.flat_map(move => grid.steps_from(move.gap)),
     depth.guesses,
   )
-  prove moves == [tried] + moves[1..]
   Deduction { tried, forced: moves[1..], supposed, fault }
 }
 
@@ -91,12 +84,8 @@ fn fill_in_forced(puzzle: Puzzle, edit figure: Figure) -> List<Move> {
   before = copy figure
   var moves = List<Move>()
   for clue in puzzle.dot_clues {
-    invariant adds_just(before, moves, figure)
-
     choice = forced_choice(clue, before) else continue
     for gap in grid.sides(clue.dot) {
-      invariant adds_just(before, moves, figure)
-
       if before.at(gap) == :open and figure.at(gap) == :open {
         figure.set(gap, choice)
         moves.push(Move { gap, choice })

@@ -128,13 +128,11 @@ pub fn route(figure: Figure, leaving: Step) -> Route {
   line = lines.follow(figure, leaving).steps
   return_at = line.find_where(step => step.to == leaving.from)
   last = return_at else line.size - 1
-  prove is_route(figure, leaving.from, line[..last + 1])
   prove every count: Size {
     if figure.at(leaving.from) is not none {
       counts_agree(figure, leaving.from, line[..last + 1], count)
     }
   } by {
-    reaches_a_gap(figure, leaving)
     counts_agree_along(figure, leaving.from, line[..last + 1], count)
   }
 

@@ -16,13 +16,7 @@ fn Numbering.set_along(edit self, steps: [Step], number: Int) {
     @of(step) == if passes(steps, step) { some(number) } else { old @of(step) }
   }
 
-  for i, step in steps {
-    invariant every other: Step {
-      @of(other) == if passes(steps[..i], other) { some(number) } else { old @of(other) }
-    }
-
-    @by_index[step.index()] = number
-  }
+  for step in steps { @by_index[step.index()] = number }
 }
 
 // Each strand once, from end to end.
@@ -52,6 +46,7 @@ pub fn strands_of(figure: Figure) -> List<Line> {
       lines.is_strand(figure, strand.steps) and figure.shape.dots.has(strand.steps[0].dot())
     }
 
+    // `places` says which strand each step is on, so no step is on two.
     invariant places.gives_places_in(strands)
     invariant every done in steps[..i] { places.of(done) is not none }
 
@@ -66,8 +61,6 @@ pub fn strands_of(figure: Figure) -> List<Line> {
     if figure.shape.dots.has(step.dot()) {
       places.of(step) is some(place) and passes(strands[place].steps, step)
     }
-  } by {
-    prove step.index() == step.reversed().index()
   }
 
   strands
@@ -183,10 +176,10 @@ pub fn Coloring.carried_to(self, figure: Figure) -> Coloring {
 
   strands = strands_to_color(figure)
   var next = Coloring {}, taken = Set<Int>(), newcomers = List<Line>()
-  for i, strand in strands {
+  for strand in strands {
+    // Each strand is painted whole, in a color that no other has.
     invariant next.follows_connections(figure) and next.uses_only(taken)
     invariant every waiting in newcomers { strands.has(waiting) }
-    invariant every done in strands[..i] { newcomers.has(done) or next.covers(done) }
 
     had = strand.steps.filter_map(step => @of(step)).filter(color => not taken.has(color))
     match had.max_by(color => had.count(other => other == color)) {

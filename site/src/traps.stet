@@ -70,7 +70,6 @@ proof fn new_loop_passes_gap(
   claim any step in from_gap { lines.passes(ring, step) }
 
   prove every step: Step { step.to == gap or after.after(step) == before.after(step) }
-  prove any step in ring { step.to == gap }
 
   if ring.first_where(step => step.to == gap) is some(arriving) {
     prove from_gap.has(arriving.reversed()) and lines.passes(ring, arriving.reversed())

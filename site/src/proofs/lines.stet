@@ -32,8 +32,6 @@ proof fn is_all_on_or_off(figure: Figure, strand: [Step], line: [Step], i: Int) 
 
     // The line can't leave the strand. Nor can it join it, since followed backward it would leave.
     figure.runs_both_ways(step)
-    prove if passes(strand, step) { passes(strand, next) }
-    prove if passes(strand, next.reversed()) { passes(strand, step.reversed()) }
   }
 }
 

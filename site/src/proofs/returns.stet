@@ -4,8 +4,6 @@ part of returns
 proof fn reaches_a_gap(figure: Figure, step: Step) {
   require figure.at(step.from) is not none
   claim figure.at(up_to_gap(figure, step).to) is not none
-
-  prove step.turned().turned().turned().to == step.from
 }
 
 // Whether counting down from gap to gap gives the same verdicts as counting up the route's gaps.
@@ -26,22 +24,18 @@ proof fn counts_agree_along(figure: Figure, home: Point, steps: [Step], count: I
   decreases steps.size
 
   (step, rest) = (steps[0], steps[1..])
-  if rest.size == 0 {
-    prove up_to_gap(figure, step) == step
-    return
-  }
+  if rest.size == 0 { return }
 
-  prove is_route(figure, home, rest)
   prove figure.after(step) == rest[0]
-  prove steps[..steps.size - 1] == [step] + rest[..rest.size - 1]
   if figure.at(step.to) is none {
     // A bend on the rim changes neither count.
     prove up_to_gap(figure, rest[0]) == up_to_gap(figure, step)
     prove gaps_passed(figure, steps).size == gaps_passed(figure, rest).size
     counts_agree_along(figure, home, rest, count)
   } else {
-    prove up_to_gap(figure, step) == step
+    // A gap adds one to the route's count, and takes one from the clue's.
     prove gaps_passed(figure, steps).size == gaps_passed(figure, rest).size + 1
+    prove up_to_gap(figure, step) == step
     reaches_a_gap(figure, rest[0])
     counts_agree_along(figure, home, rest, count - 1)
   }

@@ -52,9 +52,7 @@ proof fn loose_means_not_led_through(figure: Figure, strand: Line, step: Step) {
   lines.strand_has_all_connected(figure, steps, step)
   if is_loose(figure, strand) {
     // Each step starts where the one before it ends.
-    prove every i in 1..steps.size { figure.at(steps[i].from) is none | some(:open) } by {
-      prove figure.after(steps[i - 1]) == steps[i]
-    }
+    prove every i in 1..steps.size { figure.at(steps[i].from) is none | some(:open) }
 
     // If the first started at a settled gap, the strand would go on through that.
     if figure.after(steps[0].reversed()) is some(next) {
