@@ -1,7 +1,8 @@
 import test_tabs { css, open_tab }
 import ./attempt { Attempt }
 import ./book
-import ./helpers { color_difference }
+import ./helpers { color_difference, gap }
+import ./maker
 import ./model
 import ./session { Session }
 
@@ -29,4 +30,23 @@ test "partway through Pongal, each of over twenty strands is drawn in a color un
   for strand, stroke in strokes {
     expect strokes.all((other, its) => other == strand or color_difference(stroke, its) >= 0.08)
   }
+}
+
+test "the last two strands look different, though the board was crowded earlier" {
+  (tab, kolam) = (open_tab("/?kolam=grand-3"), maker.make(:grand, 3))
+
+  // Settling the gaps across before the gaps down makes many short strands.
+  points = kolam.puzzle.start.open_gaps().sorted_by(point => point.y % 2 == 0)
+  for point in points[..points.size - 1] {
+    key = if kolam.answer.at(point) == :crossing { "x" } else { "o" }
+    tab.press_in(gap("{point.x}-{point.y}"), key)
+  }
+
+  strokes = List.filled_by(tab.count(css(".board .strands path")), i => {
+    tab.attribute(css(".board .strands path:nth-child({i + 1})"), "stroke") else "none"
+  })
+
+  other = strokes.first_where(stroke => stroke != strokes[0]) else panic("there's one color")
+  expect tab.texts(css("dd")) == ["1", "2"] and tab.count(css(".board .strands .loose")) == 0
+  expect color_difference(strokes[0], other) >= 0.08
 }
