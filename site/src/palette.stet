@@ -5,6 +5,9 @@ import ./grid { max_dots_across }
 // A strand that has a color has at least two steps, and a dot has four.
 const most_strands = 2 * max_dots_across * max_dots_across
 
+// This many colors, from the first, are easily told apart. The rest are for a crowded board.
+pub const clear_colors = 30
+
 // A color in Oklab, where the distance between two colors is how different they look.
 data Shade { lightness: F64, a: F64, b: F64 }
 

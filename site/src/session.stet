@@ -18,6 +18,7 @@ pub type Session {
 }
   // The colors, and the hint on show, are about the board as it now stands.
   claim @coloring.is_true_of(@attempt.figure)
+  claim @coloring.is_clear_on(@attempt.figure)
   claim if @hint is some(shown) { shown.is_true_of(@attempt) }
 
 pub fn Session.new(attempt: Attempt) -> Session {

@@ -2,6 +2,7 @@
 import ./figure { Figure }
 import ./grid { Step, span }
 import ./lines { Line, passes }
+import ./palette
 
 part proofs/strands
 
@@ -169,10 +170,19 @@ spec fn Coloring.follows_connections(self, figure: Figure) -> Bool {
   }
 }
 
+// Later colors are more alike, so one that isn't clear is only for a figure that needs that many.
+pub spec fn Coloring.is_clear_on(self, figure: Figure) -> Bool {
+  needed = strands_of(figure).count(strand => not is_loose(figure, strand))
+  every step: Step {
+    if @of(step) is some(color) { 0 <= color < max(palette.clear_colors, needed) }
+  }
+}
+
 // Colors a figure that has just changed. So that the eye can follow a strand from move to move, it
 // keeps the color that most of it had, and when one is cut in two, the longer part does.
 pub fn Coloring.carried_to(self, figure: Figure) -> Coloring {
   claim result.is_true_of(figure)
+  claim result.is_clear_on(figure)
 
   strands = strands_to_color(figure)
   var next = Coloring {}, taken = Set<Int>(), newcomers = List<Line>()

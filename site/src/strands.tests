@@ -1,5 +1,6 @@
 import ./figure { Mark }
 import ./grid { Point }
+import ./helpers { color_difference }
 import ./model
 import ./palette
 import ./picture { read_figure }
@@ -81,4 +82,23 @@ test "there are colors enough when every gap across is settled, and no two stran
 
   expect strands_of(figure).size == 84
   expect_colors_to_match_the_model(Coloring().carried_to(figure), figure)
+}
+
+test "up to thirty strands look different, whatever the board held before" (
+  earlier: [Mark; 84],
+  crosses: [Bool; 84],
+  reopened: [u8; 15],
+) {
+  var marks = model.settled(crosses)
+  for i in reopened { marks[i % 84] = :open }
+
+  figure = model.largest_board(marks)
+  coloring = Coloring().carried_to(model.largest_board(earlier)).carried_to(figure)
+  drawn = strands_of(figure)
+    .filter_map(strand => coloring.of(strand.steps[0]))
+    .map(number => "{palette.strand_colors[number]}")
+  if drawn.size > 30 { return }
+  for i, color in drawn {
+    expect drawn[..i].all(other => color_difference(color, other) >= 0.08)
+  }
 }
