@@ -38,8 +38,7 @@ fn Shade.suits_a_strand(self) -> Bool {
 // `room` is the distance to the nearest color that's in use.
 data Candidate { color: Color, shade: Shade, room: F64 }
 
-// Each color is as far as it can be from all those before it. Strands take the lowest numbers that
-// are free, so the fewer there are, the more they differ.
+// Each color is as far as it can be from all those before it, so the earlier ones differ most.
 fn spread_out() -> List<Color> {
   var candidates = List<Candidate>()
   for index in 0..16 * 16 * 16 {

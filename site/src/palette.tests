@@ -1,6 +1,6 @@
 import ./helpers { color_difference }
 
-test "no two colors look alike, and the fewer strands there are, the more they differ" {
+test "no two colors look alike, and the earlier they come, the more they differ" {
   (count, least) = each((4, 0.2), (8, 0.14), (clear_colors, 0.08), (most_strands, 0.045))
   for i, color in strand_colors[..count] {
     expect strand_colors[..i].all(other => color_difference("{color}", "{other}") >= least)

@@ -123,6 +123,7 @@ spec fn is_led_through(figure: Figure, step: Step) -> Bool {
 
 // The strands that aren't loose, with the longest first.
 fn strands_to_color(figure: Figure) -> List<Line> {
+  claim result.size == colors_needed(figure)
   claim every strand in result {
     lines.is_strand(figure, strand.steps) and not is_loose(figure, strand)
   }
@@ -172,42 +173,67 @@ spec fn Coloring.follows_connections(self, figure: Figure) -> Bool {
 
 // Later colors are more alike, so one that isn't clear is only for a figure that needs that many.
 pub spec fn Coloring.is_clear_on(self, figure: Figure) -> Bool {
-  needed = strands_of(figure).count(strand => not is_loose(figure, strand))
   every step: Step {
-    if @of(step) is some(color) { 0 <= color < max(palette.clear_colors, needed) }
+    if @of(step) is some(color) {
+      0 <= color < max(palette.clear_colors, colors_needed(figure))
+    }
   }
 }
 
+spec fn colors_needed(figure: Figure) -> Int {
+  strands_of(figure).count(strand => not is_loose(figure, strand))
+}
+
 // Colors a figure that has just changed. So that the eye can follow a strand from move to move, it
-// keeps the color that most of it had, and when one is cut in two, the longer part does.
+// keeps the color that most of it had, and when one is cut in two, the longer part does. It only
+// gives up a color that was for a more crowded figure.
 pub fn Coloring.carried_to(self, figure: Figure) -> Coloring {
   claim result.is_true_of(figure)
   claim result.is_clear_on(figure)
 
   strands = strands_to_color(figure)
+  limit = max(palette.clear_colors, strands.size)
   var next = Coloring {}, taken = Set<Int>(), newcomers = List<Line>()
-  for strand in strands {
+  for i, strand in strands {
     // Each strand is painted whole, in a color that no other has.
     invariant next.follows_connections(figure) and next.uses_only(taken)
     invariant every waiting in newcomers { strands.has(waiting) }
+    invariant taken.size + newcomers.size == i and every color in taken { 0 <= color < limit }
 
-    had = strand.steps.filter_map(step => @of(step)).filter(color => not taken.has(color))
+    had = strand.steps
+      .filter_map(step => @of(step))
+      .filter(color => 0 <= color < limit and not taken.has(color))
     match had.max_by(color => had.count(other => other == color)) {
       some(color) => next.paint(figure, strand, color, edit taken)
       none => newcomers.push(strand)
     }
   }
 
-  var spare = 0
   for i, strand in newcomers {
     invariant next.follows_connections(figure) and next.uses_only(taken)
     invariant every done in strands { newcomers[i..].has(done) or next.covers(done) }
+    invariant taken.size + newcomers.size - i == strands.size
+    invariant every color in taken { 0 <= color < limit }
 
-    while taken.has(spare) { spare += 1 }
-    next.paint(figure, strand, spare, edit taken)
+    next.paint(figure, strand, lowest_free(taken), edit taken)
   }
 
   next
+}
+
+fn lowest_free(taken: Set<Int>) -> Int {
+  claim 0 <= result <= taken.size and not taken.has(result)
+
+  var color = 0
+  while taken.has(color) {
+    invariant color >= 0 and every lower in 0..color { taken.has(lower) }
+
+    color += 1
+  }
+
+  // Every lower color is taken, so there are at least that many.
+  proof pigeonhole(range_list(0, color), lower => lower, taken.keys())
+  color
 }
 
 fn Coloring.paint(edit self, figure: Figure, strand: Line, color: Int, edit taken: Set<Int>) {

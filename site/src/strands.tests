@@ -102,3 +102,23 @@ test "up to thirty strands look different, whatever the board held before" (
     expect drawn[..i].all(other => color_difference(color, other) >= 0.08)
   }
 }
+
+test "while there are clear colors enough, a move recolors only the strands that pass its gap" (
+  crosses: [Bool; 84],
+  reopened: [u8; 8],
+  mark: Mark,
+) {
+  var marks = model.settled(crosses)
+  for i in reopened { marks[i % 84] = :open }
+
+  before = model.largest_board(marks)
+  gap = before.shape.gaps[reopened[1] / 4]
+  after = before.having(gap, mark)
+  if strands_of(before).size > palette.clear_colors { return }
+  earlier = Coloring().carried_to(before)
+  later = earlier.carried_to(after)
+  for strand in strands_of(after) {
+    if strand.steps.any(step => step.from == gap or step.to == gap) { continue }
+    expect later.of(strand.steps[0]) == earlier.of(strand.steps[0])
+  }
+}
