@@ -21,6 +21,11 @@ pub fn mark_at(tab: BrowserTab, name: Str) -> Text {
   tab.name_of(gap(name)).cut_text(": ").1 else ""
 }
 
+// A finished kolam has no gaps to read, and gives an empty list.
+pub fn marks_on(tab: BrowserTab, names: [Str]) -> List<Text> {
+  if tab.count(css(".gap")) == 0 { [] } else { names.map(name => mark_at(tab, name)) }
+}
+
 // The first kolam is solved by a crossing in each of its gaps.
 pub const jasmine_gaps = "3-2 2-3 4-3 3-4"
 

@@ -1,5 +1,5 @@
-import test_tabs { css, open_blank_tab, open_tab }
-import ./helpers { click_gaps, gap, jasmine_gaps, mark_at }
+import test_tabs { BrowserTab, css, open_blank_tab, open_tab }
+import ./helpers { click_gaps, gap, jasmine_gaps, mark_at, marks_on }
 
 with test_tabs
 
@@ -39,6 +39,38 @@ test "each kolam's marks outlast a reload" {
   expect mark_at(tab, "2-1") == "open"
   tab.visit("/?kolam=2")
   expect ["2-1", "4-1", "1-2"].map(name => mark_at(tab, name)) == ["crossing", "turns", "open"]
+}
+
+// A crash can undo what's in these areas, but not what's in `:unsent`. test/crash.py has a real
+// one.
+fn crash(tab: BrowserTab) {
+  for area in [test_tabs.TabStorageArea.local, :session, :device, :tab] {
+    for key in tab.stored_keys(area) { tab.store(area, key, none, is_heard: false) }
+  }
+
+  tab.reload()
+}
+
+test "whatever has been played is all there after a crash" (presses: [u8; 10]) {
+  names = jasmine_gaps.split(' ').list()
+  tab = open_tab("/?kolam=1")
+  var has_finished = false
+  for press in presses {
+    match press % 8 {
+      0..=3 => if tab.count(css(".gap")) > 0 { tab.click(gap(names[press % 4])) }
+      4 => tab.press("ctrl+z")
+      5 => if tab.is_enabled("Clear") { tab.click("Clear") }
+      else => for _ in 0..4 { tab.press("h") }
+    }
+
+    has_finished = has_finished or tab.is_visible("One unbroken line")
+  }
+
+  before = marks_on(tab, names)
+  crash(tab)
+  expect marks_on(tab, names) == before
+  tab.click("All kolam")
+  expect tab.count(css(".tile .line")) == Int(has_finished)
 }
 
 test "two tabs on one kolam keep up with each other, and neither undoes the other's work" {
