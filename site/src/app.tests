@@ -1,5 +1,5 @@
 import test_tabs { css, open_blank_tab, open_tab, role, wait }
-import ./helpers { click_gaps, gap, jasmine_gaps, mark_at, open_with_marks }
+import ./helpers { click_gaps, gap, jasmine_gaps, mark_at, marks_on, open_with_marks }
 
 with test_tabs
 
@@ -50,8 +50,26 @@ test "marks that an earlier version saved come back in the same gaps" {
     ("small-1", "ox...x........", "2-3", "4-1"),
     ("day-2027-03-01", "x..o................................", "7-2", "5-4"),
   )
-  tab = open_with_marks(id, letters)
+  tab = open_with_marks(id, letters, area: each(:local, :unsent))
   expect (mark_at(tab, crossing), mark_at(tab, turns)) == ("crossing", "turns")
+}
+
+test "work from before saves moved to `:unsent` is played on, and isn't back once it's cleared" {
+  tab = open_blank_tab()
+  earlier = `{"by_id":{"1":{"letters":"xxxx","is_finished":true},"2":{"letters":"xo.........."}}}`
+  tab.store(:local, "kolam-progress", earlier)
+  tab.visit("/?kolam=1")
+  tab.click("Clear")
+  tab.reload()
+  expect tab.count(css(".gap.open")) == 4
+
+  tab.visit("/?kolam=2")
+  click_gaps(tab, "1-2")
+  tab.reload()
+  expect marks_on(tab, ["2-1", "4-1", "1-2"]) == ["crossing", "turns", "crossing"]
+  tab.click("All kolam")
+  expect tab.count(css(".tile[href='?kolam=1'] .line")) == 1 and tab.count(css(".tile .line")) == 1
+  expect tab.stored(:local, "kolam-progress") == earlier
 }
 
 test "a bad address says so, and offers the book" {
@@ -68,9 +86,9 @@ test "a finished fresh kolam leads to another of its size" {
 }
 
 test "the last kolam to be finished completes the book" {
-  tab = open_blank_tab()
+  tab = open_tab("/")
   others = List.filled_by(15, i => `"` + "{i + 2}" + `":{"is_finished":true}`)
-  tab.store(:local, "kolam-progress", `{"by_id":{` + others.join(",") + "}}")
+  tab.store(each(:local, :unsent), "kolam-progress", `{"by_id":{` + others.join(",") + "}}")
   tab.visit("/?kolam=1")
   click_gaps(tab, jasmine_gaps)
   expect tab.is_visible("That completes the book.")

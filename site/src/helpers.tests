@@ -1,6 +1,6 @@
 // Steps and questions that the page tests share. A gap is named by its point, such as "2-1".
 import colors
-import test_tabs { BrowserTab, css, open_blank_tab }
+import test_tabs { BrowserTab, TabStorageArea, css, open_tab }
 
 pub fn gap(name: Str) -> Text { css("#gap-{name}") }
 
@@ -10,9 +10,9 @@ pub fn click_gaps(tab: BrowserTab, names: Str) {
 }
 
 // Opens a kolam for which these marks were saved, with a letter for each gap.
-pub fn open_with_marks(id: Str, letters: Str) -> BrowserTab {
-  tab = open_blank_tab()
-  tab.store(:local, "kolam-progress", `{"by_id":{"` + id + `":{"letters":"` + letters + `"}}}`)
+pub fn open_with_marks(id: Str, letters: Str, area: TabStorageArea = :unsent) -> BrowserTab {
+  tab = open_tab("/?kolam=1")
+  tab.store(area, "kolam-progress", `{"by_id":{"` + id + `":{"letters":"` + letters + `"}}}`)
   tab.visit("/?kolam={id}")
   tab
 }

@@ -1,5 +1,6 @@
+import random
 import test_tabs { BrowserTab, css, open_blank_tab, open_tab }
-import ./helpers { click_gaps, gap, jasmine_gaps, mark_at, marks_on }
+import ./helpers { click_gaps, gap, jasmine_gaps, mark_at, marks_on, open_with_marks }
 
 with test_tabs
 
@@ -51,13 +52,13 @@ fn crash(tab: BrowserTab) {
   tab.reload()
 }
 
-test "whatever has been played is all there after a crash" (presses: [u8; 10]) {
+test "whatever has been played is all there after a crash" {
   names = jasmine_gaps.split(' ').list()
   tab = open_tab("/?kolam=1")
-  var has_finished = false
-  for press in presses {
-    match press % 8 {
-      0..=3 => if tab.count(css(".gap")) > 0 { tab.click(gap(names[press % 4])) }
+  var rng = random.new(each(0..20)), has_finished = false
+  for _ in 0..10 {
+    match rng.below(8) {
+      0..=3 => if tab.count(css(".gap")) > 0 { tab.click(gap(names[rng.below(4)])) }
       4 => tab.press("ctrl+z")
       5 => if tab.is_enabled("Clear") { tab.click("Clear") }
       else => for _ in 0..4 { tab.press("h") }
@@ -82,10 +83,8 @@ test "two tabs on one kolam keep up with each other, and neither undoes the othe
 }
 
 test "saved marks that were tampered with can't move a marked crossing" {
-  tab = open_blank_tab()
   letters = each("oooooooooooo", "x", "éééééé")
-  tab.store(:local, "kolam-progress", `{"by_id":{"4":{"letters":"` + letters + `"}}}`)
-  tab.visit("/?kolam=4")
+  tab = open_with_marks("4", letters, area: each(:local, :unsent))
   expect tab.count(css(".gap.open")) == if letters.starts_with("o") { 0 } else { 8 }
 }
 

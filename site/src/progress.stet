@@ -11,11 +11,19 @@ data Work { letters: Text = "", is_finished: Bool = false }
 data Progress { by_id: Map<Text, Work> = Map() }
 Progress is Json
 
-live saved = storage.slot("kolam-progress", Progress {})
+// Only this area outlasts a browser that's killed.
+live saved = storage.slot("kolam-progress", Progress {}, area: :unsent)
 
-pub fn letters(pick: Pick) -> Text { @saved.value.by_id.get(pick.id())?.letters else "" }
+// Earlier versions saved here. It's still read for any kolam that hasn't been played since.
+live saved_earlier = storage.slot("kolam-progress", Progress {}, area: :local)
 
-pub fn is_finished(pick: Pick) -> Bool { @saved.value.by_id.get(pick.id())?.is_finished else false }
+fn work_on(pick: Pick) -> Work {
+  @saved.value.by_id.get(pick.id()) else @saved_earlier.value.by_id.get(pick.id()) else Work {}
+}
+
+pub fn letters(pick: Pick) -> Text { work_on(pick).letters }
+
+pub fn is_finished(pick: Pick) -> Bool { work_on(pick).is_finished }
 
 // The first unfinished kolam in the book, looking from `start` and then round from the beginning.
 pub fn next_in_book(start: Int) -> BookIndex? {
@@ -25,8 +33,9 @@ pub fn next_in_book(start: Int) -> BookIndex? {
 
 pub fn save(pick: Pick, attempt: Attempt) {
   (id, written, is_solved) = (pick.id(), attempt.letters(), attempt.is_solved())
+  so_far = work_on(pick)
   @saved.change(progress => {
-    edit work = progress.by_id.get_or_insert(id, Work {})
+    edit work = progress.by_id.get_or_insert(id, so_far)
     work = Work { letters: written, is_finished: work.is_finished or is_solved }
   })
 }
