@@ -31,6 +31,15 @@ test "a hint points at the dot whose clue decides a gap" {
   expect mark_at(tab, "2-1") == "crossing"
 }
 
+test "H shows a hint and no more, however long it's held" {
+  tab = open_tab("/?kolam=1")
+  tab.key_down("h")
+  for _ in 0..10 { tab.key_repeat("h") }
+
+  tab.key_up("h")
+  expect tab.count(css(".gap.open")) == 4 and tab.is_visible("Settle it")
+}
+
 test "a hint finds a wrong mark that breaks no rule yet" {
   tab = open_tab("/?kolam=2")
   click_gaps(tab, "2-1 5-4")
