@@ -3,7 +3,7 @@ import test_tabs { css, open_tab }
 import ./attempt { Attempt }
 import ./book
 import ./figure { Mark }
-import ./helpers { gap, has_points, mark_at, open_with_marks }
+import ./helpers { click_gaps, gap, has_points, mark_at, open_with_marks }
 import ./returns
 
 with test_tabs
@@ -57,6 +57,36 @@ test "each arrow key moves its own way, and the browser keeps its shortcuts" {
   expect mark_at(tab, "2-3") == "open"
   tab.press("enter")
   expect mark_at(tab, "2-3") == "crossing"
+}
+
+// Only the arrow keys, Undo and Redo are meant to repeat.
+test "holding a key does just what one press does" {
+  (place, key) = (each("2-1", "4-1"), each("h", "x", "o", "enter", "space", "delete", "backspace"))
+  (pressed, held) = (open_tab("/?kolam=4"), open_tab("/?kolam=4", browser: "other"))
+  pressed.press_in(gap(place), key)
+  held.focus(gap(place))
+  held.key_down(key)
+  for _ in 0..3 {
+    held.key_repeat(key)
+    expect held.screen() == pressed.screen() and mark_at(held, place) == mark_at(pressed, place)
+  }
+}
+
+test "an arrow key, Undo and Redo go on for as long as they're held" {
+  tab = open_tab("/?kolam=2")
+  click_gaps(tab, "1-2 3-2 5-2")
+  tab.key_down("left")
+  tab.key_repeat("left")
+  tab.key_up("left")
+  expect tab.is_focused(gap("1-2"))
+
+  for (modifier, open_gaps) in [("ctrl", 11), ("shift", 9)] {
+    tab.key_down(modifier)
+    tab.key_down("z")
+    tab.key_repeat("z")
+    tab.key_up("z")
+    expect tab.count(css(".gap.open")) == open_gaps
+  }
 }
 
 test "a strand reaches the middle of a crossing, and bends short of a pair of turns" {
