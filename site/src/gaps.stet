@@ -48,7 +48,8 @@ pub view Gaps(attempt: Attempt, traps: [Move], on.command: Command) {
       next = cursor.moved(attempt.figure.shape.gaps, gap, arrow)
       Window.focus("gap-{next.x}-{next.y}")
     } else {
-      choose(gap, mark_for(event.key, mark) else return)
+      chosen = mark_for(event.key, mark) else return
+      if not event.repeat { choose(gap, chosen) }
     }
 
     event.prevent_default()

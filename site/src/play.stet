@@ -43,8 +43,14 @@ pub view Play(pick: Pick) {
     progress.save(pick, @game.attempt)
   }
 
+  // A key that's held isn't a second press, or one hint would run on to the answer.
+  fn press(event: KeyEvent) {
+    command = @listener.press(event, keys) else return
+    if not event.repeat or command is :undo | :redo { act(command) }
+  }
+
   <title>"{places.title(pick)} · One Line Around the Dots"</title>
-  <main class="play" on.keydown={if @listener.press(event, keys) is some(command) { act(command) }}>
+  <main class="play" on.keydown={press(event)}>
     <header>
       <a class="button ghost icon" href={places.home} aria-label="All kolam">
         <Icon name={icons.arrow_left}/>
