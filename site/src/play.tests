@@ -142,6 +142,14 @@ test "Trace again draws the same line, and isn't a move" {
   expect mark_at(tab, "3-4") == "open" and tab.count(css(".gap.open")) == 1
 }
 
+test "with reduced motion, there's no Trace again, since nothing would be traced" {
+  tab = open_tab("/?kolam=1")
+  click_gaps(tab, jasmine_gaps)
+  expect tab.is_visible("Trace again")
+  tab.set_reduced_motion(true)
+  expect not tab.is_visible("Trace again") and tab.is_visible("Save picture")
+}
+
 test "one line that breaks a clue isn't finished" {
   tab = open_tab("/?kolam=2")
 
