@@ -57,6 +57,14 @@ def expect_one_stroke(browser, when):
     browser.expect("the pinch at the end", "drawn('.pinch')", ["." * STEPS])
 
 
+def expect_no_dead_button(browser):
+    """Trace again has to be on offer exactly when pressing it draws the line."""
+    is_offered = browser.run("button('Trace again').checkVisibility()")
+    browser.run("window.before = tracing(); click(button('Trace again'))")
+    browser.expect("a new tracing", "tracing() != before", True)
+    browser.expect("whether Trace again draws anything", "animations().length > 0", is_offered)
+
+
 def check(browser, site):
     finish_jasmine(browser, site, "no-preference")
     browser.expect("the color", "getComputedStyle(tracing().querySelector('.stroke')).stroke", "rgb(255, 250, 240)")
@@ -64,10 +72,12 @@ def check(browser, site):
     for _ in range(2):
         browser.run("click(button('Trace again'))")
         expect_one_stroke(browser, "after Trace again")
+    expect_no_dead_button(browser)
 
     finish_jasmine(browser, site, "reduce")
     expect_poured(browser, "the line with reduced motion", STEPS)
     browser.expect("the animations with reduced motion", "animations().length", 0)
+    expect_no_dead_button(browser)
 
 
 with site_and_profile() as (site, profile), Browser(profile, PAGE_HELPERS) as browser:
