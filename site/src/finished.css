@@ -10,3 +10,8 @@
 h2 { font-size: 1.6rem; outline: none }
 p { color: var(--pale) }
 button, .button { flex: 1; min-height: 2.75rem }
+
+/* The line is then shown at once, so there's no tracing to repeat. */
+@media (prefers-reduced-motion: reduce) {
+  .trace { display: none }
+}
