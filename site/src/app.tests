@@ -25,6 +25,15 @@ test "today's kolam is the same for everyone, and changes at midnight" {
   expect tab.texts(css("h1")) == ["March 2, 2027"]
 }
 
+test "a screen reader hears that today's kolam is finished" {
+  tab = open_tab("/")
+  tab.click("Today’s kolam")
+  for _ in 0..2 * tab.count(css(".gap.open")) { tab.press("h") }
+
+  tab.click("All kolam")
+  expect tab.name_of(css(".welcome a:last-child")).ends_with(", finished")
+}
+
 test "a fresh kolam has an address of its own" {
   tab = open_tab("/")
   tab.click("Small")

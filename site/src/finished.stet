@@ -28,7 +28,9 @@ pub view Finished(pick: Pick, answer: Figure, on.trace) {
       :fresh(level, _) => <FreshButton level={level}/>
     }
     <div class="row">
-      <button class="trace" on.click={on.trace()}><Icon name={icons.rotate_cw}/>"Trace again"</button>
+      <button class="trace" on.click={on.trace()}>
+        <Icon name={icons.rotate_cw}/>"Trace again"
+      </button>
       <button
         on.click={Files.download(
           File([poster.svg(answer)], "kolam-{pick.id()}.svg", type: "image/svg+xml")
