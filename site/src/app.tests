@@ -34,6 +34,19 @@ test "a screen reader hears that today's kolam is finished" {
   expect tab.name_of(css(".welcome a:last-child")).ends_with(", finished")
 }
 
+test "each link on the home screen is named as finished exactly when its kolam is" {
+  ids = List.filled_by(16, i => "{i + 1}") + ["day-2027-03-01"]
+  parity = each(0, 1)
+  finished = ids.filter(id => ids.find(id).map(i => i % 2) == parity)
+  entries = (finished + ["day-2027-02-28"]).map(id => `"` + id + `":{"is_finished":true}`)
+  tab = open_tab("/")
+  tab.store(:unsent, "kolam-progress", `{"by_id":{` + entries.join(",") + "}}")
+  for id in ids {
+    name = tab.name_of(css("a[href='?kolam={id}']:not(.primary)"))
+    expect name.ends_with(", finished") == finished.has(id)
+  }
+}
+
 test "a fresh kolam has an address of its own" {
   tab = open_tab("/")
   tab.click("Small")
