@@ -21,6 +21,8 @@ pub view Home(is_lost: Bool) {
   var today = places.today()
   var showpiece = invent_showpiece()
 
+  live is_today_finished = progress.is_finished(:daily(@today))
+
   // The page may be left open overnight.
   task follow_date {
     loop {
@@ -49,10 +51,9 @@ pub view Home(is_lost: Bool) {
             </a>
           }
           <a class="button" href={places.address(:daily(@today))}>
-            <Icon
-              name={if progress.is_finished(:daily(@today)) { icons.check } else { icons.sunrise }}
-            />
+            <Icon name={if @is_today_finished { icons.check } else { icons.sunrise }}/>
             "Today’s kolam"
+            if @is_today_finished { <span class="sr-only">", finished"</span> }
           </a>
         </div>
       </div>
