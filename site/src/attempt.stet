@@ -16,7 +16,14 @@ pub fn Attempt.new(kolam: Frozen<Kolam>) -> Attempt {
   Attempt { kolam, figure: copy kolam.puzzle.start }
 }
 
-pub fn Attempt.can_change(self, gap: Point) -> Bool { @kolam.puzzle.start.at(gap) == :open }
+pub fn Attempt.can_change(self, gap: Point) -> Bool {
+  // Every gap is the player's to settle, apart from the marked crossings.
+  claim result
+    == (@figure.shape.gaps.has(gap)
+      and every clue in @kolam.puzzle.return_clues { clue.gap() != gap })
+
+  @kolam.puzzle.start.at(gap) == :open
+}
 
 pub fn Attempt.set(edit self, gap: Point, mark: Mark) {
   claim @kolam == old @kolam

@@ -35,6 +35,11 @@ test "only a puzzle with exactly one answer is a kolam" {
   expect Kolam.of(read_puzzle("1 . o\n. . .\no . 1"), depth) is none
 }
 
+test "a puzzle isn't a kolam if a gap that has no mark couldn't be changed" {
+  expect Kolam.of(read_puzzle("1 . 1\n. . .\no . o"), deepest) is not none
+  expect Kolam.of(read_puzzle(each("1 | 1\n. . .\no . o", "1 . 1\n. . .\no x o")), deepest) is none
+}
+
 test "a puzzle isn't a kolam if a marked crossing could be changed, or a clue would be hidden" {
   var puzzle = read_puzzle("1 ↗2 o . o")
   expect Kolam.of(puzzle, deepest) is not none

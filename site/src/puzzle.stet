@@ -23,12 +23,14 @@ pub spec fn Puzzle.has_dot_clues_met_by(self, figure: Figure) -> Bool {
   every clue in @dot_clues { count_beside(figure, clue.dot, :crossing) == clue.crossings }
 }
 
-// Whether the board can show every clue: each has a dot or a fixed crossing to itself.
+// Whether the board can show every clue: each has a dot or a fixed crossing to itself, and no other
+// gap is fixed.
 pub fn Puzzle.has_clues_in_place(self) -> Bool {
   @dot_clues.all(clue => @start.shape.dots.has(clue.dot) and @clue_on(clue.dot) == clue)
     and @return_clues.all(
       clue => @start.at(clue.gap()) == :crossing and @clue_in(clue.gap()) == clue
     )
+    and @start.shape.gaps.all(gap => @start.at(gap) == :open or @clue_in(gap) is not none)
 }
 
 pub fn Puzzle.clue_on(self, dot: Dot) -> DotClue? {

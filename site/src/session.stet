@@ -77,7 +77,11 @@ pub fn Session.run(edit self, command: Command) {
     :mark(gap, mark) => make_move(edit @attempt, edit @history, gap, mark)
     :count_along(clue) => @counted = if @counted == clue { none } else { some(clue) }
     :hint => match shown {
-      some(hint) => make_move(edit @attempt, edit @history, hint.gap(), hint.mark())
+      some(hint) => {
+        // The move isn't refused, since a true hint is about a gap that's the player's to mend.
+        prove puzzle.start.at(hint.gap()) == :open and not puzzle.is_answered_by(before.figure)
+        make_move(edit @attempt, edit @history, hint.gap(), hint.mark())
+      }
       none => (@hint, @counted) = (hints.find_hint(@attempt), none)
     }
     :undo => @history.undo(edit @attempt)
