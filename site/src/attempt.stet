@@ -78,7 +78,7 @@ pub fn Attempt.letters(self) -> Text {
   claim spells(result, @figure)
 
   var text = ""
-  for gap in @figure.shape.gaps { text.push(letter(@figure.at(gap) else :open)) }
+  for gap in @figure.shape.gaps { text.push(letter(@figure.at(gap) else panic("not a gap"))) }
 
   text
 }

@@ -81,8 +81,8 @@ fn pair(point: Vector) -> Text {
 pub fn extent(figure: Figure) -> (Int, Int) {
   dots = figure.shape.dots
   (
-    unit * (dots.map(dot => dot.x + 1).max() else 0),
-    unit * (dots.map(dot => dot.y + 1).max() else 0),
+    unit * (dots.map(dot => dot.x + 1).max() else panic("there are no dots")),
+    unit * (dots.map(dot => dot.y + 1).max() else panic("there are no dots")),
   )
 }
 

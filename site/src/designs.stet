@@ -11,7 +11,7 @@ pub type Symmetry = quarter_turn | two_mirrors | half_turn | mirror
 
 // Lays out dots in centered rows, such as 1, 3, 5, 3, 1. Each row has an odd number.
 fn dots_in_rows(rows: [Int]) -> List<Dot> {
-  widest = rows.max() else 0
+  widest = rows.max() else panic("there are no rows")
   var dots = List<Dot>()
   for row, width in rows {
     for column in 0..width {
@@ -58,7 +58,7 @@ fn is_handsome(figure: Figure) -> Bool {
 // There's an odd number of rows, which read the same from the top and from the bottom. It's none
 // if no design turns up, since some layouts have no single line with some symmetries.
 fn with_symmetry(rows: [Int], symmetry: Symmetry, edit rng: Rng) -> Figure? {
-  center = Point { x: rows.max() else 0, y: rows.size }
+  center = Point { x: rows.max() else panic("there are no rows"), y: rows.size }
   if symmetry == :quarter_turn and center.x != center.y { return none }
 
   blank = Figure(dots_in_rows(rows))

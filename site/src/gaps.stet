@@ -56,7 +56,7 @@ pub view Gaps(attempt: Attempt, traps: [Move], on.command: Command) {
   }
 
   for gap in attempt.figure.shape.gaps key gap.index() {
-    mark = attempt.figure.at(gap) else continue
+    mark = attempt.figure.at(gap) else panic("not a gap")
     <g
       id="gap-{gap.x}-{gap.y}"
       class="gap"
