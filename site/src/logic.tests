@@ -1,3 +1,5 @@
+import ./book
+import ./figure { Mark }
 import ./kolam { Kolam }
 import ./picture { read_figure, read_puzzle }
 
@@ -25,6 +27,36 @@ test "looking ahead finds what one gap alone doesn't show" {
   expect found.conclusion().choice == :turns
   expect found.forced.map(move => (move.gap.x, move.gap.y)) == [(1, 2), (3, 2)]
   expect found.fault is :separate_loop(_)
+}
+
+// Whether the number on one of the gap's two dots leaves no choice but this move.
+fn is_forced_by_a_dot(puzzle: Puzzle, board: Figure, move: Move) -> Bool {
+  puzzle.dot_clues.filter(clue => clue.dot.distance(move.gap) == 1).any(clue => {
+    beside = board.shape.gaps.filter(gap => gap.distance(clue.dot) == 1)
+    opposite: Mark = if move.choice == :crossing { :turns } else { :crossing }
+    wanted = if move.choice == :crossing { clue.crossings } else { beside.size - clue.crossings }
+    beside.count(gap => board.at(gap) != opposite) == wanted
+  })
+}
+
+// The claim accepts any moves at all once the dots' numbers can't be met, so this checks each one.
+test "each move that a deduction lists is forced by one dot, given the moves before it" {
+  var ending_at_a_dot = 0
+  for puzzle in book.patterns.map(pattern => pattern.kolam.puzzle) {
+    for gap in puzzle.start.open_gaps() {
+      found = deduce(puzzle, puzzle.start, gap, deepest) else continue
+      var boards: List<Figure> = [puzzle.start.having(gap, found.tried.choice)]
+      for i, move in found.forced {
+        expect boards.any(board => is_forced_by_a_dot(puzzle, board, move))
+        boards.push(boards[i].having(move.gap, move.choice))
+      }
+
+      is_at_a_dot = found.fault is :too_many_crossings(_) | :too_few_crossings(_)
+      if is_at_a_dot and not found.forced.is_empty() { ending_at_a_dot += 1 }
+    }
+  }
+
+  expect ending_at_a_dot > 0
 }
 
 test "only a puzzle with exactly one answer is a kolam" {
