@@ -1,4 +1,4 @@
-// The book: sixteen kolam in order of size, of which the first four teach the rules.
+// The book: sixteen kolam from small to large, of which the first four teach the rules.
 import ./kolam { Kolam }
 import ./logic
 import ./picture
