@@ -225,11 +225,7 @@ fn lowest_free(taken: Set<Int>) -> Int {
   claim 0 <= result <= taken.size and not taken.has(result)
 
   var color = 0
-  while taken.has(color) {
-    invariant color >= 0 and every lower in 0..color { taken.has(lower) }
-
-    color += 1
-  }
+  while taken.has(color) { color += 1 }
 
   // Every lower color is taken, so there are at least that many.
   proof pigeonhole(range_list(0, color), lower => lower, taken.keys())

@@ -35,7 +35,6 @@ proof fn counts_agree_along(figure: Figure, home: Point, steps: [Step], count: I
   } else {
     // A gap adds one to the route's count, and takes one from the clue's.
     prove gaps_passed(figure, steps).size == gaps_passed(figure, rest).size + 1
-    prove up_to_gap(figure, step) == step
     reaches_a_gap(figure, rest[0])
     counts_agree_along(figure, home, rest, count - 1)
   }
