@@ -180,3 +180,13 @@ test "turns aren't counted as crossings, and Next goes forward past a kolam that
   tab.click("All kolam")
   expect tab.attribute(css(".tile .line"), "d") == line
 }
+
+test "Ctrl+Z on a finished kolam puts the focus on the gap that it opens" {
+  tab = open_tab("/?kolam=1")
+  for name in jasmine_gaps.split(' ') { tab.press_in(gap(name), "x") }
+
+  tab.press("ctrl+z")
+  expect mark_at(tab, "3-4") == "open" and tab.is_focused(gap("3-4"))
+  tab.press("x")
+  expect tab.is_visible("One unbroken line")
+}
