@@ -30,6 +30,8 @@ table mark_for(key: Str, mark: Mark) -> Mark? {
   _                       | _ => none
 }
 
+pub fn focus(gap: Point) { Window.focus("gap-{gap.x}-{gap.y}") }
+
 // Tab stops at just one gap, and the arrow keys move from there.
 pub view Gaps(attempt: Attempt, traps: [Move], on.command: Command) {
   var tab_stop = attempt.figure.shape.gaps[0]
@@ -45,8 +47,7 @@ pub view Gaps(attempt: Attempt, traps: [Move], on.command: Command) {
   fn press(event: KeyEvent, gap: Point, mark: Mark) {
     if event.ctrl or event.meta or event.alt { return }
     if arrow_for(event.key) is some(arrow) {
-      next = cursor.moved(attempt.figure.shape.gaps, gap, arrow)
-      Window.focus("gap-{next.x}-{next.y}")
+      focus(cursor.moved(attempt.figure.shape.gaps, gap, arrow))
     } else {
       chosen = mark_for(event.key, mark) else return
       if not event.repeat { choose(gap, chosen) }

@@ -5,6 +5,7 @@ import widgets/shortcuts
 import ./attempt { Attempt }
 import ./board { Board }
 import ./finished { Finished }
+import ./gaps
 import ./picks { Pick }
 import ./places
 import ./progress
@@ -34,12 +35,16 @@ pub view Play(pick: Pick) {
     restart on @saved_letters
 
     if @saved_letters != @game.attempt.letters() and not @saved_letters.is_empty() {
-      @game = Session(Attempt.from_letters(@game.attempt.kolam, @saved_letters))
+      before = @game.attempt
+      @game = Session(Attempt.from_letters(before.kolam, @saved_letters))
+      focus_if_reopened(before, @game.attempt)
     }
   }
 
   fn act(command: Command) {
+    before = @game.attempt
     @game.run(command)
+    focus_if_reopened(before, @game.attempt)
     progress.save(pick, @game.attempt)
   }
 
@@ -91,6 +96,15 @@ pub view Play(pick: Pick) {
       }
     </aside>
   </main>
+}
+
+// A finished kolam's panel has the focus, and goes when the kolam is opened again. The first gap
+// that has changed then takes it.
+fn focus_if_reopened(before: Attempt, after: Attempt) {
+  if not before.is_solved() { return }
+  changed =
+    after.figure.shape.gaps.first_where(gap => after.figure.at(gap) != before.figure.at(gap))
+  if changed is some(gap) { gaps.focus(gap) }
 }
 
 view Tools(session: Session, on.command: Command) {

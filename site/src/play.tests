@@ -193,14 +193,12 @@ test "Ctrl+Z on a finished kolam puts the focus on the gap that it opens" {
 
 type Turn = settle | undo | redo | undo_button | clear_button | clear_in_other_tab
 
-test "whatever finishes a kolam or opens it again, the focus goes to what's new" (
-  turns: [Turn; 12],
-) {
+test "whatever finishes a kolam or opens it again, the focus goes to what's new" {
   names = jasmine_gaps.split(' ').list()
   (tab, other) = (open_tab("/?kolam=1"), open_tab("/?kolam=1"))
   for name in names.reversed() { tab.press_in(gap(name), "x") }
 
-  for turn in turns {
+  for turn in [each(Turn.all), each(Turn.all), :undo, :redo] {
     was_finished = tab.count(css(".gap")) == 0
     match turn {
       :settle => for _ in 0..4 { tab.press("h") }
