@@ -1,0 +1,52 @@
+import test_tabs { BrowserTab, css, open_tab, role }
+import ./helpers { click_gaps, jasmine_gaps, mark_at, marks_on }
+
+with test_tabs
+
+fn expect_jasmine_and_garlands_as_left(tab: BrowserTab) {
+  tab.visit("/")
+  expect tab.count(css(".tile[href='?kolam=1'] .line")) == 1
+  tab.visit("/?kolam=1")
+  expect tab.is_visible("One unbroken line")
+  tab.visit("/?kolam=2")
+  expect marks_on(tab, ["2-1", "4-1"]) == ["crossing", "turns"]
+  expect tab.count(css(".gap.open")) == 10
+}
+
+test "with a number in place of Pongal's letters, only Pongal starts blank" {
+  tab = open_tab("/?kolam=1")
+  click_gaps(tab, jasmine_gaps)
+  tab.visit("/?kolam=2")
+  click_gaps(tab, "2-1 4-1 4-1")
+  tab.visit("/?kolam=16")
+  blank = tab.count(css(".gap.open"))
+  click_gaps(tab, "4-1")
+
+  save = tab.stored(:unsent, "kolam-progress") else panic("nothing was saved")
+  (before, some(entry)) = save.cut_text(`"16":{"letters":"`) else panic("Pongal wasn't saved")
+  (_, some(after)) = entry.cut('"') else panic("the letters don't end")
+  tab.store(:unsent, "kolam-progress", before + `"16":{"letters":5` + after, is_heard: false)
+  expect_jasmine_and_garlands_as_left(tab)
+
+  tab.visit("/?kolam=16")
+  expect tab.count(css(".gap.open")) == blank
+  click_gaps(tab, "6-1")
+  tab.reload()
+  expect marks_on(tab, ["4-1", "6-1"]) == ["open", "crossing"]
+  expect_jasmine_and_garlands_as_left(tab)
+}
+
+const nothing_read = "Your saved progress couldn’t be read, but you can still play."
+
+test "if none of the save can be read, the page says so, and play goes on" {
+  tab = open_tab("/")
+  save = each("nonsense", "5", `{"by_id":[`, `{"by_id":7}`, `{"by_id":{"2":{"letters":5}}}`)
+  tab.store(each(:unsent, :local), "kolam-progress", save)
+  tab.visit("/")
+  expect tab.texts(role(:alert)) == [nothing_read]
+  tab.click("Two Garlands")
+  expect tab.texts(role(:alert)) == [nothing_read]
+  click_gaps(tab, "2-1")
+  tab.reload()
+  expect mark_at(tab, "2-1") == "crossing" and tab.count(role(:alert)) == 0
+}
