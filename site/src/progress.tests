@@ -1,3 +1,5 @@
+import json
+import random
 import test_tabs { BrowserTab, css, open_tab, role }
 import ./helpers { click_gaps, jasmine_gaps, mark_at, marks_on }
 
@@ -34,6 +36,64 @@ test "with a number in place of Pongal's letters, only Pongal starts blank" {
   tab.reload()
   expect marks_on(tab, ["4-1", "6-1"]) == ["open", "crossing"]
   expect_jasmine_and_garlands_as_left(tab)
+}
+
+data Entry { id: Text, letters: Text, is_finished: Bool }
+
+const entries = [
+  Entry { id: "1", letters: "xxxx", is_finished: true },
+  Entry { id: "2", letters: "xo..........", is_finished: false },
+  Entry { id: "3", letters: "ox.x........", is_finished: true },
+]
+
+// Each of these goes in place of some stretch of an entry.
+const scraps: List<Text> = [
+  "",
+  "5",
+  "null",
+  "[]",
+  `{}`,
+  `{`,
+  `}`,
+  `"`,
+  `\`,
+  ",",
+  ":",
+  "é",
+  `{"1":{}}`,
+]
+
+fn Entry.saved_work(self) -> Text {
+  json.fill(`{"letters": ?, "is_finished": ?}`, @letters, @is_finished)
+}
+
+fn save_with(victim: Entry, damaged_work: Str) -> Text {
+  members = entries.map(entry => {
+    json.quote(entry.id) + ":" + if entry == victim { damaged_work } else { entry.saved_work() }
+  })
+
+  `{"by_id":{` + members.join(",") + "}}"
+}
+
+test "however one kolam's entry is damaged, the others keep their marks and stay finished" {
+  scrap = each(scraps)
+  area = each(test_tabs.TabStorageArea.unsent, :local)
+  var rng = random.new(each(0..2) + 2 * Int(area) + 10 * (scraps.find(scrap) else 0))
+  victim = entries[rng.below(entries.size)]
+  work = victim.saved_work()
+  from = rng.below(work.size)
+  to = from + 1 + rng.below(work.size - from)
+
+  tab = open_tab("/?kolam={victim.id}")
+  tab.store(area, "kolam-progress", save_with(victim, work[..from] + scrap + work[to..]))
+  tab.press("h")
+  tab.press("h")
+  for entry in entries.filter(entry => entry != victim) {
+    tab.visit("/")
+    expect tab.count(css(".tile[href='?kolam={entry.id}'] .line")) == Int(entry.is_finished)
+    tab.click(css(".tile[href='?kolam={entry.id}']"))
+    expect tab.count(css(".gap.open")) == entry.letters.bytes.count(letter => letter == '.')
+  }
 }
 
 const nothing_read = "Your saved progress couldn’t be read, but you can still play."
