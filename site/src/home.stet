@@ -9,6 +9,7 @@ import ./maker { Level }
 import ./picks { BookIndex }
 import ./places
 import ./progress
+import ./status { SaveNotice }
 
 // Each visit has a different one.
 fn invent_showpiece() -> Figure {
@@ -38,6 +39,7 @@ pub view Home(is_lost: Bool) {
         "There’s no kolam at that address, but here are some others."
       </p>
     }
+    <SaveNotice/>
     <header class="welcome">
       <div>
         <h1>"One Line Around the Dots"</h1>

@@ -11,7 +11,7 @@ import ./places
 import ./progress
 import ./rules { Rules }
 import ./session { Command, Session }
-import ./status { Status }
+import ./status { SaveNotice, Status }
 
 const keys: List<shortcuts.Command<Command>> = [
   shortcuts.Command { id: Command.hint, label: "Show a hint, or follow it", keys: "h" },
@@ -75,6 +75,7 @@ pub view Play(pick: Pick) {
     </div>
     <aside>
       <Tools session={@game} on.command={act(value)}/>
+      <SaveNotice/>
       if @is_solved {
         <Finished pick={pick} answer={@game.attempt.figure} on.trace={@tracings += 1}/>
       } else {

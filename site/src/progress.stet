@@ -7,15 +7,63 @@ import ./picks { BookIndex, Pick }
 
 // A kolam still counts as finished after it has been cleared to be played again.
 data Work { letters: Text = "", is_finished: Bool = false }
+Work is Json
 
-data Progress { by_id: Map<Text, Work> = Map() }
-Progress is Json
+// `is_torn` says that the saved text wasn't even JSON, so there's no telling which kolam it has
+// lost.
+data Progress { by_id: Map<Text, Work> = Map(), is_torn: Bool = false }
+Progress is Json { skip is_torn }
+
+// It's none if nothing in the text can be read.
+fn read_save(text: Str) -> Progress? {
+  whole = json.try_decode<Progress>(text)
+  if whole is some(progress) and not progress.by_id.is_empty() { return whole }
+
+  by_id = salvage(text)
+  if by_id.all((_, work) => work == Work {}) { return whole }
+  Progress { by_id, is_torn: json.RawJson.read_json(text) is none }
+}
+
+// Reads each entry by itself, from its id to the next closing brace, so that not even a stray quote
+// in one can spoil another. An entry that's damaged is blank.
+fn salvage(text: Str) -> Map<Text, Work> {
+  var by_id = Map<Text, Work>(), rest = text
+  while rest.cut(':') is (before, some(after)) {
+    rest = after
+    id = id_at_end_of(before) else continue
+
+    // Damage can repeat an id, so a second entry never takes away what the first had.
+    edit work = by_id.get_or_insert(id, Work {})
+    found = json.try_decode<Work>(after.cut('}').0 + `}`) else continue
+    if work.letters.is_empty() { work.letters = found.letters }
+    if found.is_finished { work.is_finished = true }
+  }
+
+  by_id
+}
+
+fn id_at_end_of(text: Str) -> Text? {
+  unquoted = try text.trim().strip_suffix(`"`)
+  (try Pick.from_id(try unquoted.cut_last('"').1)).id()
+}
 
 // Only this area outlasts a browser that's killed.
-live saved = storage.slot("kolam-progress", Progress {}, area: :unsent)
+live saved = storage.slot("kolam-progress", Progress {}, from_text: read_save, area: :unsent)
 
 // Earlier versions saved here. It's still read for any kolam that hasn't been played since.
-live saved_earlier = storage.slot("kolam-progress", Progress {}, area: :local)
+live saved_earlier = storage.slot("kolam-progress", Progress {}, from_text: read_save, area: :local)
+
+pub type Loss = partial | total
+
+// What the player should be told is missing. Nothing mends the earlier save, so that one only
+// counts until there's a newer one.
+pub fn loss() -> Loss? {
+  if @saved.is_unreadable { return :total }
+  if @saved.value.is_torn { return :partial }
+  if not @saved.value.by_id.is_empty() { return none }
+  if @saved_earlier.is_unreadable { return :total }
+  if @saved_earlier.value.is_torn { :partial } else { none }
+}
 
 fn work_on(pick: Pick) -> Work {
   @saved.value.by_id.get(pick.id()) else @saved_earlier.value.by_id.get(pick.id()) else Work {}
@@ -35,6 +83,7 @@ pub fn save(pick: Pick, attempt: Attempt) {
   (id, written, is_solved) = (pick.id(), attempt.letters(), attempt.is_solved())
   so_far = work_on(pick)
   @saved.change(progress => {
+    progress.is_torn = false
     edit work = progress.by_id.get_or_insert(id, so_far)
     work = Work { letters: written, is_finished: work.is_finished or is_solved }
   })

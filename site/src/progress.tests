@@ -110,3 +110,57 @@ test "if none of the save can be read, the page says so, and play goes on" {
   tab.reload()
   expect mark_at(tab, "2-1") == "crossing" and tab.count(role(:alert)) == 0
 }
+
+test "a save that's cut short keeps the entries that it still has, and the page says so" {
+  tab = open_tab("/")
+  save = `{"by_id":{"1":{"letters":"xxxx","is_finished":true},"2":{"lett`
+  tab.store(each(:unsent, :local), "kolam-progress", save)
+  expect tab.texts(role(:alert))
+    == ["Some of your saved progress couldn’t be read, but the rest is here."]
+  tab.click("Two Garlands")
+  click_gaps(tab, "2-1")
+  tab.click("All kolam")
+  expect tab.count(css(".tile .line")) == 1 and tab.count(role(:alert)) == 0
+}
+
+test "a damaged kolam starts blank, though an earlier version saved marks for it" {
+  tab = open_tab("/")
+  tab.store(:local, "kolam-progress", `{"by_id":{"2":{"letters":"xo.........."}}}`)
+  tab.store(:unsent, "kolam-progress", save_with(entries[1], each("5", `{"letters":5}`)))
+  tab.click("Two Garlands")
+  expect tab.count(css(".gap.open")) == 12 and tab.count(role(:alert)) == 0
+}
+
+test "with any scrap in place of any stretch of an entry, the others read back as they were saved" {
+  victim = each(entries)
+  work = victim.saved_work()
+  for scrap in scraps {
+    for from in 0..=work.size {
+      for to in from..=work.size {
+        save = save_with(victim, work[..from] + scrap + work[to..])
+        progress = read_save(save) else panic("nothing was read of {save}")
+        for entry in entries.filter(entry => entry != victim) {
+          expect progress.by_id.get(entry.id)
+            == Work { letters: entry.letters, is_finished: entry.is_finished }
+        }
+      }
+    }
+  }
+}
+
+test "every kind of id is found in a damaged save, however it's spaced" {
+  id = each("16", "day-2027-03-01", "grand-999999")
+  save = json.pretty(`{"by_id":{"1":5,"` + id + `":{"letters":"xo","is_finished":true}}}`)
+  expect read_save(save)?.by_id.get(id) == Work { letters: "xo", is_finished: true }
+}
+
+test "damage to a name loses nothing that was saved under another" {
+  save = each(
+    `{"by_ix":{"1":{"letters":"xxxx","is_finished":true}}}`,
+    `{"by_id":{"1":{"letters":"xxxx","is_finished":true},"1":{"letters":"xo"}}}`,
+    `{"by_id":{"16:{"letters":"xo"},"1":{"letters":"xxxx","is_finished":true}}}`,
+  )
+  expect read_save(save)?.by_id.get("1") == Work { letters: "xxxx", is_finished: true }
+}
+
+expect read_save(`{"by_id":{}}`) == Progress {}

@@ -1,4 +1,5 @@
 // How the kolam stands, in figures and in a sentence.
+import ./progress
 import ./session { Session }
 import ./strands
 import ./words
@@ -29,4 +30,14 @@ pub view Status(session: Session) {
       }
     </div>
   </section>
+}
+
+pub view SaveNotice() {
+  loss = progress.loss() else return
+  <p class="alert" role="alert">
+    match loss {
+      :total => "Your saved progress couldn’t be read, but you can still play."
+      :partial => "Some of your saved progress couldn’t be read, but the rest is here."
+    }
+  </p>
 }
