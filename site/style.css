@@ -31,3 +31,10 @@
 
 h1, h2 { margin: 0; font-family: var(--font-heading); font-weight: 400; letter-spacing: 0 }
 p { margin: 0 }
+
+/* With reduced motion, only fades are gradual. Everything else takes its new shape or place at once. */
+@media (prefers-reduced-motion: reduce) {
+  *, ::before, ::after {
+    transition-property: color, background-color, border-color, fill, stroke, opacity, visibility !important;
+  }
+}
