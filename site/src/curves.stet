@@ -7,6 +7,9 @@ import ./lines
 // The drawing's units from a dot to the middle of a gap.
 pub const unit = 50
 
+// The radius of the disc that a clue's number is on, in the drawing's units.
+pub const disc_radius = 19
+
 // These are fractions of `unit`. `handle` makes a cubic curve follow an eighth of the circle.
 const radius = 0.7071
 const handle = 0.1875

@@ -1,5 +1,5 @@
 .gap { cursor: pointer; outline: none }
-.gap .target { fill: transparent }
+.gap .target, .shield { fill: transparent }
 .gap .halo { fill: transparent; transition: fill 0.15s }
 .gap .seed { fill: none; stroke: #c99a85; stroke-width: 2; stroke-linejoin: round; opacity: 0; transition: opacity 0.15s }
 .gap.open .seed { opacity: 1 }

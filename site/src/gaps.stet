@@ -1,7 +1,7 @@
 // A button for each gap, which lies over the board.
 import ./attempt { Attempt }
 import ./cursor { Arrow }
-import ./curves { placed_at }
+import ./curves { disc_radius, placed_at }
 import ./figure { Mark }
 import ./grid { Point }
 import ./logic { Move }
@@ -75,5 +75,17 @@ pub view Gaps(attempt: Attempt, traps: [Move], on.command: Command) {
       <circle class="halo" r="24"/>
       <path class="seed" d="M 0 -7 L 7 0 L 0 7 L -7 0 Z"/>
     </g>
+  }
+
+  // The gaps' targets meet at the dots, so each dot has a shield that takes the tap and does
+  // nothing. It doesn't even let the focus leave a gap, or the browser's menu open.
+  for dot in attempt.figure.shape.dots key dot.index() {
+    <circle
+      class="shield"
+      r={disc_radius}
+      transform={placed_at(dot)}
+      on.mousedown={event.prevent_default()}
+      on.contextmenu={event.prevent_default()}
+    />
   }
 }

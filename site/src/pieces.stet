@@ -1,5 +1,5 @@
 // The strands, the dots and the clues, to be drawn inside an <svg>.
-import ./curves { placed_at }
+import ./curves { disc_radius, placed_at }
 import ./figure { Figure }
 import ./grid { Dot }
 import ./palette
@@ -41,7 +41,7 @@ view DotMark(dot: Dot, clue: DotClue?, figure: Figure) {
         class.broken={is_broken}
         class.met={not is_broken and count_beside(figure, dot, :open) == 0}
       >
-        <circle r="19"/>
+        <circle r={disc_radius}/>
         <text>"{shown.crossings}"</text>
       </g>
     }
@@ -63,7 +63,7 @@ view ReturnMark(clue: ReturnClue, figure: Figure) {
       d="M 39 0 L 21 -11 L 21 11 Z"
       transform="rotate({clue.leaving.heading().degrees})"
     />
-    <circle r="19"/>
+    <circle r={disc_radius}/>
     <text>"{clue.count}"</text>
   </g>
 }
