@@ -115,7 +115,7 @@ fn is_loose(figure: Figure, strand: Line) -> Bool {
 }
 
 // Whether this step is connected to one that ends at a settled gap.
-spec fn is_led_through(figure: Figure, step: Step) -> Bool {
+pub spec fn is_led_through(figure: Figure, step: Step) -> Bool {
   any other: Step {
     lines.are_connected(figure, step, other) and figure.at(other.to) is some(:crossing | :turns)
   }
