@@ -3,10 +3,12 @@ import ./curves { unit }
 import ./drawing { Tracing }
 import ./figure { Figure }
 import ./gaps { Gaps }
+import ./labels
 import ./overlays { HintGlow, HintMarks, LoopGlow, RouteGlow, RouteNumbers, TrapFlag }
 import ./pieces { Pieces }
 import ./session { Command, Session }
 import ./strands
+import ./tags { Tags }
 import ./traps
 
 // A small figure gets a wider margin, so that it isn't blown up to fill the window.
@@ -17,10 +19,17 @@ fn view_box(figure: Figure) -> Text {
 }
 
 // A finished figure is traced again whenever `tracings` changes.
-pub view Board(session: Session, shows_traps: Bool, tracings: Int, on.command: Command) {
+pub view Board(
+  session: Session,
+  shows_traps: Bool,
+  shows_labels: Bool,
+  tracings: Int,
+  on.command: Command,
+) {
   live figure = session.attempt.figure
   live is_solved = session.attempt.is_solved()
   live flagged = if shows_traps { traps.loop_traps(@figure) } else { [] }
+  live ends = if shows_labels { labels.ends(session) } else { [] }
   live counted = if @is_solved { none } else { session.counted }
 
   <svg
@@ -48,6 +57,9 @@ pub view Board(session: Session, shows_traps: Bool, tracings: Int, on.command: C
       <Tracing key={tracings} answer={@figure}/>
     } else {
       <Gaps attempt={session.attempt} traps={@flagged} on.command={on.command(value)}/>
+      if shows_labels {
+        <Tags puzzle={session.attempt.kolam.puzzle} ends={@ends}/>
+      }
     }
   </svg>
 }

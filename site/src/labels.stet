@@ -4,9 +4,9 @@ import ./lines
 import ./session { Session }
 import ./strands
 
-// I looks like a number, and X and O like the marks. Pairs are of narrow consonants, which fit the
-// same tag, and aren't read aloud as words.
-const single_letters = "ABCDEFGHJKLMNPQRSTUVWYZ"
+// I looks like a number, and O, Q and X like the marks. Pairs are of narrow consonants, which take
+// little room, and aren't read aloud as words.
+const single_letters = "ABCDEFGHJKLMNPRSTUVWYZ"
 const paired_letters = "CFHJKLPTZ"
 
 // The label that goes with each color's number.

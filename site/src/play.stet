@@ -20,6 +20,7 @@ const keys: List<shortcuts.Command<Command>> = [
 ]
 
 live shows_traps = storage.slot("kolam-shows-traps", false)
+live shows_labels = storage.slot("kolam-shows-labels", false)
 
 pub view Play(pick: Pick) {
   var game = Session(Attempt.from_letters(Frozen.of(pick.kolam()), progress.letters(pick)))
@@ -69,6 +70,7 @@ pub view Play(pick: Pick) {
       <Board
         session={@game}
         shows_traps={@shows_traps.value}
+        shows_labels={@shows_labels.value}
         tracings={@tracings}
         on.command={act(value)}
       />
@@ -93,6 +95,15 @@ pub view Play(pick: Pick) {
         if @shows_traps.value {
           <small class="muted">"In a red gap, the dotted choice is the one to avoid."</small>
         }
+        <label>
+          <input
+            type="checkbox"
+            role="switch"
+            checked={@shows_labels.value}
+            on.change={@shows_labels.set(checked)}
+          />
+          "Letter the ends of each strand"
+        </label>
         <Rules keys={keys}/>
       }
     </aside>

@@ -34,6 +34,7 @@ pub view Status(session: Session) {
 
 pub view SaveNotice() {
   loss = progress.loss() else return
+
   <p class="alert" role="alert">
     match loss {
       :total => "Your saved progress couldn’t be read, but you can still play."

@@ -1,0 +1,35 @@
+// The tags that show the labels at the strands' ends.
+import ./curves { Vector, unit }
+import ./grid { Step }
+import ./labels { End }
+import ./puzzle { Puzzle }
+
+// A tag sits on its strand's tip. If a marked crossing's arrow is there, it moves in toward the
+// gap, where it just fits between the arrow, the dots' discs and the gap's other tags.
+fn position(puzzle: Puzzle, leaving: Step) -> Vector {
+  meets_arrow = puzzle.return_clues.any(clue => clue.leaving == leaving.reversed())
+  (across, down) = if meets_arrow { (14.75, 10.6) } else { (23.0, 23.0) }
+  heading = leaving.heading()
+  Vector {
+    x: F64(leaving.from.x * unit) + across * F64(heading.across),
+    y: F64(leaving.from.y * unit) + down * F64(heading.down),
+  }
+}
+
+pub view Tags(puzzle: Puzzle, ends: [End]) {
+  <g class="tags" aria-hidden="true">
+    for end in ends key (end.leaving.from.index(), end.leaving.index()) {
+      at = position(puzzle, end.leaving)
+      <g class="tag" transform="translate({at.x} {at.y})">
+        if end.label.size == 1 {
+          <rect x="-11.5" y="-10.5" width="23" height="21" rx="7"/>
+          <text>{end.label}</text>
+        } else {
+          // Two letters are fitted to the tag, whatever the device's font.
+          <rect x="-14.5" y="-10.5" width="29" height="21" rx="7"/>
+          <text textLength="25" lengthAdjust="spacingAndGlyphs">{end.label}</text>
+        }
+      </g>
+    }
+  </g>
+}

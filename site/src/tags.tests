@@ -1,0 +1,175 @@
+import random
+import test_tabs { BrowserTab, css, open_tab }
+import ./attempt { Attempt }
+import ./book
+import ./grid { Coordinate, Point }
+import ./helpers { click_gaps, gap, jasmine_gaps, mark_at }
+import ./model
+
+with test_tabs
+
+const letter_switch = "Letter the ends of each strand"
+
+fn open_lettered(id: Str) -> BrowserTab {
+  tab = open_tab("/?kolam={id}")
+  tab.click(letter_switch)
+  tab
+}
+
+// A label as it's drawn: the gap that it's nearest, and which way it lies from there.
+data Drawn { label: Text, gap: Point, across: Int, down: Int }
+
+fn drawn_labels(tab: BrowserTab) -> List<Drawn> {
+  var all = List<Drawn>()
+  for i, label in tab.texts(css(".tag")) {
+    transform = tab.attribute(css(".tag:nth-child({i + 1})"), "transform") else ""
+    [x, y] = transform[10..transform.size - 1].split(' ').list().filter_map(word => word.to_float())
+      else panic("{transform} isn't a translation")
+    [column, row] =
+      [x, y].map(it => (it / 50.0).round().to_int_clamped(0, 14)) else panic("not two")
+    all.push(Drawn {
+      label,
+      gap: Point { x: Coordinate(column), y: Coordinate(row) },
+      across: if x > F64(50 * column) { 1 } else { -1 },
+      down: if y > F64(50 * row) { 1 } else { -1 },
+    })
+  }
+
+  all
+}
+
+// For each label, the gaps where it's drawn, as in "2-3 4-3".
+fn pairs(tab: BrowserTab) -> List<Text> {
+  var gaps = Map<Text, List<Text>>()
+  for it in drawn_labels(tab) {
+    gaps.get_or_insert(it.label, []).push("{it.gap.x}-{it.gap.y}")
+  }
+
+  gaps.values().map(names => names.sorted().join(" ")).sorted()
+}
+
+test "the labels follow Jasmine's one strand, and go when it closes" {
+  tab = open_lettered("1")
+  expect pairs(tab).is_empty()
+  click_gaps(tab, "3-2")
+  expect pairs(tab) == ["2-3 4-3"]
+  click_gaps(tab, "2-3 4-3")
+  expect pairs(tab) == ["3-4 3-4"]
+  click_gaps(tab, "3-4")
+  expect tab.is_visible("One unbroken line") and tab.count(css(".tag")) == 0
+}
+
+test "a closed loop has no label" {
+  tab = open_lettered("1")
+  click_gaps(tab, "3-2 3-2")
+  expect tab.count(css(".loop")) == 1 and pairs(tab) == ["2-3 4-3"]
+}
+
+test "the switch starts off, and is remembered, apart from the other one" {
+  tab = open_tab("/?kolam=2")
+  click_gaps(tab, "3-2 2-3 4-3 3-4")
+  expect not tab.is_checked(letter_switch) and tab.count(css(".tag")) == 0
+  tab.click(letter_switch)
+  expected: List<Text> = ["1-2 4-5", "1-4 4-1", "2-1 5-4", "2-5 5-2"]
+  expect pairs(tab) == expected
+  tab.reload()
+  expect tab.is_checked(letter_switch) and pairs(tab) == expected
+  expect not tab.is_checked("Flag choices that would close a loop")
+  tab.click(letter_switch)
+  expect tab.count(css(".tag")) == 0
+}
+
+test "the switch changes no mark, and leaves the hint, Undo and Redo as they were" {
+  tab = open_tab("/?kolam=2")
+  click_gaps(tab, "2-1 4-1")
+  tab.click("Undo")
+  tab.click("Hint")
+  for _ in 0..3 {
+    tab.click(letter_switch)
+    expect tab.count(css(".ring")) == 1 and tab.count(css(".gap.open")) == 11
+  }
+
+  tab.click("Redo")
+  expect mark_at(tab, "4-1") == "crossing"
+  for _ in 0..2 { tab.click("Undo") }
+
+  expect tab.count(css(".gap.open")) == 12 and tab.is_disabled("Undo")
+}
+
+test "Pongal has 16 pairs of labels when it's blank, and 62 with every gap across crossed" {
+  tab = open_lettered("16")
+  for (strands, moves) in [(16, []), (62, book.patterns[15].kolam.puzzle.start.open_gaps())] {
+    for point in moves.filter(point => point.y % 2 == 1) { tab.click(gap("{point.x}-{point.y}")) }
+
+    shown = tab.texts(css(".tag"))
+    expect shown.size == 2 * strands
+    expect shown.all(label => shown.count(other => other == label) == 2)
+  }
+}
+
+test "a click on a label goes to the gap beneath" {
+  tab = open_lettered("1")
+  click_gaps(tab, "3-2")
+  expect tab.count(css(".tag[transform='translate(123 127)']")) == 1
+  tab.point_at(css(".board"), 123.0, 127.0)
+  tab.pointer_down()
+  tab.pointer_up()
+  expect mark_at(tab, "2-3") == "crossing"
+}
+
+test "the saved picture is the same with the switch on" {
+  pictures = [open_lettered("1"), open_tab("/?kolam=1", browser: "other")].map(tab => {
+    click_gaps(tab, jasmine_gaps)
+    tab.click("Save picture")
+    tab.downloads()[0].text()
+  })
+
+  expect pictures[0] == pictures[1]
+}
+
+// The model's ends, from the marks that were saved. Each has its strand's number for a label.
+fn model_ends(tab: BrowserTab, pattern: Int) -> List<Drawn> {
+  save = tab.stored(:unsent, "kolam-progress") else ""
+  letters = (save.cut_text(`"letters":"`).1 else "").cut('"').0
+  figure = Attempt.from_letters(Frozen.of(book.patterns[pattern].kolam), letters).figure
+  quarters = model.quarters(figure)
+  var all = List<Drawn>()
+  for i, step in figure.steps() {
+    for (from, to) in [(step.from, step.to), (step.to, step.from)] {
+      if figure.at(from) != :open or not quarters[i].is_led_through { continue }
+      label = "{quarters[i].strand}"
+      all.push(Drawn { label, gap: from, across: to.x - from.x, down: to.y - from.y })
+    }
+  }
+
+  all
+}
+
+test "after each move, Undo, Redo, Clear and reload, two ends match just when a strand joins them" {
+  tab = open_lettered("4")
+  open = book.patterns[3].kolam.puzzle.start.open_gaps()
+  var rng = random.new(each(0..4))
+  for _ in 0..20 {
+    match rng.below(10) {
+      0 => tab.reload()
+      1 => if tab.is_enabled("Clear") { tab.click("Clear") }
+      2 | 3 => tab.press("ctrl+z")
+      4 => tab.press("ctrl+shift+z")
+      else => {
+        point = open[rng.below(open.size)]
+        tab.press_in(gap("{point.x}-{point.y}"), ["x", "o", "delete"][rng.below(3)])
+      }
+    }
+
+    [drawn, expected] = [drawn_labels(tab), model_ends(tab, 3)].map(ends => {
+      ends.sorted_by(end => (end.gap.index(), end.down, end.across))
+    }) else panic("not two")
+
+    expect drawn.size == expected.size
+    for i, end in drawn {
+      expect Drawn { ..end, label: expected[i].label } == expected[i]
+      expect drawn.map(other => other.label == end.label)
+        == expected.map(other => other.label == expected[i].label)
+    }
+  }
+}

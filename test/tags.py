@@ -1,0 +1,51 @@
+#!/usr/bin/env python3
+"""Looks at the strands' labels on the largest boards, on a phone that's 390 pixels wide.
+
+A page test only knows boxes, and a slanted arrow's box is much larger than the arrow. This asks
+Chromium about the shapes themselves.
+"""
+from chromium import Browser, site_and_profile
+
+PAGE_HELPERS = """
+const all = selector => [...document.querySelectorAll(selector)];
+const click = element => element.dispatchEvent(new MouseEvent('click', { bubbles: true }));
+const box = element => element.getBoundingClientRect();
+const meet = (a, b) => a.left < b.right && b.left < a.right && a.top < b.bottom && b.top < a.bottom;
+
+const covers = (tag, shape) => meet(box(tag), box(shape)) && Array.from({ length: 100 }, (_, i) => {
+  const edge = tag.getPointAtLength(tag.getTotalLength() * i / 100);
+  return edge.matrixTransform(shape.getScreenCTM().inverse().multiply(tag.getScreenCTM()));
+}).some(point => shape.isPointInFill(point) || shape.isPointInStroke(point));
+
+const faults = () => all('.tag').flatMap(tag => {
+  const [back, text] = tag.children, style = getComputedStyle(text);
+  return Object.entries({
+    'covers a label': all('.tag').some(other => other != tag && meet(box(tag), box(other))),
+    'covers a clue': all('.board .clue :is(circle, .arrow)').some(shape => covers(back, shape)),
+    'is too wide': text.getBBox().width > back.getBBox().width + 1,
+    'is too small': parseFloat(style.fontSize) * text.getScreenCTM().a < 10,
+    "isn't flour on soot": style.fill + getComputedStyle(back).fill != 'rgb(255, 250, 240)rgb(36, 16, 12)',
+  }).filter(([_, is_so]) => is_so).map(([fault]) => `${text.textContent} ${fault}`);
+});
+"""
+
+
+def check(browser, site, kolam, crossed_parity):
+    browser.open_tab(is_private=True)
+    browser.call("Emulation.setDeviceMetricsOverride", width=390, height=800, deviceScaleFactor=3, mobile=True)
+    browser.call("Page.navigate", url=f"{site}/?kolam={kolam}")
+    browser.expect("the switches", "all('[role=switch]').length", 2)
+    browser.run("click(all('[role=switch]')[1])")
+    browser.expect("some labels", "all('.tag').length > 0", True)
+    browser.expect(f"a blank {kolam}", "faults()", [])
+
+    # With just the gaps across, or just those down, crossed, nearly every piece of line has a label.
+    browser.run(f"all('.gap.open').filter(gap => gap.id.split('-')[1] % 2 == {crossed_parity}).forEach(click)")
+    browser.expect(f"whether {kolam} is crowded", "all('.tag').length > 100", True)
+    browser.expect(f"a crowded {kolam}", "faults()", [])
+
+
+with site_and_profile() as (site, profile), Browser(profile, PAGE_HELPERS) as browser:
+    for kolam in ["16", "grand-3"]:
+        for crossed_parity in [0, 1]:
+            check(browser, site, kolam, crossed_parity)
