@@ -56,7 +56,7 @@ pub view Board(
     if @is_solved {
       <Tracing key={tracings} answer={@figure}/>
     } else {
-      <Gaps attempt={session.attempt} traps={@flagged} on.command={on.command(value)}/>
+      <Gaps attempt={session.attempt} traps={@flagged} ends={@ends} on.command={on.command(value)}/>
       if shows_labels {
         <Tags puzzle={session.attempt.kolam.puzzle} ends={@ends}/>
       }

@@ -4,6 +4,7 @@ import ./cursor { Arrow }
 import ./curves { disc_radius, placed_at }
 import ./figure { Mark }
 import ./grid { Point }
+import ./labels { End }
 import ./logic { Move }
 import ./session { Command }
 import ./words
@@ -33,7 +34,7 @@ table mark_for(key: Str, mark: Mark) -> Mark? {
 pub fn focus(gap: Point) { Window.focus("gap-{gap.x}-{gap.y}") }
 
 // Tab stops at just one gap, and the arrow keys move from there.
-pub view Gaps(attempt: Attempt, traps: [Move], on.command: Command) {
+pub view Gaps(attempt: Attempt, traps: [Move], ends: [End], on.command: Command) {
   var tab_stop = attempt.figure.shape.gaps[0]
 
   // A marked crossing can't be changed, so pressing it counts along its line instead.
@@ -65,7 +66,7 @@ pub view Gaps(attempt: Attempt, traps: [Move], on.command: Command) {
       transform={placed_at(gap)}
       role="button"
       tabindex={if gap == @tab_stop { 0 } else { -1 }}
-      aria-label={words.gap_label(attempt.kolam.puzzle, gap, mark, traps)}
+      aria-label={words.gap_label(attempt.kolam.puzzle, gap, mark, traps, ends)}
       on.focus={@tab_stop = gap}
       on.click={choose(gap, next_mark(mark))}
       on.contextmenu.prevent={choose(gap, next_mark(next_mark(mark)))}

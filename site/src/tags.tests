@@ -127,6 +127,34 @@ test "the saved picture is the same with the switch on" {
   expect pictures[0] == pictures[1]
 }
 
+test "a gap's name goes on, after any warning, to give each label there and where it lies" {
+  tab = open_lettered("1")
+  click_gaps(tab, "3-2 2-3 4-3")
+  ends = ", strand A at upper left, strand A at upper right"
+  expect tab.texts(css(".tag")) == ["A", "A"]
+  expect tab.name_of(gap("3-4")) == "Between B2 and B3: open{ends}"
+  tab.click("Flag choices that would close a loop")
+  expect mark_at(tab, "3-4") == "open, turns would close a loop{ends}"
+  tab.click(letter_switch)
+  expect mark_at(tab, "3-4") == "open, turns would close a loop"
+}
+
+test "a screen reader hears just the labels that are drawn, in each of the four corners" {
+  tab = open_lettered("4")
+  click_gaps(tab, "2-1 4-5")
+  drawn = drawn_labels(tab).sorted_by(end => (end.down, end.across))
+  expect drawn.count(end => end.gap == Point { x: 3, y: 2 }) == 4
+  for point in book.patterns[3].kolam.answer.shape.gaps {
+    here = drawn.filter(end => end.gap == point).map(end => {
+      row = if end.down < 0 { "upper" } else { "lower" }
+      "{end.label} at {row} {if end.across < 0 { "left" } else { "right" }}"
+    })
+
+    heard = mark_at(tab, "{point.x}-{point.y}").split_text(", strand ").list()
+    expect heard[1..].join("; ") == here.join("; ")
+  }
+}
+
 // The model's ends, from the marks that were saved. Each has its strand's number for a label.
 fn model_ends(tab: BrowserTab, pattern: Int) -> List<Drawn> {
   save = tab.stored(:unsent, "kolam-progress") else ""

@@ -1,7 +1,8 @@
 // What the page says about a board.
 import ./figure { Choice, Figure, Mark }
-import ./grid { Dot, Point }
+import ./grid { Dot, Heading, Point }
 import ./hints { Hint }
+import ./labels { End }
 import ./logic { Deduction, Move }
 import ./puzzle { Fault, Puzzle }
 import ./returns { ReturnClue }
@@ -10,6 +11,13 @@ table mark_words(mark: Mark) -> Str {
   :open     => "open"
   :crossing => "crossing"
   :turns    => "turns"
+}
+
+table corner_words(heading: Heading) -> Str {
+  :up_left    => "upper left"
+  :up_right   => "upper right"
+  :down_left  => "lower left"
+  :down_right => "lower right"
 }
 
 // A screen reader knows a dot by its column's letter and its row's number, and hears its clue too.
@@ -24,7 +32,7 @@ pub fn gap_name(puzzle: Puzzle, gap: Point) -> Text {
   "Between {beside.map(dot => dot_name(puzzle, dot)).join(" and ")}"
 }
 
-pub fn gap_label(puzzle: Puzzle, gap: Point, mark: Mark, traps: [Move]) -> Text {
+pub fn gap_label(puzzle: Puzzle, gap: Point, mark: Mark, traps: [Move], ends: [End]) -> Text {
   name = gap_name(puzzle, gap)
   if puzzle.clue_in(gap) is some(clue) {
     return "{name}: marked crossing, {clue.count} going {clue.leaving.heading().words}"
@@ -33,7 +41,11 @@ pub fn gap_label(puzzle: Puzzle, gap: Point, mark: Mark, traps: [Move]) -> Text 
   warnings = traps
     .filter(trap => trap.gap == gap)
     .map(trap => ", {choice_words(trap.choice)} would close a loop")
-  "{name}: {mark_words(mark)}{warnings.join("")}"
+  strands = ends
+    .filter(end => end.leaving.from == gap)
+    .sorted_by(end => end.leaving.to.index())
+    .map(end => ", strand {end.label} at {corner_words(end.leaving.heading())}")
+  "{name}: {mark_words(mark)}{warnings.join("")}{strands.join("")}"
 }
 
 pub fn fault(found: Fault, figure: Figure) -> Text {
