@@ -45,7 +45,21 @@ pub fn ends(session: Session) -> List<End> {
     session.coloring.of(end.leaving) is some(color) and end.label == by_color[color]
   }
 
-  session.attempt.figure.open_gaps()
-    .flat_map(gap => grid.steps_from(gap))
-    .filter_map(leaving => End { leaving, label: by_color[try session.coloring.of(leaving)] })
+  // Every step from a gap goes round one of its two dots, so the coloring covers it.
+  prove every step: Step {
+    if figure.at(step.from) == :open { figure.shape.dots.has(step.dot()) }
+  }
+
+  prove every i, label in by_color {
+    every j, other in by_color { (label == other) == (i == j) }
+  }
+
+  gaps = session.attempt.figure.open_gaps()
+  steps = gaps.flat_map(gap => grid.steps_from(gap))
+  prove every step: Step { steps.has(step) == (figure.at(step.from) == :open) } by {
+    prove gaps.has(step.from) == (figure.at(step.from) == :open)
+    prove grid.steps_from(step.from).has(step)
+  }
+
+  steps.filter_map(leaving => End { leaving, label: by_color[try session.coloring.of(leaving)] })
 }
