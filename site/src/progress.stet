@@ -30,21 +30,24 @@ fn salvage(text: Str) -> Map<Text, Work> {
   var by_id = Map<Text, Work>(), rest = text
   while rest.cut(':') is (before, some(after)) {
     rest = after
-    id = id_at_end_of(before) else continue
-
-    // Damage can repeat an id, so a second entry never takes away what the first had.
-    edit work = by_id.get_or_insert(id, Work {})
+    pick = pick_at_end_of(before) else continue
+    edit work = by_id.get_or_insert(pick.id(), Work {})
     found = json.try_decode<Work>(after.cut('}').0 + `}`) else continue
-    if work.letters.is_empty() { work.letters = found.letters }
+
+    // Damage can repeat an id, as when 16 loses its 6. The first letters that fit are then kept.
+    if work.letters.is_empty() or work.letters.size != pick.kolam().answer.shape.gaps.size {
+      work.letters = found.letters
+    }
+
     if found.is_finished { work.is_finished = true }
   }
 
   by_id
 }
 
-fn id_at_end_of(text: Str) -> Text? {
+fn pick_at_end_of(text: Str) -> Pick? {
   unquoted = try text.trim().strip_suffix(`"`)
-  (try Pick.from_id(try unquoted.cut_last('"').1)).id()
+  Pick.from_id(try unquoted.cut_last('"').1)
 }
 
 // Only this area outlasts a browser that's killed.

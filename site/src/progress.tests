@@ -158,6 +158,7 @@ test "damage to a name loses nothing that was saved under another" {
   save = each(
     `{"by_ix":{"1":{"letters":"xxxx","is_finished":true}}}`,
     `{"by_id":{"1":{"letters":"xxxx","is_finished":true},"1":{"letters":"xo"}}}`,
+    `{"by_id":{"1":{"letters":"xo"},"1":{"letters":"xxxx","is_finished":true}}}`,
     `{"by_id":{"16:{"letters":"xo"},"1":{"letters":"xxxx","is_finished":true}}}`,
   )
   expect read_save(save)?.by_id.get("1") == Work { letters: "xxxx", is_finished: true }
