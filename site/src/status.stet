@@ -16,7 +16,7 @@ pub view Status(session: Session) {
   >
     <dl>
       <div><dt>"Open gaps"</dt><dd>"{@open_gaps}"</dd></div>
-      <div><dt>"Strands"</dt><dd>"{strands.strands_of(@figure).size}"</dd></div>
+      <div><dt>"Strands"</dt><dd>"{strands.count_colored(@figure)}"</dd></div>
     </dl>
     <div class="message" role="status">
       if session.hint is some(hint) {

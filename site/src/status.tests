@@ -3,13 +3,17 @@ import ./helpers { click_gaps, open_with_marks }
 
 with test_tabs
 
-test "each settled gap leaves one gap and two strands fewer, until a loop closes" {
+test "Strands counts the colored strands, closed loops included" {
   tab = open_tab("/?kolam=1")
-  expect tab.texts(css("dd")) == ["4", "8"]
+  expect tab.texts(css("dd")) == ["4", "0"]
   click_gaps(tab, "3-2")
-  expect tab.texts(css("dd")) == ["3", "6"] and tab.count(css(".loop")) == 0
+  expect tab.texts(css("dd")) == ["3", "1"] and tab.count(css(".loop")) == 0
   click_gaps(tab, "3-2")
-  expect tab.texts(css("dd")) == ["3", "7"]
+  expect tab.texts(css("dd")) == ["3", "2"] and tab.count(css(".loop")) == 1
+}
+
+test "on a blank Pongal, only the strands through its marked crossings count" {
+  expect open_tab("/?kolam=16").texts(css("dd")) == ["68", "16"]
 }
 
 test "a loop that closes too soon glows, until it's opened again" {

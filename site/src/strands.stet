@@ -146,6 +146,8 @@ fn strands_to_color(figure: Figure) -> List<Line> {
   all.filter(strand => not is_loose(figure, strand)).sorted_by(strand => -strand.steps.size)
 }
 
+pub fn count_colored(figure: Figure) -> Int { strands_to_color(figure).size }
+
 // A number for each strand's color. No two strands have the same one, and a loose strand has none.
 pub type Coloring { numbers: Numbering = Numbering {} }
 

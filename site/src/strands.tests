@@ -54,6 +54,8 @@ test "two steps have the same color exactly when they're connected" (moves: List
 fn expect_colors_to_match_the_model(coloring: Coloring, figure: Figure) {
   numbers = figure.steps().map(step => coloring.of(step))
   quarters = model.quarters(figure)
+  colored = Set.of(quarters.filter(it => it.is_led_through).map(it => it.strand))
+  expect count_colored(figure) == colored.size
   for i, quarter in quarters {
     expect (numbers[i] is not none) == quarter.is_led_through
     number = numbers[i] else continue
