@@ -20,13 +20,16 @@ text {
 .clue text { fill: var(--soot) }
 
 /* On the board, a clue that's been met steps back. */
-:global(.board) .clue.met circle { fill: #7d4535 }
-:global(.board) .clue.met text { fill: #f0d9c8 }
+:global(.board) .dot .met circle { fill: #7d4535 }
+:global(.board) .dot .met text { fill: #f0d9c8 }
 
 .return circle { fill: var(--soot); stroke: var(--flour); stroke-width: 2.5 }
 .return text { fill: var(--flour); font-size: 22px }
 .return .arrow { fill: var(--flour); stroke: var(--soot); stroke-width: 2.5; stroke-linejoin: round }
-:global(.board) .return.met circle { stroke: #b98a77 }
+
+/* A marked crossing that's been met stays dark inside its ring, so that it isn't taken for a dot. */
+:global(.board) .return.met circle { stroke: #b98a77; stroke-width: 4 }
+:global(.board) .return.met text { fill: #b98a77 }
 :global(.board) .return.met .arrow { fill: #b98a77 }
 
 /* A broken clue has a dashed edge as well as its color. */
