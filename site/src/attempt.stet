@@ -5,34 +5,98 @@ import ./kolam { Kolam }
 import ./puzzle { Fault }
 import ./strands
 
-pub type Attempt { pub readonly kolam: Frozen<Kolam>, pub readonly figure: Figure }
+// An idea that's being tried. `ink` is the board as it was when the trial began, and `pencil` has
+// the gaps that have been marked since, with the oldest mark first.
+pub type Trial { pub readonly ink: Figure, pub readonly pencil: List<Point> = [] }
+
+pub type Ending = keep | rub_out | rule_out
+
+// `figure` has the ink and the pencil marks alike, so nothing that judges it can tell them apart.
+pub type Attempt {
+  pub readonly kolam: Frozen<Kolam>,
+  pub readonly figure: Figure,
+  pub readonly trial: Trial? = none,
+}
   // Nothing that the player does can move a dot or change a marked crossing.
   claim @figure.extends(@kolam.puzzle.start)
   claim every clue in @kolam.puzzle.return_clues { @figure.at(clue.gap()) == :crossing }
 
 pub fn Attempt.new(kolam: Frozen<Kolam>) -> Attempt {
-  claim result.figure == kolam.puzzle.start
+  claim result.figure == kolam.puzzle.start and result.trial is none
 
   Attempt { kolam, figure: copy kolam.puzzle.start }
 }
 
+// The board without its pencil marks.
+pub fn Attempt.ink(self) -> read Figure {
+  if @trial is some(trial) { trial.ink } else { @figure }
+}
+
+// The gaps that have pencil marks, with the oldest first.
+pub fn Attempt.pencil(self) -> [Point] {
+  if @trial is some(trial) { trial.pencil } else { [] }
+}
+
+pub fn Attempt.guess(self) -> Point? { @pencil().first() }
+
+// Whether a trial is on, and this gap was settled before it began.
+pub fn Attempt.is_locked(self, gap: Point) -> Bool {
+  @trial is some(trial) and trial.ink.at(gap) is some(:crossing | :turns)
+}
+
 pub fn Attempt.can_change(self, gap: Point) -> Bool {
-  // Every gap is the player's to settle, apart from the marked crossings.
+  // Every gap is the player's to settle, apart from the marked crossings and a trial's ink.
   claim result
     == (@figure.shape.gaps.has(gap)
+      and not @is_locked(gap)
       and every clue in @kolam.puzzle.return_clues { clue.gap() != gap })
 
-  @kolam.puzzle.start.at(gap) == :open
+  @kolam.puzzle.start.at(gap) == :open and not @is_locked(gap)
 }
 
 pub fn Attempt.set(edit self, gap: Point, mark: Mark) {
   claim @kolam == old @kolam
   claim every point: Point {
     @figure.at(point)
-      == if point == gap and @can_change(gap) { some(mark) } else { old @figure.at(point) }
+      == if point == gap and old @can_change(gap) { some(mark) } else { old @figure.at(point) }
   }
 
-  if @can_change(gap) { @figure.set(gap, mark) }
+  if not @can_change(gap) { return }
+  was_open = @figure.at(gap) == :open
+  @figure.set(gap, mark)
+  if edit @trial is some(trial) {
+    if mark == :open {
+      trial.pencil.retain(other => other != gap)
+    } else if was_open {
+      trial.pencil.push(gap)
+    }
+
+    if @kolam.puzzle.is_solved(@figure) { @trial = none }
+  }
+}
+
+pub fn Attempt.can_start_trial(self) -> Bool { @trial is none and not @is_solved() }
+
+pub fn Attempt.start_trial(edit self) {
+  if @can_start_trial() { @trial = Trial { ink: copy @figure } }
+}
+
+pub fn Attempt.can_end_trial(self, ending: Ending) -> Bool {
+  if ending == :rule_out { @guess() is not none } else { @trial is not none }
+}
+
+pub fn Attempt.end_trial(edit self, ending: Ending) {
+  if not @can_end_trial(ending) { return }
+  trial = @trial.take() else panic("there's no trial")
+  match ending {
+    :keep => {}
+    :rub_out => @figure = trial.ink
+    :rule_out => {
+      guess = trial.pencil[0]
+      other: Mark = if @figure.at(guess) == :crossing { :turns } else { :crossing }
+      @figure = trial.ink.having(guess, other)
+    }
+  }
 }
 
 pub fn Attempt.is_blank(self) -> Bool { @figure == @kolam.puzzle.start }
@@ -73,12 +137,12 @@ spec fn spells(text: Str, figure: Figure) -> Bool {
     and every i, gap in figure.shape.gaps { text[i] == letter(figure.at(gap) else :open) }
 }
 
-// A letter for each gap, for saving.
+// A letter for each gap, for saving. Pencil marks are left out, so they can't come back as ink.
 pub fn Attempt.letters(self) -> Text {
-  claim spells(result, @figure)
+  claim spells(result, @ink())
 
   var text = ""
-  for gap in @figure.shape.gaps { text.push(letter(@figure.at(gap) else panic("not a gap"))) }
+  for gap in @figure.shape.gaps { text.push(letter(@ink().at(gap) else panic("not a gap"))) }
 
   text
 }
