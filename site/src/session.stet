@@ -1,25 +1,34 @@
 // Everything that changes while one kolam is being played.
 import extra/undo
-import ./attempt { Attempt }
+import ./attempt { Attempt, Ending }
 import ./figure { Mark }
 import ./grid { Point }
 import ./hints { Hint }
 import ./returns { ReturnClue }
 import ./strands { Coloring }
 
-pub type Command = mark(Point, Mark) | count_along(ReturnClue) | hint | undo | redo | start_over
+pub type Command =
+  | mark(Point, Mark)
+  | count_along(ReturnClue)
+  | hint
+  | undo
+  | redo
+  | start_over
+  | start_trial
+  | end_trial(Ending)
 
 pub type Session {
   pub readonly attempt: Attempt,
   pub readonly coloring: Coloring,
   pub readonly counted: ReturnClue? = none,  // The marked crossing whose gaps are numbered.
   pub readonly hint: Hint? = none,
+  pub readonly refused: Point? = none,  // The ink mark that the last command tried to change.
   history: undo.History<Attempt>,
 }
   // The colors, and the hint on show, are about the board as it now stands.
   claim @coloring.is_true_of(@attempt.figure)
   claim @coloring.is_clear_on(@attempt.figure)
-  claim if @hint is some(shown) { shown.is_true_of(@attempt) }
+  claim if @hint is some(shown) { shown.is_true_of(@attempt) and @attempt.trial is none }
 
 pub fn Session.new(attempt: Attempt) -> Session {
   claim result.attempt == attempt and result.hint is none
@@ -34,6 +43,16 @@ pub fn Session.new(attempt: Attempt) -> Session {
 pub fn Session.can_undo(self) -> Bool { @history.can_undo() }
 pub fn Session.can_redo(self) -> Bool { @history.can_redo() }
 
+// Whether a command is off, for there being a trial or for there being none.
+pub fn Session.is_off(self, command: Command) -> Bool {
+  match command {
+    :hint | :start_over => @attempt.trial is not none
+    :start_trial => not @attempt.can_start_trial()
+    :end_trial(ending) => not @attempt.can_end_trial(ending)
+    :mark(_, _) | :count_along(_) | :undo | :redo => false
+  }
+}
+
 // Whether `later` has this mark in this gap, and is the same as `earlier` everywhere else.
 spec fn differs_only_by(earlier: Attempt, later: Attempt, gap: Point, mark: Mark) -> Bool {
   later.kolam == earlier.kolam and every point: Point {
@@ -46,7 +65,7 @@ pub fn Session.run(edit self, command: Command) {
   spec puzzle = before.kolam.puzzle
 
   // The first press of Hint shows one, and changes no mark.
-  claim if command == :hint and old @hint is none {
+  claim if command == :hint and old @hint is none and before.trial is none {
     @attempt == before and @hint == hints.find_hint(before)
   }
 
@@ -57,9 +76,11 @@ pub fn Session.run(edit self, command: Command) {
       and differs_only_by(before, @attempt, gap, if shown is :mistake(_) { :open } else { right })
   }
 
-  // A move is made unless its gap is fixed or the kolam is finished.
+  // A move is made unless its gap is fixed or holds a trial's ink, or the kolam is finished.
   claim if command is :mark(gap, mark) {
-    if puzzle.start.at(gap) == :open and not puzzle.is_answered_by(before.figure) {
+    if puzzle.start.at(gap) == :open
+        and not before.is_locked(gap)
+        and not puzzle.is_answered_by(before.figure) {
       differs_only_by(before, @attempt, gap, mark)
     } else {
       @attempt == before
@@ -67,12 +88,15 @@ pub fn Session.run(edit self, command: Command) {
   }
 
   claim if command is :count_along(_) { @attempt == before }
-  claim if command == :start_over {
+  claim if command == :start_over and before.trial is none {
     @attempt.kolam == before.kolam and @attempt.figure == puzzle.start
   }
 
+  if @is_off(command) { return }
+
   // A hint is about the board as it stood, so any command puts it away.
   shown = @hint.take()
+  @refused = if command is :mark(gap, _) and @attempt.is_locked(gap) { some(gap) } else { none }
   match command {
     :mark(gap, mark) => make_move(edit @attempt, edit @history, gap, mark)
     :count_along(clue) => @counted = if @counted == clue { none } else { some(clue) }
@@ -87,6 +111,11 @@ pub fn Session.run(edit self, command: Command) {
     :undo => @history.undo(edit @attempt)
     :redo => @history.redo(edit @attempt)
     :start_over => @history.change(edit @attempt, it => it = Attempt(it.kolam))
+    :start_trial => @history.change(edit @attempt, it => {
+      it.start_trial()
+      if shown is some(:deduction(found)) { it.set(found.tried.gap, found.tried.choice) }
+    })
+    :end_trial(ending) => @history.change(edit @attempt, it => it.end_trial(ending))
   }
 
   @coloring = @coloring.carried_to(@attempt.figure)
