@@ -66,7 +66,7 @@ pub view Gaps(attempt: Attempt, traps: [Move], ends: [End], on.command: Command)
       transform={placed_at(gap)}
       role="button"
       tabindex={if gap == @tab_stop { 0 } else { -1 }}
-      aria-label={words.gap_label(attempt.kolam.puzzle, gap, mark, traps, ends)}
+      aria-label={words.gap_label(attempt, gap, mark, traps, ends)}
       on.focus={@tab_stop = gap}
       on.click={choose(gap, next_mark(mark))}
       on.contextmenu.prevent={choose(gap, next_mark(next_mark(mark)))}

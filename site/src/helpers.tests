@@ -42,3 +42,23 @@ pub fn color_difference(first: Str, second: Str) -> F64 {
   ) else panic("there aren't two")
   ((one.0 - other.0).pow(2.0) + (one.1 - other.1).pow(2.0) + (one.2 - other.2).pow(2.0)).sqrt()
 }
+
+pub fn has_trial(tab: BrowserTab) -> Bool { tab.is_visible("Rub out") }
+
+// The name of every gap, which gives its mark, and says whether that's in pencil or the guess.
+pub fn gap_names(tab: BrowserTab) -> List<Text> {
+  List.filled_by(tab.count(css(".gap")), i => tab.name_of(css(".gap:nth-child({i + 1} of .gap)")))
+}
+
+// Two Garlands, with ink crossings round B2, the guess at A1–A2, and a pencil mark at A1–B1.
+pub fn open_garlands_trial() -> BrowserTab {
+  tab = open_tab("/?kolam=2")
+  click_gaps(tab, "3-2 2-3 4-3 3-4")
+  tab.click("Pencil")
+  click_gaps(tab, "1-2 2-1")
+  tab
+}
+
+pub const pencil_crossing = "crossing, in pencil"
+pub const guessed_crossing = "crossing, in pencil, the guess"
+pub const guessed_turns = "turns, in pencil, the guess"

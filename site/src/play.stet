@@ -17,6 +17,10 @@ const keys: List<shortcuts.Command<Command>> = [
   shortcuts.Command { id: Command.hint, label: "Show a hint, or follow it", keys: "h" },
   shortcuts.Command { id: Command.undo, label: "Undo", keys: "mod+z" },
   shortcuts.Command { id: Command.redo, label: "Redo", keys: "mod+shift+z" },
+  shortcuts.Command { id: Command.start_trial, label: "Pencil", keys: "p" },
+  shortcuts.Command { id: Command.end_trial(:keep), label: "Keep", keys: "k" },
+  shortcuts.Command { id: Command.end_trial(:rub_out), label: "Rub out", keys: "r" },
+  shortcuts.Command { id: Command.end_trial(:rule_out), label: "Rule out the guess", keys: "g" },
 ]
 
 live shows_traps = storage.slot("kolam-shows-traps", false)
@@ -77,6 +81,7 @@ pub view Play(pick: Pick) {
     </div>
     <aside>
       <Tools session={@game} on.command={act(value)}/>
+      if not @is_solved { <TrialTools session={@game} on.command={act(value)}/> }
       <SaveNotice/>
       if @is_solved {
         <Finished pick={pick} answer={@game.attempt.figure} on.trace={@tracings += 1}/>
@@ -121,7 +126,11 @@ fn focus_if_reopened(before: Attempt, after: Attempt) {
 
 view Tools(session: Session, on.command: Command) {
   <div class="tools">
-    <button class="primary" disabled={session.attempt.is_solved()} on.click={on.command(:hint)}>
+    <button
+      class="primary"
+      disabled={session.attempt.is_solved() or session.is_off(:hint)}
+      on.click={on.command(:hint)}
+    >
       <Icon name={icons.lightbulb}/>
       match session.hint {
         none => "Hint"
@@ -137,9 +146,37 @@ view Tools(session: Session, on.command: Command) {
       <Icon name={icons.redo_2}/>
       "Redo"
     </button>
-    <button disabled={session.attempt.is_blank()} on.click={on.command(:start_over)}>
+    <button
+      disabled={session.attempt.is_blank() or session.is_off(:start_over)}
+      on.click={on.command(:start_over)}
+    >
       <Icon name={icons.eraser}/>
       "Clear"
     </button>
+  </div>
+}
+
+// Pencil stays in its place, so that a double click on it, or on an ending, doesn't hit another.
+view TrialTools(session: Session, on.command: Command) {
+  live is_on = session.attempt.trial is not none
+
+  <div class="tools trial">
+    <button id="pencil" aria-disabled={@is_on} on.click={on.command(:start_trial)}>
+      <Icon name={icons.pencil}/>
+      "Pencil"
+    </button>
+    if @is_on {
+      <button on.click={on.command(:end_trial(:keep))}><Icon name={icons.check}/>"Keep"</button>
+      <button on.click={on.command(:end_trial(:rub_out))}><Icon name={icons.x}/>"Rub out"</button>
+      <button
+        disabled={session.is_off(:end_trial(:rule_out))}
+        on.click={on.command(:end_trial(:rule_out))}
+      >
+        <Icon name={icons.ban}/>
+        "Rule out the guess"
+      </button>
+    } else {
+      <small class="muted">"Try an idea, and then keep it or rub it out."</small>
+    }
   </div>
 }

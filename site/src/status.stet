@@ -22,9 +22,13 @@ pub view Status(session: Session) {
       if session.hint is some(hint) {
         <p class="sr-only">"{words.gap_name(session.attempt.kolam.puzzle, hint.gap())}."</p>
         <p class="hint">{words.hint(hint)}</p>
-      } else if @fault is none and session.counted is none {
-        <p class="muted">"Settle every gap, so that the strands join into one closed line."</p>
+      } else if @fault is none and session.counted is none and session.refused is none {
+        <p class="muted">{words.advice(session.attempt)}</p>
       } else {
+        if session.refused is some(gap) {
+          <p class="sr-only">"{words.gap_name(session.attempt.kolam.puzzle, gap)}."</p>
+          <p>"That mark is in ink, so it can’t be changed until the trial ends."</p>
+        }
         if @fault is some(found) { <p>{words.fault(found, @figure)}</p> }
         if session.counted is some(clue) { <p>{words.route(clue, @figure)}</p> }
       }

@@ -1,4 +1,5 @@
 // What the page says about a board.
+import ./attempt { Attempt }
 import ./figure { Choice, Figure, Mark }
 import ./grid { Dot, Heading, Point }
 import ./hints { Hint }
@@ -32,12 +33,15 @@ pub fn gap_name(puzzle: Puzzle, gap: Point) -> Text {
   "Between {beside.map(dot => dot_name(puzzle, dot)).join(" and ")}"
 }
 
-pub fn gap_label(puzzle: Puzzle, gap: Point, mark: Mark, traps: [Move], ends: [End]) -> Text {
+pub fn gap_label(attempt: Attempt, gap: Point, mark: Mark, traps: [Move], ends: [End]) -> Text {
+  puzzle = attempt.kolam.puzzle
   name = gap_name(puzzle, gap)
   if puzzle.clue_in(gap) is some(clue) {
     return "{name}: marked crossing, {clue.count} going {clue.leaving.heading().words}"
   }
 
+  pencil = if attempt.pencil().has(gap) { ", in pencil" } else { "" }
+  guess = if attempt.guess() == gap { ", the guess" } else { "" }
   warnings = traps
     .filter(trap => trap.gap == gap)
     .map(trap => ", {choice_words(trap.choice)} would close a loop")
@@ -45,7 +49,14 @@ pub fn gap_label(puzzle: Puzzle, gap: Point, mark: Mark, traps: [Move], ends: [E
     .filter(end => end.leaving.from == gap)
     .sorted_by(end => end.leaving.to.index())
     .map(end => ", strand {end.label} at {corner_words(end.leaving.heading())}")
-  "{name}: {mark_words(mark)}{warnings.join("")}{strands.join("")}"
+  "{name}: {mark_words(mark)}{pencil}{guess}{warnings.join("")}{strands.join("")}"
+}
+
+// What to do next, when there's nothing else to say.
+pub fn advice(attempt: Attempt) -> Str {
+  if attempt.trial is none { return "Settle every gap, so that the strands join into one closed line." }
+  if attempt.guess() is none { return "You’re in pencil. Your next mark will be the guess." }
+  "You’re in pencil. Follow the guess, and see where it leads."
 }
 
 pub fn fault(found: Fault, figure: Figure) -> Text {

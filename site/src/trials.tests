@@ -1,0 +1,110 @@
+// Trials, as a player meets them.
+import test_tabs { css, open_tab, role }
+import ./helpers {
+  click_gaps, gap, gap_names, guessed_crossing, guessed_turns, has_trial, mark_at, marks_on,
+  open_garlands_trial, pencil_crossing,
+}
+
+with test_tabs
+
+const in_ink = "That mark is in ink, so it can’t be changed until the trial ends."
+
+test "during a trial, a tap or a key on ink changes nothing and says why, and Hint and Clear are off" {
+  tab = open_tab("/?kolam=2")
+  click_gaps(tab, "3-2 2-3 4-3 3-4")
+  expect tab.texts(css("dd")) == ["8", "4"]
+  tab.click("Pencil")
+  expect tab.texts(role(:status)) == ["You’re in pencil. Your next mark will be the guess."]
+  match each("tap", "right click", "o", "delete") {
+    "tap" => tab.click(gap("2-3"))
+    "right click" => tab.right_click(gap("2-3"))
+    key => tab.press_in(gap("2-3"), key)
+  }
+
+  expect mark_at(tab, "2-3") == "crossing" and tab.is_visible(in_ink)
+  before = tab.screen()
+  tab.press("h")
+  tab.press("p")
+  expect tab.screen() == before and tab.is_disabled("Hint") and tab.is_disabled("Clear")
+
+  click_gaps(tab, "1-2")
+  expect mark_at(tab, "1-2") == guessed_crossing and not tab.is_visible(in_ink)
+  expect tab.texts(css(".board .clue.broken")) == ["1"] and tab.texts(css("dd")) == ["7", "5"]
+}
+
+test "Rule out the guess inks the other choice, and one Undo brings the trial back" {
+  tab = open_garlands_trial()
+  expect marks_on(tab, ["1-2", "2-1"]) == [guessed_crossing, pencil_crossing]
+  during = gap_names(tab)
+  if each(true, false) { tab.click("Rule out the guess") } else { tab.press("g") }
+  expect marks_on(tab, ["1-2", "2-1"]) == ["turns", "open"] and not has_trial(tab)
+  expect tab.count(css(".gap.open")) == 7 and tab.count(css(".broken, .loop")) == 0
+  tab.click("Undo")
+  expect gap_names(tab) == during and has_trial(tab)
+}
+
+test "Rub out leaves the ink, and Keep inks the pencil marks, right or wrong" {
+  (tab, uses_keys) = (open_garlands_trial(), each(true, false))
+  if uses_keys { tab.press("r") } else { tab.click("Rub out") }
+  expect marks_on(tab, ["3-2", "2-3", "4-3", "3-4"]).all(mark => mark == "crossing")
+  expect tab.count(css(".gap.open")) == 8 and not has_trial(tab)
+
+  tab.click("Undo")
+  if uses_keys { tab.press("k") } else { tab.click("Keep") }
+  expect gap_names(tab).count(name => name.ends_with(": crossing")) == 6 and not has_trial(tab)
+  expect tab.texts(css(".board .clue.broken")) == ["1"]
+  click_gaps(tab, "2-3")
+  expect mark_at(tab, "2-3") == "turns"
+}
+
+test "a trial starts from the choice that a hint rules out, and a pencil mark can finish the kolam" {
+  tab = open_tab("/?kolam=1")
+  tab.click("Hint")
+  tab.click("Pencil")
+  expect tab.count(css(".ring, .sketch, .hint")) == 0 and mark_at(tab, "3-2") == guessed_turns
+  expect tab.count(css(".loop")) == 1 and tab.texts(css("dd")) == ["3", "2"]
+  tab.click("Rule out the guess")
+  expect mark_at(tab, "3-2") == "crossing"
+
+  tab.click("Pencil")
+  click_gaps(tab, "2-3 4-3 3-4")
+  tab.press("p")
+  expect tab.is_visible("One unbroken line") and tab.count(css(".tracing")) == 1
+  expect not has_trial(tab) and not tab.is_visible("Pencil")
+  tab.press("ctrl+z")
+  expect marks_on(tab, ["3-2", "2-3", "4-3", "3-4"])
+    == ["crossing", guessed_crossing, pencil_crossing, "open"]
+  expect has_trial(tab) and tab.is_focused(gap("3-4"))
+}
+
+test "a hint about a mistake just goes when a trial starts" {
+  tab = open_tab("/?kolam=2")
+  click_gaps(tab, "5-4")
+  tab.click("Hint")
+  before = gap_names(tab)
+  tab.press("p")
+  expect tab.count(css(".ring")) == 0 and gap_names(tab) == before
+  expect tab.is_disabled("Rule out the guess")
+}
+
+test "starting a trial and each pencil move are a step each for Undo and Redo" {
+  tab = open_tab("/?kolam=3")
+  click_gaps(tab, "2-1")
+  tab.click("Pencil")
+  click_gaps(tab, "4-1 1-2")
+  for (open_gaps, is_on) in [(10, true), (11, true), (11, false), (12, false)] {
+    tab.click("Undo")
+    expect (tab.count(css(".gap.open")), has_trial(tab)) == (open_gaps, is_on)
+  }
+
+  for _ in 0..4 { tab.click("Redo") }
+
+  expect marks_on(tab, ["2-1", "4-1", "1-2"]) == ["crossing", guessed_crossing, pencil_crossing]
+}
+
+test "Keys lists a key for Pencil and for each ending" {
+  tab = open_tab("/?kolam=2")
+  tab.click(css("summary"))
+  expect tab.texts(css("details dt"))[3..] == ["Pencil", "Keep", "Rub out", "Rule out the guess"]
+  expect tab.texts(css("details dd"))[3..] == ["P", "K", "R", "G"]
+}
