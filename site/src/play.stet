@@ -42,14 +42,14 @@ pub view Play(pick: Pick) {
     if @saved_letters != @game.attempt.letters() and not @saved_letters.is_empty() {
       before = @game.attempt
       @game = Session(Attempt.from_letters(before.kolam, @saved_letters))
-      focus_if_reopened(before, @game.attempt)
+      keep_focus(before, @game.attempt)
     }
   }
 
   fn act(command: Command) {
     before = @game.attempt
     @game.run(command)
-    focus_if_reopened(before, @game.attempt)
+    keep_focus(before, @game.attempt)
     progress.save(pick, @game.attempt)
   }
 
@@ -115,10 +115,27 @@ pub view Play(pick: Pick) {
   </main>
 }
 
+fn keep_focus(before: Attempt, after: Attempt) {
+  if before.is_solved() {
+    focus_if_reopened(before, after)
+  } else if before.trial != after.trial and not after.is_solved() and has_focus(".tools button") {
+    pass_focus_to_pencil()
+  }
+}
+
+fn has_focus(selector: Str) -> Bool { Window.find(selector, "").any(found => found.1) }
+
+// A trial's buttons come and go, and it turns others off. Pencil is there before and after.
+action pass_focus_to_pencil() {
+  restart if running
+
+  await next_draw()
+  if not has_focus(".tools button:enabled") { Window.focus("pencil") }
+}
+
 // A finished kolam's panel has the focus, and goes when the kolam is opened again. The first gap
 // that has changed then takes it.
 fn focus_if_reopened(before: Attempt, after: Attempt) {
-  if not before.is_solved() { return }
   changed =
     after.figure.shape.gaps.first_where(gap => after.figure.at(gap) != before.figure.at(gap))
   if changed is some(gap) { gaps.focus(gap) }

@@ -108,3 +108,64 @@ test "Keys lists a key for Pencil and for each ending" {
   expect tab.texts(css("details dt"))[3..] == ["Pencil", "Keep", "Rub out", "Rule out the guess"]
   expect tab.texts(css("details dd"))[3..] == ["P", "K", "R", "G"]
 }
+
+test "Pencil takes the focus from a button that a trial's start or end removes or turns off" {
+  (keys_before, button, key) = each(
+    ("", "Pencil", "enter"),
+    ("", "Hint", "p"),
+    ("", "Clear", "p"),
+    ("p ctrl+z", "Redo", "enter"),
+    ("p ctrl+z", "Redo", "p"),
+    ("h p", "Keep", "enter"),
+    ("h p", "Rub out", "space"),
+    ("h p", "Rule out the guess", "enter"),
+    ("h p", "Keep", "ctrl+z"),
+    ("p k", "Hint", "ctrl+z"),
+  )
+  tab = open_tab("/?kolam=2")
+  click_gaps(tab, "3-2")
+  for earlier in keys_before.words() { tab.press(earlier) }
+
+  had_trial = has_trial(tab)
+  tab.press_in(button, key)
+  expect has_trial(tab) != had_trial and tab.is_focused("Pencil")
+}
+
+test "Pencil takes the focus from Undo, when a trial's start was the last step to undo" {
+  tab = open_tab("/?kolam=2")
+  tab.press("p")
+  tab.press_in("Undo", "enter")
+  expect not has_trial(tab) and tab.is_focused("Pencil")
+}
+
+test "the focus stays on anything else while a trial starts and ends" {
+  tab = open_tab("/?kolam=2")
+  click_gaps(tab, "3-2")
+  target = each(gap("5-4"), "Undo", "Letter the ends of each strand")
+  tab.focus(target)
+  for key in ["p", "k", "ctrl+z", "r"] {
+    tab.press(key)
+    expect tab.is_focused(target)
+  }
+}
+
+test "when ruling out the guess finishes the kolam, the focus goes to its panel, and back to the gap" {
+  tab = open_tab("/?kolam=1")
+  click_gaps(tab, "3-2 2-3 4-3")
+  tab.press("p")
+  tab.right_click(gap("3-4"))
+  tab.press_in("Rule out the guess", "enter")
+  expect tab.is_focused(css(".finished h2"))
+  tab.press_in("Undo", "enter")
+  expect mark_at(tab, "3-4") == guessed_turns and tab.is_focused(gap("3-4"))
+}
+
+test "holding Enter on an ending doesn't start another trial" {
+  tab = open_garlands_trial()
+  tab.focus("Rub out")
+  tab.key_down("enter")
+  for _ in 0..3 {
+    tab.key_repeat("enter")
+    expect not has_trial(tab) and tab.is_focused("Pencil")
+  }
+}
