@@ -10,6 +10,8 @@ const settle = gaps => [...document.querySelectorAll('.gap.open')].slice(0, gaps
   .forEach(gap => gap.dispatchEvent(new MouseEvent('click', { bubbles: true })));
 """
 
+PENCIL_MARKS = "count('.gap[aria-label*=pencil]')"
+
 
 def play(browser, site):
     browser.call("Page.navigate", url=f"{site}/?kolam=1")
@@ -21,11 +23,15 @@ def play(browser, site):
     browser.expect("the next kolam's open gaps", "count('.gap.open')", 12)
     browser.run("settle(3)")
     browser.expect("the open gaps after three moves", "count('.gap.open')", 9)
+    browser.run("document.querySelector('#pencil').click(); settle(2)")
+    browser.expect("the pencil marks", PENCIL_MARKS, 2)
 
 
 def look_for_the_work(browser, site):
     browser.call("Page.navigate", url=f"{site}/?kolam=2")
-    browser.expect("the open gaps after the crash", "count('.gap.open')", 9)
+    browser.expect("the open gaps after the crash", "count('.gap.open')", 7)
+    browser.expect("the pencil marks after the crash", PENCIL_MARKS, 2)
+    browser.expect("the guess after the crash", "count('#gap-3-2[aria-label$=guess]')", 1)
     browser.call("Page.navigate", url=site)
     browser.expect("the finished tiles after the crash", "count('.tile .line')", 1)
 

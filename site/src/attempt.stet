@@ -1,4 +1,5 @@
 // A player's work on a kolam.
+import crc
 import ./figure { Figure, Mark }
 import ./grid { Point, Step }
 import ./kolam { Kolam }
@@ -173,4 +174,33 @@ pub fn Attempt.from_letters(kolam: Frozen<Kolam>, letters: Str) -> Attempt {
   }
 
   attempt
+}
+
+// A trial, for saving beside the letters, as in "x2 o0 #1234". Each pencil mark is its letter and
+// its gap's place, with the oldest first. The checksum covers the ink too, so that a trial only
+// comes back whole, and on the board that it began on.
+pub fn Attempt.trial_text(self) -> Text? {
+  trial = try @trial
+  var text = ""
+  for gap in trial.pencil {
+    text.push(letter(@figure.at(gap) else panic("not a gap")))
+    text.add("{@figure.shape.gaps.find(gap) else panic("not a gap")} ")
+  }
+
+  "{text}#{crc.crc32(0, @letters() + text)}"
+}
+
+// The trial is played back as moves, and dropped unless it would then be saved as the same text.
+pub fn Attempt.from_save(kolam: Frozen<Kolam>, letters: Str, trial_text: Text?) -> Attempt {
+  inked = Attempt.from_letters(kolam, letters)
+  text = trial_text else return inked
+  var resumed = copy inked
+  resumed.start_trial()
+  for word in text.words() {
+    mark = Mark.all.first_where(it => letter(it) == word[0]) else continue
+    place = word[1..].parse_digits(10) else continue
+    resumed.set(kolam.answer.shape.gaps.get(place) else continue, mark)
+  }
+
+  if resumed.trial_text() == text { resumed } else { inked }
 }

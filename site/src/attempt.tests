@@ -65,3 +65,27 @@ test "a full board that isn't the answer stays in pencil" {
 
   expect attempt.pencil() == gaps[1..] and not attempt.is_solved()
 }
+
+test "on the largest board, any trial reads back as it was saved, ages included" (
+  ink: List<(u8, Mark)>,
+  pencil: List<(u8, Mark)>,
+) {
+  var attempt = Attempt(Frozen.of(book.patterns[15].kolam))
+  places = attempt.kolam.answer.shape.gaps
+  for (place, mark) in ink { attempt.set(places[place % places.size], mark) }
+
+  attempt.start_trial()
+  for (place, mark) in pencil { attempt.set(places[place % places.size], mark) }
+
+  expect Attempt.from_save(attempt.kolam, attempt.letters(), attempt.trial_text()) == attempt
+}
+
+test "a trial that was saved by this version still opens" {
+  attempt = Attempt.from_save(begun().kolam, "x...........", "o3 x1 #2654651632")
+  expect attempt.pencil() == [gaps[3], gaps[1]] and attempt.figure.at(gaps[3]) == :turns
+}
+
+test "a saved trial doesn't come back on other ink" {
+  letters = each("o...........", "............", "x", "xxoxoxxoxoxx")
+  expect Attempt.from_save(begun().kolam, letters, begun().trial_text()).trial is none
+}

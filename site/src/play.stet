@@ -27,21 +27,23 @@ live shows_traps = storage.slot("kolam-shows-traps", false)
 live shows_labels = storage.slot("kolam-shows-labels", false)
 
 pub view Play(pick: Pick) {
-  var game = Session(Attempt.from_letters(Frozen.of(pick.kolam()), progress.letters(pick)))
+  var game = Session(Attempt.from_save(Frozen.of(pick.kolam()), progress.letters(pick), progress.trial(pick)))
   var tracings = 0
   var listener = shortcuts.Listener()
 
   live is_solved = @game.attempt.is_solved()
   live saved_letters = progress.letters(pick)
+  live saved_trial = progress.trial(pick)
 
   // If another tab plays the same kolam, this one follows it. Its history goes, so that Undo can't
   // erase the other's work.
   task follow_other_tabs {
-    restart on @saved_letters
+    restart on @saved_letters, @saved_trial
 
-    if @saved_letters != @game.attempt.letters() and not @saved_letters.is_empty() {
+    is_ours = @saved_letters == @game.attempt.letters() and @saved_trial == @game.attempt.trial_text()
+    if not is_ours and not @saved_letters.is_empty() {
       before = @game.attempt
-      @game = Session(Attempt.from_letters(before.kolam, @saved_letters))
+      @game = Session(Attempt.from_save(before.kolam, @saved_letters, @saved_trial))
       keep_focus(before, @game.attempt)
     }
   }

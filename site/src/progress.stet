@@ -6,7 +6,7 @@ import ./book
 import ./picks { BookIndex, Pick }
 
 // A kolam still counts as finished after it has been cleared to be played again.
-data Work { letters: Text = "", is_finished: Bool = false }
+data Work { letters: Text = "", is_finished: Bool = false, trial: Text? = none }
 Work is Json
 
 // `is_torn` says that the saved text wasn't even JSON, so there's no telling which kolam it has
@@ -36,7 +36,7 @@ fn salvage(text: Str) -> Map<Text, Work> {
 
     // Damage can repeat an id, as when 16 loses its 6. The first letters that fit are then kept.
     if work.letters.is_empty() or work.letters.size != pick.kolam().answer.shape.gaps.size {
-      work.letters = found.letters
+      (work.letters, work.trial) = (found.letters, found.trial)
     }
 
     if found.is_finished { work.is_finished = true }
@@ -74,6 +74,8 @@ fn work_on(pick: Pick) -> Work {
 
 pub fn letters(pick: Pick) -> Text { work_on(pick).letters }
 
+pub fn trial(pick: Pick) -> Text? { work_on(pick).trial }
+
 pub fn is_finished(pick: Pick) -> Bool { work_on(pick).is_finished }
 
 // The first unfinished kolam in the book, looking from `start` and then round from the beginning.
@@ -84,10 +86,10 @@ pub fn next_in_book(start: Int) -> BookIndex? {
 
 pub fn save(pick: Pick, attempt: Attempt) {
   (id, written, is_solved) = (pick.id(), attempt.letters(), attempt.is_solved())
-  so_far = work_on(pick)
+  (so_far, trial_text) = (work_on(pick), attempt.trial_text())
   @saved.change(progress => {
     progress.is_torn = false
     edit work = progress.by_id.get_or_insert(id, so_far)
-    work = Work { letters: written, is_finished: work.is_finished or is_solved }
+    work = Work { letters: written, is_finished: work.is_finished or is_solved, trial: trial_text }
   })
 }

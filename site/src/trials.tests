@@ -1,4 +1,5 @@
 // Trials, as a player meets them.
+import random
 import test_tabs { css, open_tab, role }
 import ./helpers {
   click_gaps, gap, gap_names, guessed_crossing, guessed_turns, has_trial, mark_at, marks_on,
@@ -168,4 +169,83 @@ test "holding Enter on an ending doesn't start another trial" {
     tab.key_repeat("enter")
     expect not has_trial(tab) and tab.is_focused("Pencil")
   }
+}
+
+test "the guess keeps its age through a change and a reload, and ruling it out isn't checked" {
+  tab = open_tab("/?kolam=2")
+  tab.click("Pencil")
+  expect tab.is_disabled("Rule out the guess")
+  click_gaps(tab, "4-3 4-5 2-1 4-3")
+  expect mark_at(tab, "4-3") == guessed_turns
+  tab.reload()
+  click_gaps(tab, "4-3")
+  expect marks_on(tab, ["4-3", "4-5", "2-1"]) == ["open", guessed_crossing, pencil_crossing]
+  tab.click("Rule out the guess")
+  expect mark_at(tab, "4-5") == "turns" and tab.count(css(".gap.open")) == 11
+  expect tab.texts(css(".board .dot[transform='translate(150 250)'] .broken")) == ["3"]
+  tab.click("Hint")
+  expect tab.is_visible("Open it")
+  expect tab.attribute(css(".ring"), "transform") == "translate(200 250)"
+}
+
+test "a marked crossing counts along pencil, and a second tab follows the trial and can end it" {
+  tab = open_tab("/?kolam=4")
+  tab.click("Pencil")
+  click_gaps(tab, "5-2")
+  expect tab.texts(css(".board .return.broken")) == ["1"]
+  expect tab.texts(role(:status)) == ["The line comes back to a marked 1 too late."]
+  click_gaps(tab, "4-1")
+  expect tab.texts(css(".board .tally")) == ["1", "2"] and not tab.is_visible(in_ink)
+
+  tab.focus("Keep")
+  other = open_tab("/?kolam=4")
+  expect gap_names(other) == gap_names(tab)
+  other.click("Rule out the guess")
+  for it in [tab, other] {
+    expect mark_at(it, "5-2") == "turns" and not has_trial(it) and it.is_focused("Pencil")
+    expect it.texts(css(".board .return.met")) == ["1"]
+  }
+}
+
+test "a trial waits with its own kolam" {
+  tab = open_garlands_trial()
+  during = gap_names(tab)
+  tab.visit("/?kolam=3")
+  click_gaps(tab, "2-1")
+  expect mark_at(tab, "2-1") == "crossing" and not has_trial(tab)
+  tab.visit("/?kolam=2")
+  expect gap_names(tab) == during and has_trial(tab)
+}
+
+test "Rub out leaves the marks that the trial began with, whatever two tabs have done since" {
+  (first, second) = (open_tab("/?kolam=2"), open_tab("/?kolam=2"))
+  click_gaps(first, "3-2 1-2 1-2")
+  at_start = gap_names(first)
+  first.press("p")
+
+  // The reload leaves nothing from before the trial to undo.
+  first.reload()
+  var rng = random.new(each(0..6))
+  for _ in 0..16 {
+    tab = [first, second][rng.below(2)]
+    match rng.below(10) {
+      0 => tab.reload()
+      1 | 2 => tab.press("ctrl+z")
+      3 => {
+        // What's redone may be one of the endings below.
+        tab.press("ctrl+shift+z")
+        if not has_trial(tab) { tab.press("ctrl+z") }
+      }
+      4 => tab.press(["h", "p"][rng.below(2)])
+      5 => if tab.is_enabled("Rule out the guess") {
+        tab.press(["k", "r", "g"][rng.below(3)])
+        tab.press("ctrl+z")
+      }
+      else => tab.click(gap(["3-2", "1-2", "2-1", "4-1", "2-3"][rng.below(5)]))
+    }
+  }
+
+  expect gap_names(first) == gap_names(second)
+  second.click("Rub out")
+  expect gap_names(first) == at_start and gap_names(second) == at_start
 }
