@@ -25,14 +25,14 @@ fn read_save(text: Str) -> Progress? {
 }
 
 // Reads each entry by itself, from its id to the next closing brace, so that not even a stray quote
-// in one can spoil another. An entry that's damaged is blank.
+// in one can spoil another. An entry that's damaged is blank, unless that's only in its trial.
 fn salvage(text: Str) -> Map<Text, Work> {
   var by_id = Map<Text, Work>(), rest = text
   while rest.cut(':') is (before, some(after)) {
     rest = after
     pick = pick_at_end_of(before) else continue
     edit work = by_id.get_or_insert(pick.id(), Work {})
-    found = json.try_decode<Work>(after.cut('}').0 + `}`) else continue
+    found = read_entry(after.cut('}').0) else continue
 
     // Damage can repeat an id, as when 16 loses its 6. The first letters that fit are then kept.
     if work.letters.is_empty() or work.letters.size != pick.kolam().answer.shape.gaps.size {
@@ -43,6 +43,18 @@ fn salvage(text: Str) -> Map<Text, Work> {
   }
 
   by_id
+}
+
+// The text lacks its closing brace. A trial comes last, after the true or false of `is_finished`,
+// so the ink can be read whatever has become of that.
+fn read_entry(text: Str) -> Work? {
+  if json.try_decode<Work>(text + `}`) is some(whole) { return whole }
+  for word in ["true", "false"] {
+    (before, some(_)) = text.cut_text(word) else continue
+    if json.try_decode<Work>(before + word + `}`) is some(ink) { return ink }
+  }
+
+  none
 }
 
 fn pick_at_end_of(text: Str) -> Pick? {

@@ -1,7 +1,7 @@
 import json
 import random
 import test_tabs { BrowserTab, css, open_tab, role }
-import ./helpers { click_gaps, jasmine_gaps, mark_at, marks_on }
+import ./helpers { click_gaps, has_trial, jasmine_gaps, mark_at, marks_on, open_garlands_trial }
 
 with test_tabs
 
@@ -165,3 +165,52 @@ test "damage to a name loses nothing that was saved under another" {
 }
 
 expect read_save(`{"by_id":{}}`) == Progress {}
+
+test "if only a trial's part of the save is damaged, its kolam opens with just the ink" {
+  tab = open_garlands_trial()
+  tab.visit("/?kolam=3")
+  click_gaps(tab, "2-1")
+  save = tab.stored(:unsent, "kolam-progress") else panic("nothing was saved")
+  (before, some(trial)) = save.cut_text(`"trial":`) else panic("the trial wasn't saved")
+  (_, some(after)) = trial.cut('}') else panic("the entry doesn't end")
+  damaged = each("5", `{}`, `"x2 x0`, `"x2 x0 #1"`)
+  tab.store(:unsent, "kolam-progress", before + `"trial":` + damaged + "}" + after)
+  tab.reload()
+  expect mark_at(tab, "2-1") == "crossing"
+
+  tab.visit("/?kolam=2")
+  expect marks_on(tab, ["3-2", "2-3", "4-3", "3-4"]).all(mark => mark == "crossing")
+  expect tab.count(css(".gap.open")) == 8 and not has_trial(tab)
+}
+
+test "with any scrap in place of any stretch of a trial, it's dropped, and nothing else is lost" {
+  inked = Attempt.from_letters(Frozen.of(book.patterns[1].kolam), "xo..........")
+  var tried = copy inked
+  tried.start_trial()
+  for place in [11, 2] { tried.set(inked.figure.shape.gaps[place], :crossing) }
+
+  work = Work {
+    letters: tried.letters(),
+    is_finished: each(true, false),
+    trial: tried.trial_text(),
+  }
+
+  jasmine = Work { letters: "x...", trial: "o1 #1" }
+  works: List<(Text, Work)> = [("1", jasmine), ("2", work), ("3", work)]
+  save = json.encode(Progress { by_id: Map.of(works, it => it) })
+  start = save.find_bytes(`"2":`) else panic("it wasn't saved")
+  first = start + (save[start..].find_bytes(`,"trial"`) else panic("it has no trial"))
+  last = start + (save[start..].find('}') else panic("it doesn't end"))
+  scrap = each(scraps + ["x", "o", " ", "true", "false"])
+  for from in first..=last {
+    for to in from..=last {
+      damaged = save[..from] + scrap + save[to..]
+      by_id = (read_save(damaged) else panic("nothing was read of {damaged}")).by_id
+      expect by_id.get("1") == jasmine and by_id.get("3") == work
+      found = by_id.get("2") else panic("the entry was lost from {damaged}")
+      expect Work { ..found, trial: work.trial } == work
+      opened = Attempt.from_save(inked.kolam, found.letters, found.trial)
+      expect opened == if found.trial == work.trial { tried } else { inked }
+    }
+  }
+}
