@@ -20,6 +20,26 @@ const gray = (x, y) => {
   const [red, green, blue] = picture.data.subarray(4 * (row * picture.width + column));
   return Math.round(0.299 * red + 0.587 * green + 0.114 * blue);
 };
+
+const box = element => element.getBoundingClientRect().toJSON();
+const is_out_of_view = it => box(it).top < 0 || box(it).bottom > 844 || box(it).left < 0 || box(it).right > 390;
+const middle = element => {
+  const { e, f } = element.transform.baseVal.consolidate().matrix;
+  return [e, f];
+};
+
+// The gaps that seem to have a square, going by two opposite sides of it that no strand covers.
+const squares = () => Object.fromEntries(all('.gap:not([aria-label*=marked])').flatMap(gap => {
+  const [x, y] = middle(gap), is_across = x % 100 == 0;
+  const is_white = distance => [-distance, distance].every(it =>
+    (is_across ? gray(x, y + it) : gray(x + it, y)) > 230);
+  return is_white(20) ? [[gap.id, is_white(14) ? 'solid' : 'frame']] : [];
+}));
+
+const label_and_clue_grays = () => all('.tag, .board .return, .board .dot:has(.clue)').flatMap(element => {
+  const [x, y] = middle(element), offsets = [-7, -3.5, 0, 3.5, 7];
+  return offsets.flatMap(across => offsets.map(down => gray(x + across, y + down)));
+});
 """
 
 
@@ -54,5 +74,34 @@ def check_met_clues(browser, site):
     assert mark_edge - dot_edge > 50, f"its ring ({mark_edge}) is like the dot's edge ({dot_edge})"
 
 
+def check_pencil(browser, site):
+    open_on_phone(browser, f"{site}/?kolam=16")
+    browser.run("all('[role=switch]').forEach(click)")
+    for _ in range(20):
+        browser.run("click(all('.tools .primary')[0])")
+    browser.expect("the open gaps after ten hints", "all('.gap.open').length", 58)
+    board = browser.run("box(all('.board')[0])")
+    browser.run("click(all('#pencil')[0])")
+    tap(browser, "5-8 4-7 4-7 3-2 10-11 1-4 1-4")
+    browser.expect("the board's place", "box(all('.board')[0])", board)
+    browser.expect("what's out of view", "all('.board, .tools button').filter(is_out_of_view).length", 0)
+
+    pencil = {"gap-4-7": "frame", "gap-3-2": "frame", "gap-10-11": "frame", "gap-1-4": "frame"}
+    for guess_holds in ["a crossing", "turns"]:
+        take_picture(browser)
+        browser.expect(f"the squares, with {guess_holds} for the guess", "squares()", {"gap-5-8": "solid", **pencil})
+
+        # The labels and the clues look just as they do without the squares.
+        with_squares = browser.run("label_and_clue_grays()")
+        browser.run("all('.pencil, .guess-edge').forEach(it => it.style.opacity = 0)")
+        take_picture(browser)
+        assert browser.run("squares()") == {}, "ink looks like pencil"
+        changes = [abs(a - b) for a, b in zip(with_squares, browser.run("label_and_clue_grays()"))]
+        assert max(changes) < 10, "a square hides a label or a clue"
+        browser.run("all('.pencil, .guess-edge').forEach(it => it.style.opacity = 1)")
+        tap(browser, "5-8")
+
+
 with site_and_profile() as (site, profile), Browser(profile, PAGE_HELPERS) as browser:
     check_met_clues(browser, site)
+    check_pencil(browser, site)

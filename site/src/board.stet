@@ -4,7 +4,9 @@ import ./drawing { Tracing }
 import ./figure { Figure }
 import ./gaps { Gaps }
 import ./labels
-import ./overlays { HintGlow, HintMarks, LoopGlow, RouteGlow, RouteNumbers, TrapFlag }
+import ./overlays {
+  HintGlow, HintMarks, LoopGlow, PencilSquares, RouteGlow, RouteNumbers, TrapFlag,
+}
 import ./pieces { Pieces }
 import ./session { Command, Session }
 import ./strands
@@ -39,6 +41,7 @@ pub view Board(
     role="group"
     aria-label="Kolam"
   >
+    <PencilSquares figure={@figure} pencil={session.attempt.pencil()}/>
     if @counted is some(clue) { <RouteGlow figure={@figure} clue={clue}/> }
     for steps in strands.separate_loops(@figure) key steps[0].index() {
       <LoopGlow figure={@figure} steps={steps}/>

@@ -73,7 +73,8 @@ pub view Gaps(attempt: Attempt, traps: [Move], ends: [End], on.command: Command)
       on.keydown={press(event, gap, mark)}
     >
       <path class="target" d="M 0 -50 L 50 0 L 0 50 L -50 0 Z"/>
-      <circle class="halo" r="24"/>
+      // The ring that shows the focus has to clear a pencil mark's square.
+      <circle class="halo" r={if attempt.pencil().has(gap) { 29 } else { 24 }}/>
       <path class="seed" d="M 0 -7 L 7 0 L 0 7 L -7 0 Z"/>
     </g>
   }

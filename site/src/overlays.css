@@ -11,6 +11,10 @@
 .tally.over circle { fill: var(--alarm) }
 .tally.over text { fill: white }
 
+.pencil { fill: rgb(255 250 240 / 0.14); stroke: var(--flour); stroke-width: 3; stroke-linejoin: round }
+.pencil.guess { fill: var(--flour); stroke-width: 7 }
+.guess-edge { fill: none; stroke: var(--soot); stroke-width: 11.5 }
+
 .sketch { fill: none; stroke: var(--flour); stroke-width: 4.5; stroke-linecap: round; stroke-dasharray: 0 7.5 }
 .sketch.ruled-out { stroke: #ffb3bd }
 .trap { fill: var(--alarm); opacity: 0.45 }

@@ -27,6 +27,22 @@ pub view RouteNumbers(figure: Figure, clue: ReturnClue) {
   }
 }
 
+// Each pencil mark lies on a square, since flags and hints are round. The guess's is solid white,
+// so its strands get a dark edge there. These go under everything else, and hide nothing.
+pub view PencilSquares(figure: Figure, pencil: [Point]) {
+  for i, gap in pencil key gap.index() {
+    <path
+      class="pencil"
+      class.guess={i == 0}
+      d="M -20 -20 h 40 v 40 h -40 Z"
+      transform={placed_at(gap)}
+    />
+  }
+  if pencil.first() is some(guess) {
+    <path class="guess-edge" d={curves.gap_path(figure, guess)}/>
+  }
+}
+
 // A dotted sketch of a move that hasn't been made.
 view Sketch(figure: Figure, move: Move, is_ruled_out: Bool) {
   <path

@@ -27,7 +27,9 @@ live shows_traps = storage.slot("kolam-shows-traps", false)
 live shows_labels = storage.slot("kolam-shows-labels", false)
 
 pub view Play(pick: Pick) {
-  var game = Session(Attempt.from_save(Frozen.of(pick.kolam()), progress.letters(pick), progress.trial(pick)))
+  var game = Session(
+    Attempt.from_save(Frozen.of(pick.kolam()), progress.letters(pick), progress.trial(pick))
+  )
   var tracings = 0
   var listener = shortcuts.Listener()
 
@@ -40,7 +42,8 @@ pub view Play(pick: Pick) {
   task follow_other_tabs {
     restart on @saved_letters, @saved_trial
 
-    is_ours = @saved_letters == @game.attempt.letters() and @saved_trial == @game.attempt.trial_text()
+    is_ours =
+      @saved_letters == @game.attempt.letters() and @saved_trial == @game.attempt.trial_text()
     if not is_ours and not @saved_letters.is_empty() {
       before = @game.attempt
       @game = Session(Attempt.from_save(before.kolam, @saved_letters, @saved_trial))

@@ -1,7 +1,8 @@
 // The rules and the keys, beside the board.
 import widgets/shortcuts
 import ./curves
-import ./overlays { RouteNumbers }
+import ./grid { Point }
+import ./overlays { PencilSquares, RouteNumbers }
 import ./picture
 import ./pieces { Pieces }
 import ./puzzle { Puzzle }
@@ -23,6 +24,12 @@ pub view Rules(keys: [shortcuts.Command<Command>]) {
       <b>"marked crossing"</b>
       " by its arrow, and the line passes that many gaps before it’s back. Every pass counts, whether it crosses or turns, but the outer rim doesn’t. Tap the mark to count along."
     </Rule>
+    <Rule example={both_choices} pencil={both_choices.start.shape.gaps}>
+      <b>"Pencil"</b>
+      " starts a trial, whose marks lie on squares, with the oldest, your "
+      <b>"guess"</b>
+      ", on the white one. Keep them, rub them out, or rule out the guess to ink its other choice."
+    </Rule>
     <details>
       <summary>"Keys"</summary>
       <p>
@@ -39,12 +46,13 @@ pub view Rules(keys: [shortcuts.Command<Command>]) {
   </section>
 }
 
-view Rule(example: Puzzle, children: view()) {
+view Rule(example: Puzzle, pencil: [Point] = [], children: view()) {
   live figure = example.start
   live extent = curves.extent(@figure)
 
   <div class="rule">
     <svg viewBox="0 0 {@extent.0} {@extent.1}" aria-hidden="true">
+      <PencilSquares figure={@figure} pencil={pencil}/>
       <Pieces puzzle={example} figure={@figure} coloring={Coloring().carried_to(@figure)}/>
       for clue in example.return_clues key clue.gap().index() {
         <RouteNumbers figure={@figure} clue={clue}/>

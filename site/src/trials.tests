@@ -1,6 +1,6 @@
 // Trials, as a player meets them.
 import random
-import test_tabs { css, open_tab, role }
+import test_tabs { css, open_blank_tab, open_tab, role }
 import ./helpers {
   click_gaps, gap, gap_names, guessed_crossing, guessed_turns, has_trial, mark_at, marks_on,
   open_garlands_trial, pencil_crossing,
@@ -248,4 +248,64 @@ test "Rub out leaves the marks that the trial began with, whatever two tabs have
   expect gap_names(first) == gap_names(second)
   second.click("Rub out")
   expect gap_names(first) == at_start and gap_names(second) == at_start
+}
+
+// test/gray.py looks at how they're drawn.
+test "each pencil mark has a square, and the guess has the solid one" {
+  tab = open_garlands_trial()
+  squares = ".board .pencil"
+  expect tab.count(css(squares)) == 2
+  expect tab.attribute(css("{squares}.guess"), "transform") == "translate(50 100)"
+  expect tab.attribute(css("{squares}:not(.guess)"), "transform") == "translate(100 50)"
+  tab.press_in(gap("1-2"), "delete")
+  expect tab.count(css(squares)) == 1
+  expect tab.attribute(css("{squares}.guess"), "transform") == "translate(100 50)"
+  tab.click("Keep")
+  expect tab.count(css("{squares}, .board .guess-edge")) == 0
+}
+
+test "the same marks get the same colors, labels, flags, clues and words in pencil as in ink" {
+  (inked, penciled) = (open_tab("/?kolam=4"), open_tab("/?kolam=4", browser: "other"))
+  penciled.press("p")
+  seed = each(0..6)
+  shown = [inked, penciled].map(tab => {
+    tab.click("Flag choices that would close a loop")
+    tab.click("Letter the ends of each strand")
+    var rng = random.new(seed)
+    for _ in 0..6 {
+      tab.click(gap(["2-1", "1-2", "3-2", "5-2", "1-4", "4-5"][rng.below(6)]))
+    }
+
+    tab.click(gap("2-3"))
+    strokes = List.filled_by(36, i => {
+      tab.attribute(css(".board .strands path:nth-child({i + 1})"), "stroke") else "none"
+    })
+
+    names = gap_names(tab).map(name => name.replace(", in pencil", "").replace(", the guess", ""))
+    parts = [
+      ".tag", ".trap", ".loop", ".board .met", ".board .broken", ".board .tally", ".status-card",
+    ]
+    (strokes, names, parts.map(part => tab.texts(css(part))))
+  })
+
+  expect has_trial(penciled) and shown[0] == shown[1]
+}
+
+test "on a phone, the board stays where it is, in view with the trial's buttons" {
+  (width, height) = each((390, 844), (360, 640), (320, 568), (844, 390))
+  tab = open_blank_tab()
+  tab.add_touch_screen()
+  tab.resize(width, height)
+  tab.visit("/?kolam=16")
+  board = tab.bounding_box(css(".board"))
+  tab.tap("Hint")
+  tab.tap("Pencil")
+  expect tab.bounding_box(css(".board")) == board and not tab.overflows_horizontally(css("html"))
+  for target in [css(".board"), "Keep", "Rub out", "Rule out the guess", "Undo", "Redo"] {
+    box = tab.bounding_box(target)
+    expect box.y >= 0.0 and box.y + box.height <= F64(height) and box.width >= 44.0
+  }
+
+  tab.tap("Rule out the guess")
+  expect tab.bounding_box(css(".board")) == board and not has_trial(tab)
 }

@@ -54,7 +54,10 @@ pub fn gap_label(attempt: Attempt, gap: Point, mark: Mark, traps: [Move], ends: 
 
 // What to do next, when there's nothing else to say.
 pub fn advice(attempt: Attempt) -> Str {
-  if attempt.trial is none { return "Settle every gap, so that the strands join into one closed line." }
+  if attempt.trial is none {
+    return "Settle every gap, so that the strands join into one closed line."
+  }
+
   if attempt.guess() is none { return "You’re in pencil. Your next mark will be the guess." }
   "You’re in pencil. Follow the guess, and see where it leads."
 }
