@@ -21,6 +21,18 @@ pub type Attempt {
   // Nothing that the player does can move a dot or change a marked crossing.
   claim @figure.extends(@kolam.puzzle.start)
   claim every clue in @kolam.puzzle.return_clues { @figure.at(clue.gap()) == :crossing }
+  // A trial only ever adds to its ink, and a finished kolam has none.
+  claim if @trial is some(trial) {
+    trial.ink.extends(@kolam.puzzle.start)
+      and @figure.extends(trial.ink)
+      and not @kolam.puzzle.is_answered_by(@figure)
+  }
+  // The pencil marks are just what it has added.
+  claim if @trial is some(trial) {
+    every point: Point {
+      trial.pencil.has(point) == (@figure.at(point) != trial.ink.at(point))
+    }
+  }
 
 pub fn Attempt.new(kolam: Frozen<Kolam>) -> Attempt {
   claim result.figure == kolam.puzzle.start and result.trial is none
@@ -62,6 +74,24 @@ pub fn Attempt.set(edit self, gap: Point, mark: Mark) {
       == if point == gap and old @can_change(gap) { some(mark) } else { old @figure.at(point) }
   }
 
+  // A trial goes on, with the same ink, until the answer is complete.
+  claim (@trial is none) == (old @trial is none or @kolam.puzzle.is_answered_by(@figure))
+  claim if @trial is not none { @ink() == old @ink() }
+
+  // A new pencil mark is the youngest, and the others keep their order.
+  claim if @trial is not none and old @can_change(gap) {
+    @pencil()
+      == if mark == :open {
+        (old @pencil()).filter(other => other != gap)
+      } else if (old @pencil()).has(gap) {
+        old @pencil()
+      } else {
+        old @pencil() + [gap]
+      }
+  }
+
+  claim if not old @can_change(gap) { self == old self }
+
   if not @can_change(gap) { return }
   was_open = @figure.at(gap) == :open
   @figure.set(gap, mark)
@@ -86,7 +116,27 @@ pub fn Attempt.can_end_trial(self, ending: Ending) -> Bool {
   if ending == :rule_out { @guess() is not none } else { @trial is not none }
 }
 
+// What each ending has to leave. With no trial, or no guess to rule out, that's what there was.
+pub spec fn Attempt.is_ending_of(self, earlier: Attempt, ending: Ending) -> Bool {
+  trial = earlier.trial else return self == earlier
+  if ending == :rule_out and trial.pencil.is_empty() { return self == earlier }
+  @kolam == earlier.kolam and @trial is none and match ending {
+    :keep => @figure == earlier.figure
+    :rub_out => @figure == trial.ink
+    :rule_out => every point: Point {
+      if point == trial.pencil[0] {
+        @figure.at(point) is some(:crossing | :turns)
+          and @figure.at(point) != earlier.figure.at(point)
+      } else {
+        @figure.at(point) == trial.ink.at(point)
+      }
+    }
+  }
+}
+
 pub fn Attempt.end_trial(edit self, ending: Ending) {
+  claim @is_ending_of(old self, ending)
+
   if not @can_end_trial(ending) { return }
   trial = @trial.take() else panic("there's no trial")
   match ending {
@@ -126,6 +176,13 @@ pub fn Attempt.fault(self) -> Fault? {
   @kolam.puzzle.find_fault(@figure, strands.first_steps(@figure), 0)
 }
 
+// Pencil gives nothing away: the same marks get the same verdict and complaint as in ink.
+pub proof fn pencil_counts_as_ink(penciled: Attempt, inked: Attempt) {
+  claim if penciled.kolam == inked.kolam and penciled.figure == inked.figure {
+    penciled.fault() == inked.fault() and penciled.is_solved() == inked.is_solved()
+  }
+}
+
 table letter(mark: Mark) -> u8 {
   :open     => '.'
   :crossing => 'x'
@@ -151,7 +208,7 @@ pub fn Attempt.letters(self) -> Text {
 // Anyone may have edited what was saved, so it's played back as moves. Letters that don't fit this
 // kolam are ignored.
 pub fn Attempt.from_letters(kolam: Frozen<Kolam>, letters: Str) -> Attempt {
-  claim result.kolam == kolam
+  claim result.kolam == kolam and result.trial is none
 
   // What `letters` wrote comes back as it was.
   claim every saved: Figure {
@@ -192,6 +249,9 @@ pub fn Attempt.trial_text(self) -> Text? {
 
 // The trial is played back as moves, and dropped unless it would then be saved as the same text.
 pub fn Attempt.from_save(kolam: Frozen<Kolam>, letters: Str, trial_text: Text?) -> Attempt {
+  // Whatever stands for the trial, none of it becomes ink, and none of the ink is lost.
+  claim result.kolam == kolam and result.ink() == Attempt.from_letters(kolam, letters).figure
+
   inked = Attempt.from_letters(kolam, letters)
   text = trial_text else return inked
   var resumed = copy inked

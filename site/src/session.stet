@@ -92,6 +92,32 @@ pub fn Session.run(edit self, command: Command) {
     @attempt.kolam == before.kolam and @attempt.figure == puzzle.start
   }
 
+  // A trial's ink is the board as it stood. If a hint was ruling out a choice, that's the guess.
+  claim if command == :start_trial
+      and before.trial is none
+      and not puzzle.is_answered_by(before.figure) {
+    @attempt.trial is some(trial) and trial.ink == before.figure and match old @hint {
+      some(:deduction(found)) => trial.pencil == [found.tried.gap]
+        and differs_only_by(before, @attempt, found.tried.gap, found.tried.choice)
+      else => trial.pencil.is_empty() and @attempt.figure == before.figure
+    }
+  }
+
+  // Short of Undo, Redo or an ending, only completing the answer ends it or changes its ink.
+  claim if before.trial is some(trial) and command is not :undo | :redo | :end_trial(_) {
+    if @attempt.trial is some(still) {
+      still.ink == trial.ink
+    } else {
+      puzzle.is_answered_by(@attempt.figure)
+    }
+  }
+
+  claim if before.trial is not none and command is :hint | :start_over | :start_trial {
+    @attempt == before
+  }
+
+  claim if command is :end_trial(ending) { @attempt.is_ending_of(before, ending) }
+
   if @is_off(command) { return }
 
   // A hint is about the board as it stood, so any command puts it away.
