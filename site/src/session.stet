@@ -5,6 +5,7 @@ import ./figure { Mark }
 import ./grid { Point }
 import ./hints { Hint }
 import ./returns { ReturnClue }
+import ./rotation { Rotation }
 import ./strands { Coloring }
 
 pub type Command =
@@ -16,6 +17,7 @@ pub type Command =
   | start_over
   | start_trial
   | end_trial(Ending)
+  | rotate
 
 pub type Session {
   pub readonly attempt: Attempt,
@@ -23,6 +25,7 @@ pub type Session {
   pub readonly counted: ReturnClue? = none,  // The marked crossing whose gaps are numbered.
   pub readonly hint: Hint? = none,
   pub readonly refused: Point? = none,  // The ink mark that the last command tried to change.
+  pub readonly rotation: Rotation,
   history: undo.History<Attempt>,
 }
   // The colors, and the hint on show, are about the board as it now stands.
@@ -30,12 +33,13 @@ pub type Session {
   claim @coloring.is_clear_on(@attempt.figure)
   claim if @hint is some(shown) { shown.is_true_of(@attempt) and @attempt.trial is none }
 
-pub fn Session.new(attempt: Attempt) -> Session {
+pub fn Session.new(attempt: Attempt, rotation: Rotation = Rotation {}) -> Session {
   claim result.attempt == attempt and result.hint is none
 
   Session {
     attempt,
     coloring: Coloring().carried_to(attempt.figure),
+    rotation,
     history: undo.History<Attempt>.new(),
   }
 }
@@ -43,12 +47,13 @@ pub fn Session.new(attempt: Attempt) -> Session {
 pub fn Session.can_undo(self) -> Bool { @history.can_undo() }
 pub fn Session.can_redo(self) -> Bool { @history.can_redo() }
 
-// Whether a command is off, for there being a trial or for there being none.
+// Whether a command is off, for there being a trial, or none, or for the kolam being finished.
 pub fn Session.is_off(self, command: Command) -> Bool {
   match command {
     :hint | :start_over => @attempt.trial is not none
     :start_trial => not @attempt.can_start_trial()
     :end_trial(ending) => not @attempt.can_end_trial(ending)
+    :rotate => @attempt.is_solved()
     :mark(_, _) | :count_along(_) | :undo | :redo => false
   }
 }
@@ -120,7 +125,12 @@ pub fn Session.run(edit self, command: Command) {
 
   if @is_off(command) { return }
 
-  // A hint is about the board as it stood, so any command puts it away.
+  if command == :rotate {
+    @rotation = @rotation.next()
+    return
+  }
+
+  // A hint is about the board as it stood, so any other command puts it away.
   shown = @hint.take()
   @refused = if command is :mark(gap, _) and @attempt.is_locked(gap) { some(gap) } else { none }
   match command {
@@ -142,6 +152,7 @@ pub fn Session.run(edit self, command: Command) {
       if shown is some(:deduction(found)) { it.set(found.tried.gap, found.tried.choice) }
     })
     :end_trial(ending) => @history.change(edit @attempt, it => it.end_trial(ending))
+    :rotate => {}
   }
 
   @coloring = @coloring.carried_to(@attempt.figure)

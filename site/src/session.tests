@@ -11,6 +11,7 @@ type Press =
   | start_over
   | start_trial
   | end_trial(Ending)
+  | rotate
 
 fn commands_for(press: Press, attempt: Attempt) -> List<Command> {
   (gaps, clues) = (attempt.figure.shape.gaps, attempt.kolam.puzzle.return_clues)
@@ -24,6 +25,7 @@ fn commands_for(press: Press, attempt: Attempt) -> List<Command> {
     :start_over => [:start_over]
     :start_trial => [:start_trial]
     :end_trial(ending) => [:end_trial(ending)]
+    :rotate => [:rotate]
   }
 }
 
@@ -89,7 +91,7 @@ fn Sheet.after(self, start: Attempt, command: Command, hint: Hint?, now: Int) ->
         next.marks.set(guess, if @marks.at(guess) == :turns { :crossing } else { :turns })
       }
     }
-    :count_along(_) | :undo | :redo => {}
+    :count_along(_) | :undo | :redo | :rotate => {}
   }
 
   next
@@ -123,4 +125,22 @@ test "a command that's off leaves the hint on show" {
   session.run(:hint)
   session.run(:end_trial(each(Ending.all)))
   expect session.hint is not none and not session.can_undo()
+}
+
+test "play goes just as it would without Rotate, and nothing else moves the board" (
+  presses: [Press; 60],
+) {
+  start = Attempt(Frozen.of(book.patterns[3].kolam))
+  var plain = Session(start)
+  for _ in 0..2 * each(0, 6) { plain.run(:hint) }
+
+  var rotated = copy plain, quarters = 0
+  for command in presses.flat_map(press => commands_for(press, start)) {
+    rotated.run(command)
+    if command != :rotate { plain.run(command) }
+    if command == :rotate and plain.attempt.figure != start.kolam.answer { quarters += 1 }
+    expect rotated.rotation.quarters == quarters
+    expect (rotated.attempt, rotated.coloring, rotated.hint, rotated.counted, rotated.refused)
+      == (plain.attempt, plain.coloring, plain.hint, plain.counted, plain.refused)
+  }
 }
