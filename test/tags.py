@@ -21,6 +21,7 @@ const faults = () => all('.tag').flatMap(tag => {
   const [back, text] = tag.children, style = getComputedStyle(text);
   return Object.entries({
     'covers a label': all('.tag').some(other => other != tag && meet(box(tag), box(other))),
+    "isn't upright": [back, text].some(it => it.getScreenCTM().a <= 0 || Math.abs(it.getScreenCTM().b) > 1e-6),
     'covers a clue': all('.board .clue :is(circle, .arrow)').some(shape => covers(back, shape)),
     'is too wide': text.getBBox().width > back.getBBox().width + 1,
     'is too small': parseFloat(style.fontSize) * text.getScreenCTM().a < 10,
@@ -30,6 +31,13 @@ const faults = () => all('.tag').flatMap(tag => {
 """
 
 
+def check_every_way_up(browser, what):
+    for presses in range(4):
+        browser.expect(f"{what}, rotated {presses} times", "faults()", [])
+        browser.run("click(all('button').find(it => it.textContent == 'Rotate'))")
+        browser.run("document.getAnimations().forEach(it => it.finish())")
+
+
 def check(browser, site, kolam, crossed_parity):
     browser.open_tab(is_private=True)
     browser.call("Emulation.setDeviceMetricsOverride", width=390, height=800, deviceScaleFactor=3, mobile=True)
@@ -37,12 +45,12 @@ def check(browser, site, kolam, crossed_parity):
     browser.expect("the switches", "all('[role=switch]').length", 2)
     browser.run("click(all('[role=switch]')[1])")
     browser.expect("some labels", "all('.tag').length > 0", True)
-    browser.expect(f"a blank {kolam}", "faults()", [])
+    check_every_way_up(browser, f"a blank {kolam}")
 
     # With just the gaps across, or just those down, crossed, nearly every piece of line has a label.
     browser.run(f"all('.gap.open').filter(gap => gap.id.split('-')[1] % 2 == {crossed_parity}).forEach(click)")
     browser.expect(f"whether {kolam} is crowded", "all('.tag').length > 100", True)
-    browser.expect(f"a crowded {kolam}", "faults()", [])
+    check_every_way_up(browser, f"a crowded {kolam}")
 
 
 with site_and_profile() as (site, profile), Browser(profile, PAGE_HELPERS) as browser:

@@ -1,13 +1,21 @@
+/* The whole drawing is rotated. On its side, it takes its width from the floor's height. */
 .board {
+  --angle: calc(var(--quarters) * 90deg);
+  --sideways: calc(sin(var(--angle)) * sin(var(--angle)));
+
   display: block;
-  width: 100%;
-  height: 100%;
+  width: calc(100cqw + (100cqh - 100cqw) * var(--sideways));
+  height: calc(100cqh + (100cqw - 100cqh) * var(--sideways));
+  transform: rotate(var(--angle));
   overflow: visible;
   user-select: none;
   -webkit-user-select: none;
   -webkit-tap-highlight-color: transparent;
   touch-action: manipulation;
 }
+
+/* Numbers and labels stay upright. */
+.board :global(:is(text, .tag rect)) { transform: rotate(calc(-1 * var(--angle))) }
 
 /* When the line is whole, its color and the clues fade, and leave a guide for the flour. */
 .solved :global(.strands) { opacity: 0.3; transition: opacity 0.8s }

@@ -37,6 +37,7 @@ pub view Board(
   <svg
     class="board"
     class.solved={@is_solved}
+    style.--quarters={session.rotation.quarters}
     viewBox={view_box(@figure)}
     role="group"
     aria-label="Kolam"
@@ -61,7 +62,7 @@ pub view Board(
     } else {
       <Gaps attempt={session.attempt} traps={@flagged} ends={@ends} on.command={on.command(value)}/>
       if shows_labels {
-        <Tags puzzle={session.attempt.kolam.puzzle} ends={@ends}/>
+        <Tags puzzle={session.attempt.kolam.puzzle} ends={@ends} rotation={session.rotation}/>
       }
     }
   </svg>

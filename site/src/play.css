@@ -16,6 +16,9 @@ h1 { font-size: 1.8rem; line-height: 1.15 }
 
 .floor {
   grid-area: floor;
+  container-type: size;
+  display: grid;
+  place-content: center;
   padding: clamp(0.25rem, 3vmin, 2rem);
   border-radius: 1.5rem;
   background: var(--floor);
@@ -41,7 +44,8 @@ aside { grid-area: side; display: flex; flex-direction: column; gap: 1rem; overf
   aside { overflow: visible; gap: 0.75rem }
 }
 
-.tools { display: grid; grid-template-columns: 1.5fr repeat(3, 1fr); gap: 0.5rem }
+.tools { display: grid; grid-template-columns: 1.3fr repeat(4, 1fr); gap: 0.5rem }
+.tools .wide { grid-column: span 2 }
 .tools button { flex-direction: column; gap: 0.2rem; min-width: 0; height: auto; padding: 0.55rem 0; font-size: 0.875rem }
 
 /* The row is there with or without a trial, so that nothing moves when one starts or ends. */

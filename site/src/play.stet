@@ -21,6 +21,7 @@ const keys: List<shortcuts.Command<Command>> = [
   shortcuts.Command { id: Command.end_trial(:keep), label: "Keep", keys: "k" },
   shortcuts.Command { id: Command.end_trial(:rub_out), label: "Rub out", keys: "r" },
   shortcuts.Command { id: Command.end_trial(:rule_out), label: "Rule out the guess", keys: "g" },
+  shortcuts.Command { id: Command.rotate, label: "Rotate", keys: "q" },
 ]
 
 live shows_traps = storage.slot("kolam-shows-traps", false)
@@ -38,7 +39,7 @@ pub view Play(pick: Pick) {
   live saved_trial = progress.trial(pick)
 
   // If another tab plays the same kolam, this one follows it. Its history goes, so that Undo can't
-  // erase the other's work.
+  // erase the other's work, but it keeps its own way up.
   task follow_other_tabs {
     restart on @saved_letters, @saved_trial
 
@@ -46,7 +47,8 @@ pub view Play(pick: Pick) {
       @saved_letters == @game.attempt.letters() and @saved_trial == @game.attempt.trial_text()
     if not is_ours and not @saved_letters.is_empty() {
       before = @game.attempt
-      @game = Session(Attempt.from_save(before.kolam, @saved_letters, @saved_trial))
+      followed = Attempt.from_save(before.kolam, @saved_letters, @saved_trial)
+      @game = Session(followed, rotation: @game.rotation)
       keep_focus(before, @game.attempt)
     }
   }
@@ -55,7 +57,7 @@ pub view Play(pick: Pick) {
     before = @game.attempt
     @game.run(command)
     keep_focus(before, @game.attempt)
-    progress.save(pick, @game.attempt)
+    if command != :rotate { progress.save(pick, @game.attempt) }
   }
 
   // A key that's held isn't a second press, or one hint would run on to the answer.
@@ -146,11 +148,15 @@ fn focus_if_reopened(before: Attempt, after: Attempt) {
   if changed is some(gap) { gaps.focus(gap) }
 }
 
+// On a finished kolam, Hint spreads over Rotate's place, so that Undo and Redo stay in theirs.
 view Tools(session: Session, on.command: Command) {
+  live is_solved = session.attempt.is_solved()
+
   <div class="tools">
     <button
       class="primary"
-      disabled={session.attempt.is_solved() or session.is_off(:hint)}
+      class.wide={@is_solved}
+      disabled={@is_solved or session.is_off(:hint)}
       on.click={on.command(:hint)}
     >
       <Icon name={icons.lightbulb}/>
@@ -160,6 +166,12 @@ view Tools(session: Session, on.command: Command) {
         some(:deduction(_)) => "Settle it"
       }
     </button>
+    if not @is_solved {
+      <button on.click={on.command(:rotate)}>
+        <Icon name={icons.rotate_cw_square}/>
+        "Rotate"
+      </button>
+    }
     <button disabled={not session.can_undo()} on.click={on.command(:undo)}>
       <Icon name={icons.undo_2}/>
       "Undo"

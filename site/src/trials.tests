@@ -103,11 +103,12 @@ test "starting a trial and each pencil move are a step each for Undo and Redo" {
   expect marks_on(tab, ["2-1", "4-1", "1-2"]) == ["crossing", guessed_crossing, pencil_crossing]
 }
 
-test "Keys lists a key for Pencil and for each ending" {
+test "Keys lists a key for Pencil, for each ending and for Rotate" {
   tab = open_tab("/?kolam=2")
   tab.click(css("summary"))
-  expect tab.texts(css("details dt"))[3..] == ["Pencil", "Keep", "Rub out", "Rule out the guess"]
-  expect tab.texts(css("details dd"))[3..] == ["P", "K", "R", "G"]
+  expect tab.texts(css("details dt"))[3..]
+    == ["Pencil", "Keep", "Rub out", "Rule out the guess", "Rotate"]
+  expect tab.texts(css("details dd"))[3..] == ["P", "K", "R", "G", "Q"]
 }
 
 test "Pencil takes the focus from a button that a trial's start or end removes or turns off" {

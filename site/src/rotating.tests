@@ -1,0 +1,179 @@
+// Rotating the board, as a player meets it. Dots and gaps are named as they're seen at that moment,
+// such as "C2" and "A1–B1".
+import test_tabs { BoundingBox, BrowserTab, css, open_blank_tab, open_tab }
+import ./curves { Vector }
+import ./helpers { click_gaps, gap, gap_names, has_trial, jasmine_gaps, open_garlands_trial }
+
+with test_tabs
+
+fn middle(box: BoundingBox) -> Vector {
+  Vector { x: box.x + box.width / 2.0, y: box.y + box.height / 2.0 }
+}
+
+// Where the left column and the top row meet on the screen, and the pixels from a dot to a gap.
+data Ruler { corner: Vector, unit: F64 }
+
+fn ruler(tab: BrowserTab) -> Ruler {
+  dots = tab.bounding_boxes(css(".board .flour")).map(middle)
+  (xs, ys) = (dots.map(dot => dot.x), dots.map(dot => dot.y))
+  corner = Vector { x: xs.min() else panic("no dots"), y: ys.min() else panic("no dots") }
+  spacing = xs.map(x => x - corner.x).filter(x => x > 1.0).min() else panic("one column")
+  Ruler { corner, unit: spacing / 2.0 }
+}
+
+// The dot or the gap at the middle of each of these parts of the board.
+fn seen(tab: BrowserTab, selector: Str) -> List<Text> {
+  Ruler { corner, unit } = ruler(tab)
+  tab.bounding_boxes(css(".board {selector}")).map(box => {
+    at = (middle(box) - corner) * (1.0 / unit)
+    (x, y) = (at.x.round().to_int_clamped(0, 14), at.y.round().to_int_clamped(0, 14))
+    names = [0, 1].map(far => "{Char(u8('A' + (x + far) / 2))}{(y + far) / 2 + 1}")
+    if names[0] == names[1] { names[0] } else { names.join("–") }
+  })
+}
+
+// Clicks the screen halfway between two dots.
+fn tap(tab: BrowserTab, name: Str) {
+  (Ruler { corner, unit }, floor) = (ruler(tab), tab.bounding_box(css(".floor")))
+  dots = name.split_text("–").list()
+  (x, y) = (dots.sum(dot => Int(dot[0] - 'A')), dots.sum(dot => Int(dot[1] - '1')))
+  tab.point_at(
+    css(".floor"),
+    corner.x + F64(x) * unit - floor.x,
+    corner.y + F64(y) * unit - floor.y,
+  )
+  tab.pointer_down()
+  tab.pointer_up()
+}
+
+// The numbers on the dots of a board that's three dots square, with a dash for a blank one.
+fn rows(tab: BrowserTab) -> Text {
+  (places, numbers) = (seen(tab, ".dot text"), tab.texts(css(".board .dot text")))
+  [1, 2, 3]
+    .map(row => {
+      ["A", "B", "C"]
+        .map(column => places.find("{column}{row}").map(i => numbers[i]) else "-")
+        .join("")
+    })
+    .join(" ")
+}
+
+fn holding(tab: BrowserTab, mark: Str) -> List<Text> {
+  seen(tab, ".gap[aria-label*=': {mark}']").sorted()
+}
+
+fn rotate(tab: BrowserTab, times: Int = 1) {
+  for _ in 0..times { tab.click("Rotate") }
+}
+
+test "Rotate takes the numbers and the marks round, and isn't a step for Undo" {
+  tab = open_tab("/?kolam=3")
+  tap(tab, "A1–B1")
+  rotate(tab)
+  expect rows(tab) == "122 3-3 1-2" and holding(tab, "crossing") == ["C1–C2"]
+  expect tab.texts(css("dd")) == ["11", "2"]
+  tab.click("Undo")
+  expect tab.count(css(".gap.open")) == 12 and rows(tab) == "122 3-3 1-2"
+  tab.click("Redo")
+  expect holding(tab, "crossing") == ["C1–C2"]
+  tab.click("Clear")
+  expect rows(tab) == "122 3-3 1-2"
+  rotate(tab, times: 3)
+  expect rows(tab) == "232 2-- 131"
+}
+
+test "a second tab follows the marks and keeps its own way up, and a reload is upright" {
+  first = open_tab("/?kolam=3")
+  rotate(first)
+  expect first.is_disabled("Undo") and first.stored(:unsent, "kolam-progress") is none
+  tap(first, "A1–B1")
+  second = open_tab("/?kolam=3")
+  expect rows(second) == "232 2-- 131" and holding(second, "crossing") == ["A2–A3"]
+  tap(second, "A1–B1")
+  expect rows(first) == "122 3-3 1-2" and holding(first, "crossing") == ["A1–B1", "C1–C2"]
+  first.reload()
+  expect rows(first) == rows(second) and holding(first, "crossing") == ["A1–B1", "A2–A3"]
+  expect gap_names(first) == gap_names(second)
+}
+
+test "a kolam that's left while rotated opens the usual way up" {
+  tab = open_tab("/?kolam=3")
+  tab.press("q")
+  expect rows(tab) == "122 3-3 1-2"
+  tab.click("All kolam")
+  if each(true, false) { tab.back() } else { tab.click(css(".tile[href='?kolam=3']")) }
+  expect rows(tab) == "232 2-- 131"
+}
+
+test "a hint stays on show and goes round with the board, which can then be finished" {
+  tab = open_tab("/?kolam=1")
+  tab.click("Hint")
+  expect seen(tab, ".ring") == ["B1–B2"]
+  rotate(tab)
+  expect seen(tab, ".ring") == ["B2–C2"] and seen(tab, ".loop") == ["C2"]
+  tab.click("Settle it")
+  expect holding(tab, "crossing") == ["B2–C2"]
+  for name in ["B1–B2", "A2–B2", "B2–B3"] { tap(tab, name) }
+
+  expect tab.is_visible("One unbroken line") and tab.count(css(".tracing")) == 1
+}
+
+test "a trial goes on while the board is rotated, and is saved in the same gaps" {
+  tab = open_garlands_trial()
+  rotate(tab, times: 2)
+  expect seen(tab, ".pencil.guess") == ["C2–C3"] and seen(tab, ".pencil:not(.guess)") == ["B3–C3"]
+  expect seen(tab, ".broken") == ["C2"] and tab.texts(css(".board .broken")) == ["1"]
+  tab.click("Rule out the guess")
+  expect holding(tab, "turns") == ["C2–C3"] and not has_trial(tab)
+  tab.click("Undo")
+  expect seen(tab, ".pencil.guess") == ["C2–C3"] and has_trial(tab)
+  tab.reload()
+  expect seen(tab, ".pencil.guess") == ["A1–A2"]
+}
+
+test "a wide kolam that's finished on its side is traced that way, and saved as a wide picture" {
+  pictures = [0, 1].map(times => {
+    tab = open_tab("/?kolam=7", browser: "{times}")
+    rotate(tab, times: times)
+    undo = tab.bounding_box("Undo")
+    while tab.count(css(".gap")) > 0 { tab.press("h") }
+
+    tab.press("q")
+    line = tab.bounding_box(css(".tracing .stroke"))
+    expect (line.height > line.width) == (times == 1)
+    expect not tab.is_visible("Rotate") and tab.bounding_box("Undo") == undo
+    tab.click("Save picture")
+    tab.downloads()[0].text()
+  })
+
+  expect pictures[0] == pictures[1]
+}
+
+test "holding Q rotates the board once" {
+  tab = open_tab("/?kolam=3")
+  tab.key_down("q")
+  tab.key_repeat("q")
+  expect rows(tab) == "122 3-3 1-2"
+}
+
+fn is_inside(box: BoundingBox, outer: BoundingBox) -> Bool {
+  outer.x <= box.x <= outer.x + outer.width - box.width
+    and outer.y <= box.y <= outer.y + outer.height - box.height
+}
+
+test "on a phone, a rotated board fits the same floor, in view with all the buttons" {
+  (width, height) = each((390, 844), (320, 568), (844, 390))
+  window = BoundingBox { x: 0.0, y: 0.0, width: F64(width), height: F64(height) }
+  tab = open_blank_tab()
+  tab.add_touch_screen()
+  tab.resize(width, height)
+  tab.visit("/?kolam={each(2, 13)}")
+  floor = tab.bounding_box(css(".floor"))
+  tab.tap("Pencil")
+  tab.tap("Rotate")
+  expect tab.bounding_box(css(".floor")) == floor and is_inside(floor, window)
+  expect is_inside(tab.bounding_box(css(".board .strands")), floor)
+  expect not tab.overflows_horizontally(css("html"))
+  buttons = tab.bounding_boxes(css(".tools button"))
+  expect buttons.size == 9 and buttons.all(box => is_inside(box, window) and box.width >= 44.0)
+}
