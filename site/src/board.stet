@@ -48,7 +48,12 @@ pub view Board(
       <LoopGlow figure={@figure} steps={steps}/>
     }
     if session.hint is some(:deduction(found)) { <HintGlow deduction={found}/> }
-    <Pieces puzzle={session.attempt.kolam.puzzle} figure={@figure} coloring={session.coloring}/>
+    <Pieces
+      puzzle={session.attempt.kolam.puzzle}
+      figure={@figure}
+      coloring={session.coloring}
+      rotation={session.rotation}
+    />
     if @counted is some(clue) { <RouteNumbers figure={@figure} clue={clue}/> }
     if session.hint is some(hint) {
       <HintMarks figure={@figure} hint={hint}/>
@@ -60,7 +65,13 @@ pub view Board(
     if @is_solved {
       <Tracing key={tracings} answer={@figure}/>
     } else {
-      <Gaps attempt={session.attempt} traps={@flagged} ends={@ends} on.command={on.command(value)}/>
+      <Gaps
+        attempt={session.attempt}
+        traps={@flagged}
+        ends={@ends}
+        rotation={session.rotation}
+        on.command={on.command(value)}
+      />
       if shows_labels {
         <Tags puzzle={session.attempt.kolam.puzzle} ends={@ends} rotation={session.rotation}/>
       }

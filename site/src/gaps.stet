@@ -6,6 +6,7 @@ import ./figure { Mark }
 import ./grid { Point }
 import ./labels { End }
 import ./logic { Move }
+import ./rotation { Rotation }
 import ./session { Command }
 import ./words
 
@@ -34,8 +35,16 @@ table mark_for(key: Str, mark: Mark) -> Mark? {
 pub fn focus(gap: Point) { Window.focus("gap-{gap.x}-{gap.y}") }
 
 // Tab stops at just one gap, and the arrow keys move from there.
-pub view Gaps(attempt: Attempt, traps: [Move], ends: [End], on.command: Command) {
+pub view Gaps(
+  attempt: Attempt,
+  traps: [Move],
+  ends: [End],
+  rotation: Rotation,
+  on.command: Command,
+) {
   var tab_stop = attempt.figure.shape.gaps[0]
+
+  live gaps = rotation.in_order(attempt.figure.shape.gaps)
 
   // A marked crossing can't be changed, so pressing it counts along its line instead.
   fn choose(gap: Point, mark: Mark) {
@@ -57,7 +66,7 @@ pub view Gaps(attempt: Attempt, traps: [Move], ends: [End], on.command: Command)
     event.prevent_default()
   }
 
-  for gap in attempt.figure.shape.gaps key gap.index() {
+  for gap in @gaps key gap.index() {
     mark = attempt.figure.at(gap) else panic("not a gap")
     <g
       id="gap-{gap.x}-{gap.y}"
@@ -66,7 +75,7 @@ pub view Gaps(attempt: Attempt, traps: [Move], ends: [End], on.command: Command)
       transform={placed_at(gap)}
       role="button"
       tabindex={if gap == @tab_stop { 0 } else { -1 }}
-      aria-label={words.gap_label(attempt, gap, mark, traps, ends)}
+      aria-label={words.gap_label(attempt, gap, mark, traps, ends, rotation)}
       on.focus={@tab_stop = gap}
       on.click={choose(gap, next_mark(mark))}
       on.contextmenu.prevent={choose(gap, next_mark(next_mark(mark)))}

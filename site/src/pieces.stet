@@ -5,14 +5,21 @@ import ./grid { Dot }
 import ./palette
 import ./puzzle { DotClue, Puzzle, count_beside }
 import ./returns { ReturnClue }
+import ./rotation { Rotation }
 import ./strands { Coloring }
 
-pub view Pieces(puzzle: Puzzle, figure: Figure, coloring: Coloring) {
+// A screen reader comes to the numbers in the order that they're seen.
+pub view Pieces(
+  puzzle: Puzzle,
+  figure: Figure,
+  coloring: Coloring,
+  rotation: Rotation = Rotation {},
+) {
   <Strands figure={figure} coloring={coloring}/>
-  for dot in figure.shape.dots key dot.index() {
+  for dot in rotation.in_order(figure.shape.dots) key dot.index() {
     <DotMark dot={dot} clue={puzzle.clue_on(dot)} figure={figure}/>
   }
-  for clue in puzzle.return_clues key clue.gap().index() {
+  for clue in puzzle.return_clues.sorted_by(it => rotation.index(it.gap())) key clue.gap().index() {
     <ReturnMark clue={clue} figure={figure}/>
   }
 }

@@ -1,8 +1,11 @@
 // Rotating the board, as a player meets it. Dots and gaps are named as they're seen at that moment,
 // such as "C2" and "A1–B1".
+import random
 import test_tabs { BoundingBox, BrowserTab, css, open_blank_tab, open_tab }
+import ./attempt { Attempt }
+import ./book
 import ./curves { Vector }
-import ./helpers { click_gaps, gap, gap_names, has_trial, jasmine_gaps, open_garlands_trial }
+import ./helpers { click_gaps, gap, gap_names, has_trial, open_garlands_trial, open_with_marks }
 
 with test_tabs
 
@@ -23,6 +26,7 @@ fn ruler(tab: BrowserTab) -> Ruler {
 
 // The dot or the gap at the middle of each of these parts of the board.
 fn seen(tab: BrowserTab, selector: Str) -> List<Text> {
+  if tab.count(css(".board {selector}")) == 0 { return [] }
   Ruler { corner, unit } = ruler(tab)
   tab.bounding_boxes(css(".board {selector}")).map(box => {
     at = (middle(box) - corner) * (1.0 / unit)
@@ -71,6 +75,7 @@ test "Rotate takes the numbers and the marks round, and isn't a step for Undo" {
   tap(tab, "A1–B1")
   rotate(tab)
   expect rows(tab) == "122 3-3 1-2" and holding(tab, "crossing") == ["C1–C2"]
+  expect tab.name_of(css(".gap:not(.open)")) == "Between C1 (clue 2) and C2 (clue 3): crossing"
   expect tab.texts(css("dd")) == ["11", "2"]
   tab.click("Undo")
   expect tab.count(css(".gap.open")) == 12 and rows(tab) == "122 3-3 1-2"
@@ -111,6 +116,7 @@ test "a hint stays on show and goes round with the board, which can then be fini
   expect seen(tab, ".ring") == ["B1–B2"]
   rotate(tab)
   expect seen(tab, ".ring") == ["B2–C2"] and seen(tab, ".loop") == ["C2"]
+  expect tab.texts(css(".message .sr-only")) == ["Between B2 and C2."]
   tab.click("Settle it")
   expect holding(tab, "crossing") == ["B2–C2"]
   for name in ["B1–B2", "A2–B2", "B2–B3"] { tap(tab, name) }
@@ -132,21 +138,27 @@ test "a trial goes on while the board is rotated, and is saved in the same gaps"
 }
 
 test "a wide kolam that's finished on its side is traced that way, and saved as a wide picture" {
-  pictures = [0, 1].map(times => {
-    tab = open_tab("/?kolam=7", browser: "{times}")
-    rotate(tab, times: times)
-    undo = tab.bounding_box("Undo")
-    while tab.count(css(".gap")) > 0 { tab.press("h") }
+  kolam = book.patterns[6].kolam
+  var attempt = Attempt(Frozen.of(kolam))
+  for point in kolam.answer.shape.gaps[1..] {
+    attempt.set(point, kolam.answer.at(point) else panic("not a gap"))
+  }
 
-    tab.press("q")
+  tab = open_with_marks("7", attempt.letters())
+  undo = tab.bounding_box("Undo")
+  for is_tall in [false, true] {
+    // Q does nothing once it's finished.
+    for key in ["h", "h", "q"] { tab.press(key) }
+
     line = tab.bounding_box(css(".tracing .stroke"))
-    expect (line.height > line.width) == (times == 1)
+    expect (line.height > line.width) == is_tall
     expect not tab.is_visible("Rotate") and tab.bounding_box("Undo") == undo
     tab.click("Save picture")
-    tab.downloads()[0].text()
-  })
+    tab.click("Undo")
+    rotate(tab)
+  }
 
-  expect pictures[0] == pictures[1]
+  expect tab.downloads()[0].text() == tab.downloads()[1].text()
 }
 
 test "holding Q rotates the board once" {
@@ -154,6 +166,85 @@ test "holding Q rotates the board once" {
   tab.key_down("q")
   tab.key_repeat("q")
   expect rows(tab) == "122 3-3 1-2"
+}
+
+fn strokes(tab: BrowserTab) -> List<Text?> {
+  List.filled_by(tab.count(css(".board .strands path")), i => {
+    tab.attribute(css(".board .strands path:nth-child({i + 1})"), "stroke")
+  })
+}
+
+test "flags and labels go round with the board, and the strands keep their colors" {
+  tab = open_tab("/?kolam=2")
+  tab.click("Flag choices that would close a loop")
+  tab.click("Letter the ends of each strand")
+  for _ in 0..2 { tap(tab, "A1–B1") }
+
+  (flagged, colors) = (css(".gap[aria-label*='would close']"), strokes(tab))
+  warning = "open, turns would close a loop"
+  expect tab.name_of(flagged)
+    == "Between A1 and A2 (clue 1): {warning}, strand A at upper left, strand A at upper right"
+  rotate(tab)
+  expect tab.name_of(flagged)
+    == "Between B1 (clue 1) and C1: {warning}, strand A at upper right, strand A at lower right"
+  expect holding(tab, "turns") == ["C1–C2"] and seen(tab, ".trap") == ["B1–C1"]
+  expect strokes(tab) == colors and tab.texts(css(".tag")).sorted() == ["A", "A", "B", "B"]
+}
+
+test "a marked crossing's arrow, its count and a refused move are given as the board lies" {
+  tab = open_tab("/?kolam=4")
+  click_gaps(tab, "2-1 4-1")
+  tab.press("p")
+  click_gaps(tab, "2-1")
+  count = tab.texts(css(".board .tally"))
+  for (mark, heading, refused) in [
+    ("C2 and C3", "down and to the right", "C1 and C2"),
+    ("A3 and B3", "down and to the left", "B3 and C3"),
+    ("A1 and A2", "up and to the left", "A2 and A3"),
+  ] {
+    rotate(tab)
+    expect tab.name_of(gap("4-1")) == "Between {mark}: marked crossing, 1 going {heading}"
+    expect tab.texts(css(".message .sr-only")) == ["Between {refused}."]
+    expect tab.count(css(".board .route")) == 1 and tab.texts(css(".board .tally")) == count
+  }
+}
+
+// The two dots in a gap's name, without their clues.
+fn dots_in(name: Str) -> Text {
+  name.cut(':').0
+    .split(' ')
+    .list()
+    .filter(word => word[0] is 'A'..='G' and word.size == 2)
+    .join("–")
+}
+
+// Fish Pond is wider than it's tall, and has no dots in its corners.
+test "a screen reader hears each gap where it's seen, and reads the board from the top left" {
+  tab = open_tab("/?kolam=13")
+  rotate(tab, times: each(0..4))
+  expect gap_names(tab).map(name => dots_in(name)) == seen(tab, ".gap .seed")
+  for part in [".gap .seed", ".flour", ".return circle"] {
+    places = tab.bounding_boxes(css(".board {part}")).map(middle).map(at => (at.y.round(), at.x))
+    expect places.size > 5 and places == places.sorted()
+  }
+}
+
+test "a tap lands in the gap under it, however the board lies, and is saved in that gap" {
+  tab = open_tab("/?kolam=7")
+  var rng = random.new(each(0..2))
+  for quarters in 1..=4 {
+    rotate(tab, times: quarters)
+    (before, open) = (holding(tab, "crossing"), holding(tab, "open"))
+    chosen = open[rng.below(open.size)]
+    tap(tab, chosen)
+    expect holding(tab, "crossing") == (before + [chosen]).sorted()
+
+    names = gap_names(tab)
+    tab.reload()
+    rotate(tab, times: quarters)
+    expect gap_names(tab) == names
+    tab.reload()
+  }
 }
 
 fn is_inside(box: BoundingBox, outer: BoundingBox) -> Bool {

@@ -7,6 +7,7 @@ import ./words
 pub view Status(session: Session) {
   live figure = session.attempt.figure
   live open_gaps = @figure.open_gaps().size
+  live puzzle = session.attempt.kolam.puzzle
   live fault = session.attempt.fault()
 
   <section
@@ -20,13 +21,13 @@ pub view Status(session: Session) {
     </dl>
     <div class="message" role="status">
       if session.hint is some(hint) {
-        <p class="sr-only">"{words.gap_name(session.attempt.kolam.puzzle, hint.gap())}."</p>
+        <p class="sr-only">"{words.gap_name(@puzzle, hint.gap(), session.rotation)}."</p>
         <p class="hint">{words.hint(hint)}</p>
       } else if @fault is none and session.counted is none and session.refused is none {
         <p class="muted">{words.advice(session.attempt)}</p>
       } else {
         if session.refused is some(gap) {
-          <p class="sr-only">"{words.gap_name(session.attempt.kolam.puzzle, gap)}."</p>
+          <p class="sr-only">"{words.gap_name(@puzzle, gap, session.rotation)}."</p>
           <p>"That mark is in ink, so it can’t be changed until the trial ends."</p>
         }
         if @fault is some(found) { <p>{words.fault(found, @figure)}</p> }

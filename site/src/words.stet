@@ -7,6 +7,7 @@ import ./labels { End }
 import ./logic { Deduction, Move }
 import ./puzzle { Fault, Puzzle }
 import ./returns { ReturnClue }
+import ./rotation { Rotation }
 
 table mark_words(mark: Mark) -> Str {
   :open     => "open"
@@ -22,22 +23,31 @@ table corner_words(heading: Heading) -> Str {
 }
 
 // A screen reader knows a dot by its column's letter and its row's number, and hears its clue too.
-fn dot_name(puzzle: Puzzle, dot: Dot) -> Text {
-  name = "{Char(u8('A' + dot.x / 2))}{dot.y / 2 + 1}"
+fn dot_name(puzzle: Puzzle, dot: Dot, rotation: Rotation) -> Text {
+  (column, row) = rotation.column_and_row(puzzle.start.shape.dots, dot)
+  name = "{Char(u8('A' + column))}{row + 1}"
   clue = puzzle.clue_on(dot) else return name
   "{name} (clue {clue.crossings})"
 }
 
-pub fn gap_name(puzzle: Puzzle, gap: Point) -> Text {
-  beside = puzzle.start.shape.dots.filter(dot => dot.distance(gap) == 1)
-  "Between {beside.map(dot => dot_name(puzzle, dot)).join(" and ")}"
+pub fn gap_name(puzzle: Puzzle, gap: Point, rotation: Rotation) -> Text {
+  beside = rotation.in_order(puzzle.start.shape.dots.filter(dot => dot.distance(gap) == 1))
+  "Between {beside.map(dot => dot_name(puzzle, dot, rotation)).join(" and ")}"
 }
 
-pub fn gap_label(attempt: Attempt, gap: Point, mark: Mark, traps: [Move], ends: [End]) -> Text {
+pub fn gap_label(
+  attempt: Attempt,
+  gap: Point,
+  mark: Mark,
+  traps: [Move],
+  ends: [End],
+  rotation: Rotation,
+) -> Text {
   puzzle = attempt.kolam.puzzle
-  name = gap_name(puzzle, gap)
+  name = gap_name(puzzle, gap, rotation)
   if puzzle.clue_in(gap) is some(clue) {
-    return "{name}: marked crossing, {clue.count} going {clue.leaving.heading().words}"
+    heading = rotation.heading(clue.leaving.heading())
+    return "{name}: marked crossing, {clue.count} going {heading.words}"
   }
 
   pencil = if attempt.pencil().has(gap) { ", in pencil" } else { "" }
@@ -47,8 +57,8 @@ pub fn gap_label(attempt: Attempt, gap: Point, mark: Mark, traps: [Move], ends: 
     .map(trap => ", {choice_words(trap.choice)} would close a loop")
   strands = ends
     .filter(end => end.leaving.from == gap)
-    .sorted_by(end => end.leaving.to.index())
-    .map(end => ", strand {end.label} at {corner_words(end.leaving.heading())}")
+    .sorted_by(end => rotation.index(end.leaving.to))
+    .map(end => ", strand {end.label} at {corner_words(rotation.heading(end.leaving.heading()))}")
   "{name}: {mark_words(mark)}{pencil}{guess}{warnings.join("")}{strands.join("")}"
 }
 
