@@ -1,10 +1,13 @@
+import ./book
+import ./figure { Figure }
+import ./grid { Dot }
 import ./picture { read_figure }
 
 fn visited(from: Point, arrows: [Arrow]) -> List<(Int, Int)> {
   gaps = read_figure("o . o . o\n\no . o . o\n\no . o . o").shape.gaps
   var at = from, points = List<(Int, Int)>()
   for arrow in arrows {
-    at = moved(gaps, at, arrow)
+    at = moved(gaps, at, arrow, Rotation {})
     points.push((at.x, at.y))
   }
 
@@ -19,4 +22,23 @@ test "down and up retrace one column, and stop at its ends" {
 test "right and left run on to the next row" {
   expect visited(Point { x: 2, y: 1 }, [:left, :right, :right, :left])
     == [(2, 1), (4, 1), (1, 2), (4, 1)]
+}
+
+test "on a rotated board, the arrows go as they would if its dots had been laid out that way" {
+  shape = book.patterns[each(0, 6, 12, 15)].kolam.answer.shape
+  var rotation = Rotation {}, dots = copy shape.dots, laid_out = copy shape.gaps
+  for _ in 0..4 {
+    // The bottom row becomes the left column.
+    height = dots.map(dot => dot.y + 1).max() else panic("there are no dots")
+    dots = dots.map(dot => Dot(Point { x: height - dot.y, y: dot.x }))
+    laid_out = laid_out.map(gap => Point { x: height - gap.y, y: gap.x })
+    rotation = rotation.next()
+    (gaps, upright) = (rotation.in_order(shape.gaps), Figure(dots).shape.gaps)
+    for i, from in shape.gaps {
+      for arrow in Arrow.all {
+        expect shape.gaps.find(moved(gaps, from, arrow, rotation))
+          == laid_out.find(moved(upright, laid_out[i], arrow, Rotation {}))
+      }
+    }
+  }
 }

@@ -42,9 +42,10 @@ pub view Gaps(
   rotation: Rotation,
   on.command: Command,
 ) {
-  var tab_stop = attempt.figure.shape.gaps[0]
+  var last_focused: Point? = none
 
   live gaps = rotation.in_order(attempt.figure.shape.gaps)
+  live tab_stop = @last_focused else @gaps[0]
 
   // A marked crossing can't be changed, so pressing it counts along its line instead.
   fn choose(gap: Point, mark: Mark) {
@@ -57,7 +58,7 @@ pub view Gaps(
   fn press(event: KeyEvent, gap: Point, mark: Mark) {
     if event.ctrl or event.meta or event.alt { return }
     if arrow_for(event.key) is some(arrow) {
-      focus(cursor.moved(attempt.figure.shape.gaps, gap, arrow))
+      focus(cursor.moved(@gaps, gap, arrow, rotation))
     } else {
       chosen = mark_for(event.key, mark) else return
       if not event.repeat { choose(gap, chosen) }
@@ -76,7 +77,7 @@ pub view Gaps(
       role="button"
       tabindex={if gap == @tab_stop { 0 } else { -1 }}
       aria-label={words.gap_label(attempt, gap, mark, traps, ends, rotation)}
-      on.focus={@tab_stop = gap}
+      on.focus={@last_focused = gap}
       on.click={choose(gap, next_mark(mark))}
       on.contextmenu.prevent={choose(gap, next_mark(next_mark(mark)))}
       on.keydown={press(event, gap, mark)}

@@ -9,6 +9,7 @@ import ./gaps
 import ./picks { Pick }
 import ./places
 import ./progress
+import ./rotation { Rotation }
 import ./rules { Rules }
 import ./session { Command, Session }
 import ./status { SaveNotice, Status }
@@ -49,14 +50,14 @@ pub view Play(pick: Pick) {
       before = @game.attempt
       followed = Attempt.from_save(before.kolam, @saved_letters, @saved_trial)
       @game = Session(followed, rotation: @game.rotation)
-      keep_focus(before, @game.attempt)
+      keep_focus(before, @game.attempt, @game.rotation)
     }
   }
 
   fn act(command: Command) {
     before = @game.attempt
     @game.run(command)
-    keep_focus(before, @game.attempt)
+    keep_focus(before, @game.attempt, @game.rotation)
     if command != :rotate { progress.save(pick, @game.attempt) }
   }
 
@@ -122,9 +123,9 @@ pub view Play(pick: Pick) {
   </main>
 }
 
-fn keep_focus(before: Attempt, after: Attempt) {
+fn keep_focus(before: Attempt, after: Attempt, rotation: Rotation) {
   if before.is_solved() {
-    focus_if_reopened(before, after)
+    focus_if_reopened(before, after, rotation)
   } else if before.trial != after.trial and not after.is_solved() and has_focus(".tools button") {
     pass_focus_to_pencil()
   }
@@ -142,9 +143,9 @@ action pass_focus_to_pencil() {
 
 // A finished kolam's panel has the focus, and goes when the kolam is opened again. The first gap
 // that has changed then takes it.
-fn focus_if_reopened(before: Attempt, after: Attempt) {
-  changed =
-    after.figure.shape.gaps.first_where(gap => after.figure.at(gap) != before.figure.at(gap))
+fn focus_if_reopened(before: Attempt, after: Attempt, rotation: Rotation) {
+  in_order = rotation.in_order(after.figure.shape.gaps)
+  changed = in_order.first_where(gap => after.figure.at(gap) != before.figure.at(gap))
   if changed is some(gap) { gaps.focus(gap) }
 }
 
@@ -167,7 +168,11 @@ view Tools(session: Session, on.command: Command) {
       }
     </button>
     if not @is_solved {
-      <button on.click={on.command(:rotate)}>
+      // A gap keeps the focus, even when this is pressed with a pointer.
+      <button
+        on.mousedown={if has_focus(".gap") { event.prevent_default() }}
+        on.click={on.command(:rotate)}
+      >
         <Icon name={icons.rotate_cw_square}/>
         "Rotate"
       </button>

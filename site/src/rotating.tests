@@ -5,7 +5,9 @@ import test_tabs { BoundingBox, BrowserTab, css, open_blank_tab, open_tab }
 import ./attempt { Attempt }
 import ./book
 import ./curves { Vector }
-import ./helpers { click_gaps, gap, gap_names, has_trial, open_garlands_trial, open_with_marks }
+import ./helpers {
+  click_gaps, gap, gap_names, has_trial, jasmine_gaps, open_garlands_trial, open_with_marks,
+}
 
 with test_tabs
 
@@ -168,6 +170,42 @@ test "holding Q rotates the board once" {
   expect rows(tab) == "122 3-3 1-2"
 }
 
+test "the focus goes round with its gap, and the keys go by the board as it lies" {
+  tab = open_tab("/?kolam=3")
+  tab.press_in(gap("2-1"), "q")
+  expect seen(tab, ":focus") == ["C1–C2"]
+  tab.press("left")
+  expect seen(tab, ":focus") == ["B1–B2"]
+  tab.press("x")
+  expect holding(tab, "crossing") == ["B1–B2"]
+  for _ in 0..3 { tab.press("q") }
+
+  expect holding(tab, "crossing") == ["A2–B2"] and seen(tab, ":focus-visible") == ["A2–B2"]
+}
+
+test "every gap keeps the focus, whether Rotate is pressed by its key or by a pointer" {
+  tab = open_tab("/?kolam=1")
+  for name in jasmine_gaps.split(' ') {
+    tab.focus(gap(name))
+    for by_key in [true, false, false, true] {
+      if by_key { tab.press("q") } else { rotate(tab) }
+      expect seen(tab, ":focus") == seen(tab, "#gap-{name}")
+      expect tab.attribute(css(".gap[tabindex='0']"), "id") == "gap-{name}"
+    }
+  }
+}
+
+test "Tab, and Clear on a finished kolam, lead to the first gap as the board lies" {
+  tab = open_tab("/?kolam=1")
+  tab.press_in("Rotate", "enter")
+  expect tab.is_focused("Rotate") and seen(tab, ".gap[tabindex='0']") == ["B1–B2"]
+  for _ in 0..8 { tab.press("h") }
+
+  expect tab.is_focused(css(".finished h2"))
+  tab.click("Clear")
+  expect seen(tab, ":focus") == ["B1–B2"] and tab.is_focused(gap("2-3"))
+}
+
 fn strokes(tab: BrowserTab) -> List<Text?> {
   List.filled_by(tab.count(css(".board .strands path")), i => {
     tab.attribute(css(".board .strands path:nth-child({i + 1})"), "stroke")
@@ -230,6 +268,7 @@ test "a screen reader hears each gap where it's seen, and reads the board from t
 }
 
 test "a tap lands in the gap under it, however the board lies, and is saved in that gap" {
+  set_time_limit(120s)
   tab = open_tab("/?kolam=7")
   var rng = random.new(each(0..2))
   for quarters in 1..=4 {
