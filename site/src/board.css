@@ -1,3 +1,6 @@
+/* Its size and its numbers follow this one angle, so they keep in step as it swings. */
+@property --angle { syntax: "<angle>"; inherits: true; initial-value: 0deg }
+
 /* The whole drawing is rotated. On its side, it takes its width from the floor's height. */
 .board {
   --angle: calc(var(--quarters) * 90deg);
@@ -7,6 +10,7 @@
   width: calc(100cqw + (100cqh - 100cqw) * var(--sideways));
   height: calc(100cqh + (100cqw - 100cqh) * var(--sideways));
   transform: rotate(var(--angle));
+  transition: --angle 0.35s ease-out;
   overflow: visible;
   user-select: none;
   -webkit-user-select: none;

@@ -19,6 +19,7 @@ h1 { font-size: 1.8rem; line-height: 1.15 }
   container-type: size;
   display: grid;
   place-content: center;
+  overflow: clip; /* A swinging board's corners mustn't pass over the buttons, and take their taps. */
   padding: clamp(0.25rem, 3vmin, 2rem);
   border-radius: 1.5rem;
   background: var(--floor);

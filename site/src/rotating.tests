@@ -1,5 +1,5 @@
 // Rotating the board, as a player meets it. Dots and gaps are named as they're seen at that moment,
-// such as "C2" and "A1–B1".
+// such as "C2" and "A1–B1". test/rotating.py watches the board swing, with its numbers upright.
 import random
 import test_tabs { BoundingBox, BrowserTab, css, open_blank_tab, open_tab }
 import ./attempt { Attempt }
