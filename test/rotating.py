@@ -72,6 +72,16 @@ def check_swing(browser, site):
     assert pictures[4] == pictures[0], "four presses didn't bring back the same picture"
 
 
+def check_scrolled_page(browser, site):
+    """The page mustn't jump under a finger that's on Rotate, to show a gap that has the focus."""
+    open_pongal(browser, site, "no-preference")
+    browser.run("all('#gap-4-1')[0].focus(); scrollTo(0, 150)")
+    for degrees in [90, 180, 270, 0]:
+        browser.run("rotate()")
+        browser.expect("the board", "finish(); boardDegrees()", degrees)
+        browser.expect("the scroll and the focus", "[scrollY, document.activeElement.id]", [150, "gap-4-1"])
+
+
 def check_reduced_motion(browser, site):
     open_pongal(browser, site, "reduce")
     browser.run("rotate()")
@@ -81,4 +91,5 @@ def check_reduced_motion(browser, site):
 
 with site_and_profile() as (site, profile), Browser(profile, PAGE_HELPERS) as browser:
     check_swing(browser, site)
+    check_scrolled_page(browser, site)
     check_reduced_motion(browser, site)

@@ -1,5 +1,6 @@
 // The screen on which one kolam is played.
 import icons { Icon }
+import page
 import storage
 import widgets/shortcuts
 import ./attempt { Attempt }
@@ -149,6 +150,13 @@ fn focus_if_reopened(before: Attempt, after: Attempt, rotation: Rotation) {
   if changed is some(gap) { gaps.focus(gap) }
 }
 
+// Rotating puts the gaps in a new order, and the browser then scrolls to the one with the focus. A
+// second tap on Rotate could land on the board.
+fn keep_scroll() {
+  whole = page.rect("html") else panic("there's no page")
+  Window.scroll("html", 0, (-whole.y).round().to_int() else panic("not a number"))
+}
+
 // On a finished kolam, Hint spreads over Rotate's place, so that Undo and Redo stay in theirs.
 view Tools(session: Session, on.command: Command) {
   live is_solved = session.attempt.is_solved()
@@ -171,7 +179,10 @@ view Tools(session: Session, on.command: Command) {
       // A gap keeps the focus, even when this is pressed with a pointer.
       <button
         on.mousedown={if has_focus(".gap") { event.prevent_default() }}
-        on.click={on.command(:rotate)}
+        on.click={
+          on.command(:rotate)
+          keep_scroll()
+        }
       >
         <Icon name={icons.rotate_cw_square}/>
         "Rotate"
