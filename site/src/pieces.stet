@@ -8,7 +8,7 @@ import ./returns { ReturnClue }
 import ./rotation { Rotation }
 import ./strands { Coloring }
 
-// A screen reader comes to the numbers in the order that they're seen.
+// A screen reader comes to the dots in the order that they're seen.
 pub view Pieces(
   puzzle: Puzzle,
   figure: Figure,
@@ -19,7 +19,7 @@ pub view Pieces(
   for dot in rotation.in_order(figure.shape.dots) key dot.index() {
     <DotMark dot={dot} clue={puzzle.clue_on(dot)} figure={figure}/>
   }
-  for clue in puzzle.return_clues.sorted_by(it => rotation.index(it.gap())) key clue.gap().index() {
+  for clue in puzzle.return_clues key clue.gap().index() {
     <ReturnMark clue={clue} figure={figure}/>
   }
 }

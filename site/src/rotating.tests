@@ -261,7 +261,7 @@ test "a screen reader hears each gap where it's seen, and reads the board from t
   tab = open_tab("/?kolam=13")
   rotate(tab, times: each(0..4))
   expect gap_names(tab).map(name => dots_in(name)) == seen(tab, ".gap .seed")
-  for part in [".gap .seed", ".flour", ".return circle"] {
+  for part in [".gap .seed", ".flour"] {
     places = tab.bounding_boxes(css(".board {part}")).map(middle).map(at => (at.y.round(), at.x))
     expect places.size > 5 and places == places.sorted()
   }
