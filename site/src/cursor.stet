@@ -9,6 +9,24 @@ pub type Arrow = left | right | up | down
 pub fn moved(gaps: [Point], from: Point, arrow: Arrow, rotation: Rotation) -> Point {
   claim result == from or gaps.has(result)
 
+  // Up and Down never go the wrong way on the screen, and only stop at the top or the bottom.
+  spec row = rotation.place(from).y
+  claim if arrow == :up {
+    if gaps.any(gap => rotation.place(gap).y < row) {
+      rotation.place(result).y < row
+    } else {
+      result == from
+    }
+  }
+
+  claim if arrow == :down {
+    if gaps.any(gap => rotation.place(gap).y > row) {
+      rotation.place(result).y > row
+    } else {
+      result == from
+    }
+  }
+
   seen = rotation.place(from)
   found = match arrow {
     :left => gaps.last_where(gap => rotation.index(gap) < seen.index())

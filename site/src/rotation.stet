@@ -1,6 +1,6 @@
 // Which way the board lies. Marks, hints and saves always keep the points that they have with the
 // board the usual way up, and a rotation only says where the player finds those.
-import ./grid { Dot, Heading, Point, span }
+import ./grid { Dot, Heading, Point, Step, span }
 
 // The count goes on past four, so that the drawing never has to swing back to get upright.
 pub data Rotation { quarters: Size = 0 }
@@ -18,8 +18,34 @@ pub fn Rotation.place(self, point: Point) -> Point {
   }
 }
 
+// Each press is a quarter of the way round, clockwise: what was above a point is then to its right,
+// and what was to its right is below it.
+pub proof fn goes_clockwise(before: Rotation, after: Rotation, from: Point, to: Point) {
+  require after.quarters == before.quarters + 1
+  claim after.place(to).x - after.place(from).x == before.place(from).y - before.place(to).y
+  claim after.place(to).y - after.place(from).y == before.place(to).x - before.place(from).x
+}
+
+// No gap is ever seen in another's place, and the board starts out as it's saved.
+pub proof fn keeps_points_apart(rotation: Rotation, one: Point, other: Point) {
+  claim (rotation.place(one) == rotation.place(other)) == (one == other)
+  claim Rotation {}.place(one) == one
+}
+
+pub proof fn comes_full_circle(before: Rotation, after: Rotation, point: Point) {
+  require after.quarters == before.quarters + 4
+  claim after.place(point) == before.place(point)
+}
+
 // The headings are listed clockwise.
 pub fn Rotation.heading(self, heading: Heading) -> Heading {
+  claim every step: Step {
+    if step.heading() == heading {
+      @place(step.to).x - @place(step.from).x == result.across
+        and @place(step.to).y - @place(step.from).y == result.down
+    }
+  }
+
   Heading.all[(Int(heading) + @quarters) % 4]
 }
 
@@ -27,6 +53,9 @@ pub fn Rotation.heading(self, heading: Heading) -> Heading {
 pub fn Rotation.index(self, point: Point) -> Int { @place(point).index() }
 
 pub fn Rotation.in_order(self, points: [Point]) -> List<Point> {
+  claim is_permutation(result, points)
+  claim every i in 1..result.size { @index(result[i - 1]) <= @index(result[i]) }
+
   points.sorted_by(point => @index(point))
 }
 

@@ -34,7 +34,7 @@ pub type Session {
   claim if @hint is some(shown) { shown.is_true_of(@attempt) and @attempt.trial is none }
 
 pub fn Session.new(attempt: Attempt, rotation: Rotation = Rotation {}) -> Session {
-  claim result.attempt == attempt and result.hint is none
+  claim result.attempt == attempt and result.hint is none and result.rotation == rotation
 
   Session {
     attempt,
@@ -122,6 +122,12 @@ pub fn Session.run(edit self, command: Command) {
   }
 
   claim if command is :end_trial(ending) { @attempt.is_ending_of(before, ending) }
+
+  // Rotate moves an unfinished board on by a quarter, and changes nothing else. No other command
+  // moves it.
+  claim if command == :rotate { identical(self, Session { ..old self, rotation: @rotation }) }
+  claim @rotation.quarters
+    == old @rotation.quarters + Int(command == :rotate and not puzzle.is_answered_by(before.figure))
 
   if @is_off(command) { return }
 
