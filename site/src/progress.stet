@@ -68,6 +68,18 @@ live saved = storage.slot("kolam-progress", Progress {}, from_text: read_save, a
 // Earlier versions saved here. It's still read for any kolam that hasn't been played since.
 live saved_earlier = storage.slot("kolam-progress", Progress {}, from_text: read_save, area: :local)
 
+// What a crash has taken comes back a moment after the page opens. A save that's made before then
+// counts as newer, and takes the place of every kolam's work.
+pub var is_restored = false
+
+// Storage doesn't say when it has put everything back, but it answers no call for a file until it
+// has. There's no such file. test/restoring.py checks that this is long enough to wait.
+task wait_until_restored {
+  _ = await Storage.get_file("kolam-progress")
+  @saved.read_again()
+  @is_restored = true
+}
+
 pub type Loss = partial | total
 
 // What the player should be told is missing. Nothing mends the earlier save, so that one only
@@ -97,6 +109,8 @@ pub fn next_in_book(start: Int) -> BookIndex? {
 }
 
 pub fn save(pick: Pick, attempt: Attempt) {
+  if not @is_restored { panic("what a crash took may not be back yet") }
+
   (id, written, is_solved) = (pick.id(), attempt.letters(), attempt.is_solved())
   (so_far, trial_text) = (work_on(pick), attempt.trial_text())
   @saved.change(progress => {
