@@ -97,6 +97,7 @@ test "however one kolam's entry is damaged, the others keep their marks and stay
 }
 
 const nothing_read = "Your saved progress couldn’t be read, but you can still play."
+const partly_read = "Some of your saved progress couldn’t be read, but the rest is here."
 
 test "if none of the save can be read, the page says so, and play goes on" {
   tab = open_tab("/")
@@ -115,8 +116,7 @@ test "a save that's cut short keeps the entries that it still has, and the page 
   tab = open_tab("/")
   save = `{"by_id":{"1":{"letters":"xxxx","is_finished":true},"2":{"lett`
   tab.store(each(:unsent, :local), "kolam-progress", save)
-  expect tab.texts(role(:alert))
-    == ["Some of your saved progress couldn’t be read, but the rest is here."]
+  expect tab.texts(role(:alert)) == [partly_read]
   tab.click("Two Garlands")
   click_gaps(tab, "2-1")
   tab.click("All kolam")
@@ -213,4 +213,45 @@ test "with any scrap in place of any stretch of a trial, it's dropped, and nothi
       expect opened == if found.trial == work.trial { tried } else { inked }
     }
   }
+}
+
+test "the warning and an unreadable save both stay until a mark is changed" {
+  tab = open_tab("/")
+  tab.store(:unsent, "kolam-progress", "garbage")
+  tab.visit("/?kolam=4")
+  tab.press("k")
+  click_gaps(tab, "4-1")
+  tab.click("Rotate")
+  tab.click("Hint")
+  expect tab.texts(role(:alert)) == [nothing_read]
+  expect tab.stored(:unsent, "kolam-progress") == "garbage"
+  tab.reload()
+  expect tab.texts(role(:alert)) == [nothing_read]
+
+  tab.click("Hint")
+  tab.click("Settle it")
+  expect mark_at(tab, "3-2") == "crossing" and tab.count(role(:alert)) == 0
+  tab.reload()
+  expect mark_at(tab, "3-2") == "crossing" and tab.count(role(:alert)) == 0
+}
+
+test "the warning about a save that's cut short stays until a mark is changed" {
+  tab = open_tab("/?kolam=2")
+  click_gaps(tab, "2-1 4-1")
+  tab.visit("/?kolam=3")
+  click_gaps(tab, "2-1")
+  save = tab.stored(:unsent, "kolam-progress") else panic("nothing was saved")
+  entry = save.find_bytes(`"3":`) else panic("Clay Lamp wasn't saved")
+  tab.store(:unsent, "kolam-progress", save[..entry + 22])
+
+  tab.visit("/?kolam=4")
+  expect tab.texts(role(:alert)) == [partly_read]
+  tab.click("Hint")
+  expect tab.texts(role(:alert)) == [partly_read]
+  tab.reload()
+  expect tab.texts(role(:alert)) == [partly_read]
+  click_gaps(tab, "5-2")
+  expect tab.count(role(:alert)) == 0
+  tab.visit("/?kolam=2")
+  expect marks_on(tab, ["2-1", "4-1"]) == ["crossing", "crossing"]
 }
