@@ -1,7 +1,9 @@
 import json
 import random
 import test_tabs { BrowserTab, css, open_tab, role }
-import ./helpers { click_gaps, has_trial, jasmine_gaps, mark_at, marks_on, open_garlands_trial }
+import ./helpers {
+  click_gaps, gap, has_trial, jasmine_gaps, mark_at, marks_on, open_garlands_trial,
+}
 
 with test_tabs
 
@@ -254,4 +256,38 @@ test "the warning about a save that's cut short stays until a mark is changed" {
   expect tab.count(role(:alert)) == 0
   tab.visit("/?kolam=2")
   expect marks_on(tab, ["2-1", "4-1"]) == ["crossing", "crossing"]
+}
+
+const pinwheel_gaps: List<Text> = ["2-1", "1-2", "3-2", "5-2", "1-4", "3-4", "5-4", "4-5"]
+
+fn press_something(tab: BrowserTab, edit rng: random.Rng) {
+  name = pinwheel_gaps[rng.below(3)]
+  match rng.below(8) {
+    0 => click_gaps(tab, [name, "4-1"][rng.below(2)])
+    1 | 2 => tab.press_in(gap(name), ["x", "o", "delete", "left"][rng.below(4)])
+    3 => if tab.is_enabled("Clear") { tab.click("Clear") }
+    4 => tab.click(css(".play label:nth-of-type({1 + rng.below(2)}) input"))
+    else => tab.press(["h", "p", "k", "r", "g", "q", "ctrl+z", "ctrl+shift+z"][rng.below(8)])
+  }
+}
+
+test "what's saved changes exactly when the marks or the trial do, and so does the warning" {
+  (save, warnings) = each(
+    (none, 0),
+    (some(`{"by_id":{"1":{"letters":"x..."}}}`), 0),
+    (some("garbage"), 1),
+    (some(`{"by_id":{"1":{"letters":"x..."},"2":{"lett`), 1),
+  )
+
+  tab = open_tab("/?kolam=4")
+  var rng = random.new(each(0..3))
+  for _ in 0..30 {
+    // Writing the same marks again wouldn't show, so each press starts from a save without them.
+    tab.store(:unsent, "kolam-progress", save)
+    before = (marks_on(tab, pinwheel_gaps), has_trial(tab))
+    press_something(tab, edit rng)
+    is_same = (marks_on(tab, pinwheel_gaps), has_trial(tab)) == before
+    expect (tab.stored(:unsent, "kolam-progress") == save) == is_same
+    expect tab.count(role(:alert)) == if is_same { warnings } else { 0 }
+  }
 }
