@@ -59,7 +59,7 @@ pub view Play(pick: Pick) {
     before = @game.attempt
     @game.run(command)
     keep_focus(before, @game.attempt, @game.rotation)
-    if command != :rotate { progress.save(pick, @game.attempt) }
+    if @game.attempt != before { progress.save(pick, @game.attempt) }
   }
 
   // A key that's held isn't a second press, or one hint would run on to the answer.

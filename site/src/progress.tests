@@ -260,6 +260,11 @@ test "the warning about a save that's cut short stays until a mark is changed" {
 
 const pinwheel_gaps: List<Text> = ["2-1", "1-2", "3-2", "5-2", "1-4", "3-4", "5-4", "4-5"]
 
+// A gap's name goes on to give its flags and labels, which the switches change.
+fn marks_and_trial(tab: BrowserTab) -> (List<Text>, Bool) {
+  (marks_on(tab, pinwheel_gaps).map(name => "{name.cut(',').0}"), has_trial(tab))
+}
+
 fn press_something(tab: BrowserTab, edit rng: random.Rng) {
   name = pinwheel_gaps[rng.below(3)]
   match rng.below(8) {
@@ -284,9 +289,9 @@ test "what's saved changes exactly when the marks or the trial do, and so does t
   for _ in 0..30 {
     // Writing the same marks again wouldn't show, so each press starts from a save without them.
     tab.store(:unsent, "kolam-progress", save)
-    before = (marks_on(tab, pinwheel_gaps), has_trial(tab))
+    before = marks_and_trial(tab)
     press_something(tab, edit rng)
-    is_same = (marks_on(tab, pinwheel_gaps), has_trial(tab)) == before
+    is_same = marks_and_trial(tab) == before
     expect (tab.stored(:unsent, "kolam-progress") == save) == is_same
     expect tab.count(role(:alert)) == if is_same { warnings } else { 0 }
   }
