@@ -201,3 +201,23 @@ test "after each move, Undo, Redo, Clear and reload, two ends match just when a 
     }
   }
 }
+
+// Each dot of Two Garlands has four paths, clockwise from its top right.
+fn strokes(tab: BrowserTab) -> List<Text?> {
+  List.filled_by(36, i => tab.attribute(css(".board .strands path:nth-child({i + 1})"), "stroke"))
+}
+
+test "a strand that a move doesn't touch keeps its label and its color in a second tab" {
+  first = open_lettered("2")
+  second = open_tab("/?kolam=2")
+  click_gaps(first, "2-1")
+  color = strokes(first)[4]
+  for target in [
+    gap("4-5"), gap("4-3"), gap("5-4"), "Undo", "Undo", "Undo", "Pencil", gap("4-5"), "Rub out",
+  ] {
+    first.click(target)
+    for tab in [first, second] {
+      expect mark_at(tab, "4-1").contains("strand B at upper left") and strokes(tab)[4] == color
+    }
+  }
+}
