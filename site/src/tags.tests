@@ -221,3 +221,25 @@ test "a strand that a move doesn't touch keeps its label and its color in a seco
     }
   }
 }
+
+test "two tabs that open together keep the same colors and labels, whichever of them is played" {
+  tabs = [open_lettered("2"), open_tab("/?kolam=2")]
+  names = "2-1 4-1 1-2 3-2 5-2 2-3 4-3 1-4 3-4 5-4 2-5 4-5".split(' ').list()
+  var rng = random.new(each(0..4))
+  for _ in 0..20 {
+    playing = rng.below(2)
+    (tab, other) = (tabs[playing], tabs[1 - playing])
+
+    // The tab that follows is usually out of sight.
+    tab.show()
+    other.hide()
+    if rng.below(3) > 0 {
+      click_gaps(tab, names[rng.below(names.size)])
+    } else {
+      tab.press(["h", "p", "k", "r", "g", "ctrl+z", "ctrl+shift+z"][rng.below(7)])
+    }
+
+    other.show()
+    expect strokes(other) == strokes(tab) and drawn_labels(other) == drawn_labels(tab)
+  }
+}
