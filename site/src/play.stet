@@ -40,8 +40,7 @@ pub view Play(pick: Pick) {
   live saved_letters = progress.letters(pick)
   live saved_trial = progress.trial(pick)
 
-  // If another tab plays the same kolam, this one follows it. Its history goes, so that Undo can't
-  // erase the other's work, but it keeps its own way up.
+  // If another tab plays the same kolam, this one follows it.
   task follow_other_tabs {
     restart on @saved_letters, @saved_trial
 
@@ -49,8 +48,7 @@ pub view Play(pick: Pick) {
       @saved_letters == @game.attempt.letters() and @saved_trial == @game.attempt.trial_text()
     if not is_ours and not @saved_letters.is_empty() {
       before = @game.attempt
-      followed = Attempt.from_save(before.kolam, @saved_letters, @saved_trial)
-      @game = Session(followed, rotation: @game.rotation)
+      @game.follow(Attempt.from_save(before.kolam, @saved_letters, @saved_trial))
       keep_focus(before, @game.attempt, @game.rotation)
     }
   }

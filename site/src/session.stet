@@ -33,13 +33,26 @@ pub type Session {
   claim @coloring.is_clear_on(@attempt.figure)
   claim if @hint is some(shown) { shown.is_true_of(@attempt) and @attempt.trial is none }
 
-pub fn Session.new(attempt: Attempt, rotation: Rotation = Rotation {}) -> Session {
-  claim result.attempt == attempt and result.hint is none and result.rotation == rotation
+pub fn Session.new(attempt: Attempt) -> Session {
+  claim result.attempt == attempt and result.hint is none and result.rotation == Rotation {}
 
   Session {
     attempt,
     coloring: Coloring().carried_to(attempt.figure),
-    rotation,
+    rotation: Rotation {},
+    history: undo.History<Attempt>.new(),
+  }
+}
+
+// Takes the board as another tab has left it. The history goes, so that Undo can't erase the
+// other's work, but the colors are carried over as for a move, and the board lies as it did.
+pub fn Session.follow(edit self, attempt: Attempt) {
+  claim @attempt == attempt and @hint is none and @rotation == old @rotation
+
+  self = Session {
+    attempt,
+    coloring: @coloring.carried_to(attempt.figure),
+    rotation: @rotation,
     history: undo.History<Attempt>.new(),
   }
 }
