@@ -1,6 +1,6 @@
 // Steps and questions that the page tests share. A gap is named by its point, such as "2-1".
 import colors
-import test_tabs { BrowserTab, TabStorageArea, css, open_tab }
+import test_tabs { BoundingBox, BrowserTab, TabStorageArea, css, open_tab }
 
 pub fn gap(name: Str) -> Text { css("#gap-{name}") }
 
@@ -33,6 +33,11 @@ pub const jasmine_gaps = "3-2 2-3 4-3 3-4"
 pub fn has_points(tab: BrowserTab, selector: Str, points: Str) -> Bool {
   words = (tab.attribute(css(selector), "d") else "").split(' ').list()
   points.split(' ').all(point => words.has(point))
+}
+
+pub fn is_inside(box: BoundingBox, outer: BoundingBox) -> Bool {
+  outer.x <= box.x <= outer.x + outer.width - box.width
+    and outer.y <= box.y <= outer.y + outer.height - box.height
 }
 
 // The distance in Oklab between two of CSS's colors. Side by side, the eye can just see 0.02.

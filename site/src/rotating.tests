@@ -6,7 +6,7 @@ import ./attempt { Attempt }
 import ./book
 import ./curves { Vector }
 import ./helpers {
-  click_gaps, gap, gap_names, has_trial, jasmine_gaps, open_garlands_trial, open_with_marks,
+  click_gaps, gap, gap_names, has_trial, is_inside, jasmine_gaps, open_garlands_trial, open_with_marks,
 }
 
 with test_tabs
@@ -284,11 +284,6 @@ test "a tap lands in the gap under it, however the board lies, and is saved in t
     expect gap_names(tab) == names
     tab.reload()
   }
-}
-
-fn is_inside(box: BoundingBox, outer: BoundingBox) -> Bool {
-  outer.x <= box.x <= outer.x + outer.width - box.width
-    and outer.y <= box.y <= outer.y + outer.height - box.height
 }
 
 test "on a phone, a rotated board fits the same floor, in view with all the buttons" {
