@@ -64,3 +64,14 @@ test "the words for a count are in view" {
     == ["From this 1, the line passes 0 gaps and reaches an open one."]
   phone.expect_in_view(".message p")
 }
+
+test "on the smallest phones, the board and all of a trial's buttons are in view" {
+  phone = open_phone(each((568, 320), (320, 480)), 7)
+  phone.tab.tap("Pencil")
+  expect phone.tab.texts(css(".tools button")) == [
+    "Hint", "Rotate", "Undo", "Redo", "Clear", "Pencil", "Keep", "Rub out", "Rule out the guess",
+  ]
+  phone.expect_in_view(".tools")
+  expect not phone.tab.overflows_horizontally(css("html, aside, .tools button"))
+  expect phone.tab.bounding_boxes(css(".tools button")).all(box => box.width >= 44.0)
+}
