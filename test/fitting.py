@@ -1,5 +1,5 @@
 #!/usr/bin/env python3
-"""Has the page say each of its longest things, on screens of many sizes, and looks at what's in view."""
+"""Looks at what's in view on screens of many sizes: the board, the buttons and the longest sentences."""
 import json
 
 from chromium import Browser, site_and_profile
@@ -14,7 +14,19 @@ const is_inside = (a, b) => b.left <= a.left && a.right <= b.right && b.top <= a
 const is_in_view = element => is_inside(box(element), new DOMRect(0, 0, innerWidth, innerHeight))
   && is_inside(box(element), box(element.closest('aside, main')));
 
+// Each word has to be in one piece, and inside the button.
+const holds_its_words = button => [...button.childNodes].filter(node => node instanceof Text).every(text => {
+  return [...text.data.matchAll(/\\S+/g)].every(word => {
+    const range = new Range();
+    range.setStart(text, word.index);
+    range.setEnd(text, word.index + word[0].length);
+    return range.getClientRects().length == 1 && is_inside(box(range), box(button));
+  });
+});
+
 const faults = selector => [
+  ...all('.tools button').filter(it => !holds_its_words(it)).map(it => `${it.textContent} spills out`),
+  ...all('.tools button').filter(it => Math.min(box(it).width, box(it).height) < 44).map(it => `${it.textContent} is small`),
   ...all(selector).filter(it => !is_in_view(it)).map(it => `${it.textContent} is out of view`),
   ...scrollY || all('aside')[0].scrollTop ? ['it has scrolled'] : [],
   ...document.documentElement.scrollWidth > innerWidth ? ['it scrolls sideways'] : [],
@@ -26,6 +38,12 @@ SIZES = [
     *((width, height) for width in [390, 664, 800, 801] for height in [664, 721, 844]),
     *((width, height) for width in [844, 1366] for height in [340, 624, 625, 721]),
     (665, 664),
+]
+
+# On these the words may take a scroll, but the board and the buttons mayn't.
+SMALL_SIZES = [
+    *((width, height) for width in [320, 360, 480] for height in [480, 568]),
+    *((width, height) for width in [568, 640, 800, 801] for height in [320, 360]),
 ]
 
 CONTROLS = ".board, .tools button"
@@ -77,6 +95,15 @@ def check_words(browser, site, kolam, letters, presses, words):
             browser.expect(f"the board of kolam {kolam} at {size}", BOARD, boards[size])
 
 
+def check_buttons(browser, site, kolam):
+    """Goes through each label of Hint's, a trial with a guess and without, and a rotated board."""
+    open_with(browser, f"{site}/?kolam={kolam}", "{}")
+    for keys in ["", "h", "p", "kh", "hp", "q"]:
+        browser.run(f"[...'{keys}'].forEach(press)")
+        for size in at_each(browser, SMALL_SIZES + SIZES):
+            browser.expect(f"kolam {kolam} at {size}, after '{keys}'", f"faults('{CONTROLS}')", [])
+
+
 with site_and_profile() as (site, profile), Browser(profile, PAGE_HELPERS) as browser:
     # A touch screen has larger controls, and a desktop's scroll bar takes room, so this has both.
     browser.open_tab(is_private=True)
@@ -85,3 +112,5 @@ with site_and_profile() as (site, profile), Browser(profile, PAGE_HELPERS) as br
     browser.expect("the tiles", "all('.tile').length", 16)
     for scene in SCENES:
         check_words(browser, site, *scene)
+    for kolam in ["1", "7", "16", "day-2027-09-29"]:
+        check_buttons(browser, site, kolam)
