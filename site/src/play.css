@@ -30,20 +30,8 @@ h1 { font-size: 1.8rem; line-height: 1.15 }
 .floor.dawn { box-shadow: inset 0 0 0 100vmax rgb(214 74 30 / 0.3) }
 
 aside { grid-area: side; display: flex; flex-direction: column; gap: 1rem; overflow-y: auto; margin: -4px; padding: 4px }
+.words { display: flex; flex-direction: column; gap: inherit }
 .lesson { color: var(--pale); line-height: 1.5 }
-
-@media (max-width: 50rem) and (orientation: portrait) {
-  .play {
-    grid-template: "header" auto "floor" auto "side" 1fr / minmax(0, 1fr);
-    gap: 0.75rem;
-    height: auto;
-    padding: 0.75rem;
-  }
-
-  h1 { font-size: 1.4rem }
-  .floor { height: min(100vw - 1.5rem, 58dvh); border-radius: 1rem }
-  aside { overflow: visible; gap: 0.75rem }
-}
 
 .tools { display: grid; grid-template-columns: 1.3fr repeat(4, 1fr); gap: 0.5rem }
 .tools .wide { grid-column: span 2 }
@@ -54,3 +42,44 @@ aside { grid-area: side; display: flex; flex-direction: column; gap: 1rem; overf
 .trial button { white-space: normal }
 .trial small { grid-column: 2 / -1; align-self: center; padding-inline: 0.25rem }
 .trial [aria-disabled="true"] { background: none; color: var(--turmeric); opacity: 1 }
+
+/* Where both may not fit, what's said about the board comes before the lesson. */
+@media (max-width: 50rem), (max-height: 45rem) {
+  .words { flex-direction: column-reverse }
+}
+
+/* On a small screen all is packed closer, to leave room for the longest thing that can be said.
+   status.css and finished.css do the same. */
+@media (max-width: 50rem), (max-height: 39rem) {
+  .play { gap: 0.375rem 0.75rem; padding: 0.5rem 0.75rem }
+  h1 { font-size: 1.3rem }
+  .floor { padding: 0.25rem; border-radius: 1rem }
+  aside { gap: 0.375rem }
+  aside > label { margin-block: 0.25rem }
+  .lesson { font-size: 0.875rem; line-height: 1.3 }
+  .tools { gap: 0.375rem }
+  .tools.trial { margin-top: 0 }
+  .tools button { gap: 0.1rem; min-height: 2.75rem; padding: 0; line-height: 1.15 }
+}
+
+@media (min-width: 50.01rem) and (max-height: 39rem) {
+  .play { grid-template-columns: minmax(0, 1fr) 26rem }
+}
+
+/* The floor leaves room for all that's below it. Under 41.5rem of height it stops giving way, since
+   the gaps would be too small to tap, and the words then take a scroll. */
+@media (max-width: 50rem) and (orientation: portrait) {
+  .play {
+    --below: 19.5rem;
+
+    grid-template: "header" auto "floor" auto "side" 1fr / minmax(0, 1fr);
+    height: auto;
+  }
+
+  .play.teaching { --below: 24rem }
+  .floor { height: min(100vw - 1.5rem, 58dvh, max(100dvh, 41.5rem) - var(--below)) }
+  aside { overflow: visible }
+
+  /* A scroll bar that came with a sentence would make the board narrower. */
+  :global(html):has(.play) { scrollbar-gutter: stable }
+}

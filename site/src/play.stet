@@ -67,7 +67,7 @@ pub view Play(pick: Pick) {
   }
 
   <title>"{places.title(pick)} · One Line Around the Dots"</title>
-  <main class="play" on.keydown={press(event)}>
+  <main class="play" class.teaching={pick.lesson() is not none} on.keydown={press(event)}>
     <header>
       <a class="button ghost icon" href={places.home} aria-label="All kolam">
         <Icon name={icons.arrow_left}/>
@@ -93,8 +93,10 @@ pub view Play(pick: Pick) {
       if @is_solved {
         <Finished pick={pick} answer={@game.attempt.figure} on.trace={@tracings += 1}/>
       } else {
-        if pick.lesson() is some(lesson) { <p class="lesson">{lesson}</p> }
-        <Status session={@game}/>
+        <div class="words">
+          if pick.lesson() is some(lesson) { <p class="lesson">{lesson}</p> }
+          <Status session={@game}/>
+        </div>
         <label>
           <input
             type="checkbox"
