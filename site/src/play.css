@@ -1,6 +1,7 @@
+/* The side is never too narrow for a row of five buttons, even beside its scroll bar. */
 .play {
   display: grid;
-  grid-template: "floor header" auto "floor side" minmax(0, 1fr) / minmax(0, 1fr) min(23rem, 42%);
+  grid-template: "floor header" auto "floor side" minmax(0, 1fr) / minmax(0, 1fr) clamp(17.25rem, 42%, 23rem);
   gap: 1.25rem 1.75rem;
   height: 100dvh;
   min-height: 20rem;
@@ -59,7 +60,7 @@ aside { grid-area: side; display: flex; flex-direction: column; gap: 1rem; overf
   .lesson { font-size: 0.875rem; line-height: 1.3 }
   .tools { gap: 0.375rem }
   .tools.trial { margin-top: 0 }
-  .tools button { gap: 0.1rem; min-height: 2.75rem; padding: 0; line-height: 1.15 }
+  .tools button { gap: 0.1rem; min-height: 2.75rem; padding: 0.125rem 0; line-height: 1.15 }
 }
 
 @media (min-width: 50.01rem) and (max-height: 39rem) {
