@@ -22,7 +22,7 @@ dd { margin: 0; font-size: 1.3rem; font-weight: 600; font-variant-numeric: tabul
   .status-card { gap: 0.125rem; padding: 0.3rem 0.625rem; border-radius: var(--radius) }
   dl { order: 1; line-height: 1.25 }
   dd { font-size: 1rem }
-  .alert { padding: 0.125rem 0.625rem; font-size: 0.8125rem; line-height: 1.25 }
+  :global(aside) .alert { padding: 0.125rem 0.625rem; font-size: 0.8125rem; line-height: 1.25 }
 
   /* The sentences run on, so that three take no more lines than the longest hint. */
   .message { display: block; min-height: 2.6em; font-size: 0.875rem; line-height: 1.3 }
