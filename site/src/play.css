@@ -82,5 +82,5 @@ aside { grid-area: side; display: flex; flex-direction: column; gap: 1rem; overf
   aside { overflow: visible }
 
   /* A scroll bar that came with a sentence would make the board narrower. */
-  :global(html):has(.play) { scrollbar-gutter: stable }
+  :global(html):has(.play) { overflow-y: scroll }
 }
