@@ -6,7 +6,8 @@ import ./attempt { Attempt }
 import ./book
 import ./curves { Vector }
 import ./helpers {
-  click_gaps, gap, gap_names, has_trial, is_inside, jasmine_gaps, open_garlands_trial, open_with_marks,
+  click_gaps, gap, gap_names, has_trial, is_inside, jasmine_gaps, open_garlands_trial,
+  open_with_marks,
 }
 
 with test_tabs
