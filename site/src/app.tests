@@ -1,5 +1,8 @@
 import test_tabs { css, open_blank_tab, open_tab, role, wait }
-import ./helpers { click_gaps, gap, jasmine_gaps, mark_at, marks_on, open_with_marks }
+import ./helpers {
+  address_of, click_gaps, gap, has_drawn_tile, mark_at, marks_on, open_kolam, open_with_marks,
+}
+import ./samples { jasmine, jasmine_gaps, pinwheel, two_garlands }
 
 with test_tabs
 
@@ -64,7 +67,7 @@ test "an address shows the clues that it always has" {
     ("large-5", "2 2 2 2 4 4 2 2 2 2 4 8 2 8 6 6"),
     ("grand-999999", "2 3 4 4 4 3 1 4 4 4 4 3 3 2 10 12 12 2 10 5 5"),
   )
-  expect open_tab("/?kolam={id}").texts(css(".board .clue")).join(" ") == clues
+  expect open_kolam(id).texts(css(".board .clue")).join(" ") == clues
 }
 
 test "marks that an earlier version saved come back in the same gaps" {
@@ -80,17 +83,17 @@ test "work from before saves moved to `:unsent` is played on, and isn't back onc
   tab = open_blank_tab()
   earlier = `{"by_id":{"1":{"letters":"xxxx","is_finished":true},"2":{"letters":"xo.........."}}}`
   tab.store(:local, "kolam-progress", earlier)
-  tab.visit("/?kolam=1")
+  tab.visit(address_of(jasmine))
   tab.click("Clear")
   tab.reload()
   expect tab.count(css(".gap.open")) == 4
 
-  tab.visit("/?kolam=2")
+  tab.visit(address_of(two_garlands))
   click_gaps(tab, "1-2")
   tab.reload()
   expect marks_on(tab, ["2-1", "4-1", "1-2"]) == ["crossing", "turns", "crossing"]
   tab.click("All kolam")
-  expect tab.count(css(".tile[href='?kolam=1'] .line")) == 1 and tab.count(css(".tile .line")) == 1
+  expect has_drawn_tile(tab, jasmine) and tab.count(css(".tile .line")) == 1
   expect tab.stored(:local, "kolam-progress") == earlier
 }
 
@@ -100,7 +103,7 @@ test "a bad address says so, and offers the book" {
 }
 
 test "a finished fresh kolam leads to another of its size" {
-  tab = open_tab("/?kolam=small-1")
+  tab = open_kolam("small-1")
   for _ in 0..2 * tab.count(css(".gap.open")) { tab.press("h") }
   tab.click("A fresh small kolam")
   expect tab.address().starts_with("/?kolam=small-") and tab.address() != "/?kolam=small-1"
@@ -111,7 +114,7 @@ test "the last kolam to be finished completes the book" {
   tab = open_tab("/")
   others = List.filled_by(15, i => `"` + "{i + 2}" + `":{"is_finished":true}`)
   tab.store(each(:local, :unsent), "kolam-progress", `{"by_id":{` + others.join(",") + "}}")
-  tab.visit("/?kolam=1")
+  tab.visit(address_of(jasmine))
   click_gaps(tab, jasmine_gaps)
   expect tab.is_visible("That completes the book.")
   tab.click("All kolam")
@@ -136,5 +139,5 @@ test "on a phone, the largest kolam opens with its board and its tools in view" 
 
 test "nothing that's done at random breaks the page" {
   set_time_limit(120s)
-  open_tab(each("/", "/?kolam=4")).run_random_steps(60)
+  open_tab(each("/", address_of(pinwheel))).run_random_steps(60)
 }

@@ -1,13 +1,13 @@
-import ./book
+import ./samples { blank_attempt, kolam_at, pongal, two_garlands }
 
 // Two Garlands, with a crossing in ink in its first gap, and a trial just begun.
 fn begun() -> Attempt {
-  var attempt = Attempt.from_letters(Frozen.of(book.patterns[1].kolam), "x...........")
+  var attempt = Attempt.from_letters(Frozen.of(kolam_at(two_garlands)), "x...........")
   attempt.start_trial()
   attempt
 }
 
-const gaps = book.patterns[1].kolam.answer.shape.gaps
+const gaps = kolam_at(two_garlands).answer.shape.gaps
 
 test "during a trial, ink can't be changed, and pencil isn't among the saved letters" {
   var attempt = begun()
@@ -70,7 +70,7 @@ test "on the largest board, any trial reads back as it was saved, ages included"
   ink: List<(u8, Mark)>,
   pencil: List<(u8, Mark)>,
 ) {
-  var attempt = Attempt(Frozen.of(book.patterns[15].kolam))
+  var attempt = blank_attempt(pongal)
   places = attempt.kolam.answer.shape.gaps
   for (place, mark) in ink { attempt.set(places[place % places.size], mark) }
 

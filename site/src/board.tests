@@ -1,15 +1,15 @@
 import random
-import test_tabs { css, open_tab }
+import test_tabs { css }
 import ./attempt { Attempt }
-import ./book
 import ./figure { Mark }
-import ./helpers { click_gaps, gap, has_points, mark_at, open_with_marks }
+import ./helpers { click_gaps, gap, has_points, mark_at, open_kolam, open_with_marks }
 import ./returns
+import ./samples { blank_attempt, pinwheel, two_garlands }
 
 with test_tabs
 
 test "a gap goes from open to a crossing to turns, and the other way by a right click" {
-  tab = open_tab("/?kolam=2")
+  tab = open_kolam(two_garlands)
   for expected in ["crossing", "turns", "open"] {
     tab.click(gap("2-1"))
     expect tab.name_of(gap("2-1")) == "Between A1 and B1 (clue 3): {expected}"
@@ -20,7 +20,7 @@ test "a gap goes from open to a crossing to turns, and the other way by a right 
 }
 
 test "the keyboard moves between gaps and settles them" {
-  tab = open_tab("/?kolam=2")
+  tab = open_kolam(two_garlands)
   tab.press_in(gap("4-3"), "x")
   expect mark_at(tab, "4-3") == "crossing"
   tab.press("left")
@@ -32,7 +32,7 @@ test "the keyboard moves between gaps and settles them" {
 }
 
 test "a marked crossing can't be changed" {
-  tab = open_tab("/?kolam=4")
+  tab = open_kolam(pinwheel)
   tab.click(gap("4-1"))
   tab.press_in(gap("4-1"), "o")
   expect mark_at(tab, "4-1") == "marked crossing, 1 going up and to the right"
@@ -40,13 +40,13 @@ test "a marked crossing can't be changed" {
 }
 
 test "the rules' pictures keep the rules" {
-  tab = open_tab("/?kolam=2")
+  tab = open_kolam(two_garlands)
   expect tab.texts(css(".rules .clue.met")) == ["2", "2"]
   expect tab.texts(css(".rules .tally")) == ["1", "2"]
 }
 
 test "each arrow key moves its own way, and the browser keeps its shortcuts" {
-  tab = open_tab("/?kolam=2")
+  tab = open_kolam(two_garlands)
   tab.focus(gap("2-3"))
   for (key, reached) in [("up", "3-2"), ("right", "5-2"), ("down", "4-3"), ("left", "2-3")] {
     tab.press(key)
@@ -62,7 +62,7 @@ test "each arrow key moves its own way, and the browser keeps its shortcuts" {
 // Only the arrow keys, Undo and Redo are meant to repeat.
 test "holding a key does just what one press does" {
   (place, key) = (each("2-1", "4-1"), each("h", "x", "o", "enter", "space", "delete", "backspace"))
-  (pressed, held) = (open_tab("/?kolam=4"), open_tab("/?kolam=4", browser: "other"))
+  (pressed, held) = (open_kolam(pinwheel), open_kolam(pinwheel, browser: "other"))
   pressed.press_in(gap(place), key)
   held.focus(gap(place))
   held.key_down(key)
@@ -73,7 +73,7 @@ test "holding a key does just what one press does" {
 }
 
 test "an arrow key, Undo and Redo go on for as long as they're held" {
-  tab = open_tab("/?kolam=2")
+  tab = open_kolam(two_garlands)
   click_gaps(tab, "1-2 3-2 5-2")
   tab.key_down("left")
   tab.key_repeat("left")
@@ -90,7 +90,7 @@ test "an arrow key, Undo and Redo go on for as long as they're held" {
 }
 
 test "a strand reaches the middle of a crossing, and bends short of a pair of turns" {
-  tab = open_tab("/?kolam=2")
+  tab = open_kolam(two_garlands)
 
   // This path runs from the top of the first dot, at (50, 50), to the gap on its right.
   path = ".board .strands path:first-child"
@@ -102,7 +102,7 @@ test "a strand reaches the middle of a crossing, and bends short of a pair of tu
 
 // The proofs end at the functions that the views call. These tests read back what's then drawn.
 fn pinwheel_at_random(seed: Int) -> Attempt {
-  var attempt = Attempt(Frozen.of(book.patterns[3].kolam)), rng = random.new(seed)
+  var attempt = blank_attempt(pinwheel), rng = random.new(seed)
   for point in attempt.figure.open_gaps() { attempt.set(point, Mark.all[rng.below(3)]) }
 
   attempt
@@ -110,7 +110,7 @@ fn pinwheel_at_random(seed: Int) -> Attempt {
 
 test "with marks at random, each loop glows, and each flag is drawn in its gap" {
   attempt = pinwheel_at_random(each(0..24))
-  (figure, tab) = (attempt.figure, open_with_marks("4", attempt.letters()))
+  (figure, tab) = (attempt.figure, open_with_marks(pinwheel, attempt.letters()))
   loops = strands.separate_loops(figure)
   expect tab.count(css(".loop")) == loops.size
   expect loops.all(steps => tab.count(css(".loop[d='{curves.path(figure, steps)}']")) == 1)
@@ -128,7 +128,7 @@ test "with marks at random, each loop glows, and each flag is drawn in its gap" 
 
 test "with marks at random, a marked crossing is red just when its numbers show why" {
   attempt = pinwheel_at_random(each(0..24))
-  tab = open_with_marks("4", attempt.letters())
+  tab = open_with_marks(pinwheel, attempt.letters())
   for clue in attempt.kolam.puzzle.return_clues {
     tab.click(gap("{clue.gap().x}-{clue.gap().y}"))
     route = returns.route(attempt.figure, clue.leaving)
@@ -144,7 +144,7 @@ test "with marks at random, a marked crossing is red just when its numbers show 
 }
 
 test "a crossing can be flagged too, beside a pair of turns" {
-  tab = open_with_marks("2", "xoxx...o....")
+  tab = open_with_marks(two_garlands, "xoxx...o....")
   tab.click("Flag choices that would close a loop")
   expect tab.count(css(".trap")) == 3
   expect mark_at(tab, "2-3") == "open, a crossing would close a loop"

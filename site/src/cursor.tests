@@ -1,7 +1,7 @@
-import ./book
 import ./figure { Figure }
 import ./grid { Dot }
 import ./picture { read_figure }
+import ./samples { fish_pond, jasmine, kolam_at, mango_leaves, pongal }
 
 fn visited(from: Point, arrows: [Arrow]) -> List<(Int, Int)> {
   gaps = read_figure("o . o . o\n\no . o . o\n\no . o . o").shape.gaps
@@ -25,7 +25,7 @@ test "right and left run on to the next row" {
 }
 
 test "on a rotated board, the arrows go as they would if its dots had been laid out that way" {
-  shape = book.patterns[each(0, 6, 12, 15)].kolam.answer.shape
+  shape = kolam_at(each(jasmine, mango_leaves, fish_pond, pongal)).answer.shape
   var rotation = Rotation {}, dots = copy shape.dots, laid_out = copy shape.gaps
   for _ in 0..4 {
     // The bottom row becomes the left column.

@@ -1,5 +1,6 @@
-import test_tabs { BrowserTab, css, open_blank_tab, open_tab }
-import ./helpers { click_gaps, gap, mark_at }
+import test_tabs { BrowserTab, css, open_blank_tab }
+import ./helpers { address_of, click_gaps, gap, mark_at, open_kolam }
+import ./samples { pinwheel, pongal, two_garlands }
 
 with test_tabs
 
@@ -27,7 +28,7 @@ const on_dots = [
 ]
 
 test "a click or a right click on a dot changes no gap" {
-  tab = open_tab("/?kolam=2")
+  tab = open_kolam(two_garlands)
   for (x, y) in on_dots {
     click_at(tab, x, y)
     right_click_at(tab, x, y)
@@ -42,7 +43,7 @@ test "a finger on a dot changes no gap, and one just outside its disc does" {
   tab = open_blank_tab()
   tab.add_touch_screen()
   tab.resize(390, 800)
-  tab.visit("/?kolam={each(2, 16)}")
+  tab.visit(address_of(each(two_garlands, pongal)))
   for (x, y) in on_dots[..5] {
     tap_at(tab, x, y)
     expect tab.is_disabled("Undo")
@@ -53,7 +54,7 @@ test "a finger on a dot changes no gap, and one just outside its disc does" {
 }
 
 test "a click on a dot leaves the hint, the focus, Undo and Redo as they were" {
-  tab = open_tab("/?kolam=2")
+  tab = open_kolam(two_garlands)
   click_gaps(tab, "2-1 4-1")
   tab.press("ctrl+z")
   tab.press("h")
@@ -66,7 +67,7 @@ test "a click on a dot leaves the hint, the focus, Undo and Redo as they were" {
 }
 
 test "a gap's target goes right up to a dot's disc" {
-  tab = open_tab("/?kolam=2")
+  tab = open_kolam(two_garlands)
   for (x, y, name) in [
     (129.5, 150.0, "2-3"), (170.5, 150.0, "4-3"), (150.0, 129.5, "3-2"), (150.0, 170.5, "3-4"),
   ] {
@@ -76,7 +77,7 @@ test "a gap's target goes right up to a dot's disc" {
 }
 
 test "the whole disc of a marked crossing counts along its line" {
-  tab = open_tab("/?kolam=4")
+  tab = open_kolam(pinwheel)
   for i, (x, y) in [(182.0, 50.0), (218.0, 50.0), (200.0, 32.0), (200.0, 68.0)] {
     click_at(tab, x, y)
     expect tab.count(css(".board .route")) == (i + 1) % 2

@@ -1,6 +1,21 @@
 // Steps and questions that the page tests share. A gap is named by its point, such as "2-1".
 import colors
 import test_tabs { BoundingBox, BrowserTab, TabStorageArea, css, open_tab }
+import ./samples { jasmine, two_garlands }
+
+pub fn address_of(id: Str) -> Text { "/?kolam={id}" }
+
+// Tabs in the same browser share their storage.
+pub fn open_kolam(id: Str, browser: Str = "tab") -> BrowserTab {
+  open_tab(address_of(id), browser: browser)
+}
+
+pub fn tile(id: Str) -> Text { css(".tile[href='?kolam={id}']") }
+
+// On the home screen, only a finished kolam's tile has its line.
+pub fn has_drawn_tile(tab: BrowserTab, id: Str) -> Bool {
+  tab.count(css(".tile[href='?kolam={id}'] .line")) == 1
+}
 
 pub fn gap(name: Str) -> Text { css("#gap-{name}") }
 
@@ -11,9 +26,9 @@ pub fn click_gaps(tab: BrowserTab, names: Str) {
 
 // Opens a kolam for which these marks were saved, with a letter for each gap.
 pub fn open_with_marks(id: Str, letters: Str, area: TabStorageArea = :unsent) -> BrowserTab {
-  tab = open_tab("/?kolam=1")
+  tab = open_kolam(jasmine)
   tab.store(area, "kolam-progress", `{"by_id":{"` + id + `":{"letters":"` + letters + `"}}}`)
-  tab.visit("/?kolam={id}")
+  tab.visit(address_of(id))
   tab
 }
 
@@ -25,9 +40,6 @@ pub fn mark_at(tab: BrowserTab, name: Str) -> Text {
 pub fn marks_on(tab: BrowserTab, names: [Str]) -> List<Text> {
   if tab.count(css(".gap")) == 0 { [] } else { names.map(name => mark_at(tab, name)) }
 }
-
-// The first kolam is solved by a crossing in each of its gaps.
-pub const jasmine_gaps = "3-2 2-3 4-3 3-4"
 
 // Whether a path goes through, or is steered by, each of the points, which are separated by spaces.
 pub fn has_points(tab: BrowserTab, selector: Str, points: Str) -> Bool {
@@ -57,7 +69,7 @@ pub fn gap_names(tab: BrowserTab) -> List<Text> {
 
 // Two Garlands, with ink crossings round B2, the guess at A1–A2, and a pencil mark at A1–B1.
 pub fn open_garlands_trial() -> BrowserTab {
-  tab = open_tab("/?kolam=2")
+  tab = open_kolam(two_garlands)
   click_gaps(tab, "3-2 2-3 4-3 3-4")
   tab.click("Pencil")
   click_gaps(tab, "1-2 2-1")

@@ -1,6 +1,7 @@
 import ./book
 import ./kolam { Kolam }
 import ./maker
+import ./samples { blank_attempt, lotus_bud }
 
 // Fails unless there's always a hint, until the kolam is solved.
 fn finish_by_hints(take attempt: Attempt) {
@@ -49,6 +50,6 @@ test "there's a hint for a fresh kolam, whichever of its gaps have been filled i
 
 test "a choice that would close a loop comes before a dot's clue" {
   // Lotus Bud has a 4, whose gaps are all forced, and four tips.
-  expect find_hint(start(book.patterns[4].kolam)) is some(:deduction(found))
+  expect find_hint(blank_attempt(lotus_bud)) is some(:deduction(found))
     and found.fault is :separate_loop(_)
 }

@@ -1,8 +1,7 @@
-import ./attempt { Attempt }
-import ./book
 import ./figure { Mark }
 import ./model
 import ./palette
+import ./samples { blank_attempt, pongal }
 import ./session { Command }
 
 test "every color has a label of its own, of one or two letters" {
@@ -19,7 +18,7 @@ test "after any presses on Pongal, the labels pair off the ends of the model's s
   marks: [Mark; 76],
   presses: Presses,
 ) {
-  var attempt = Attempt(Frozen.of(book.patterns[15].kolam))
+  var attempt = blank_attempt(pongal)
   gaps = attempt.kolam.answer.shape.gaps
   for i, gap in gaps { attempt.set(gap, marks[i]) }
 

@@ -1,12 +1,11 @@
-import test_tabs { css, open_tab }
-import ./attempt { Attempt }
-import ./book
-import ./helpers { click_gaps, has_points, mark_at }
+import test_tabs { css }
+import ./helpers { click_gaps, has_points, mark_at, open_kolam }
+import ./samples { blank_attempt, clay_lamp, jasmine, marigold, pinwheel, two_garlands }
 
 with test_tabs
 
 test "a hint shows the loop that a choice would close, and a second press makes the other choice" {
-  tab = open_tab("/?kolam=3")
+  tab = open_kolam(clay_lamp)
 
   // This is all that the numbers settle. Turns in the last gap would leave two loops.
   click_gaps(tab, "2-1 4-1 1-2 3-2 5-2 2-3 1-4 1-4 3-4 5-4 5-4 2-5 4-5")
@@ -21,7 +20,7 @@ test "a hint shows the loop that a choice would close, and a second press makes 
 }
 
 test "a hint points at the dot whose clue decides a gap" {
-  tab = open_tab("/?kolam=2")
+  tab = open_kolam(two_garlands)
   tab.press("h")
   expect tab.texts(css(".hint")) == [
     "With turns in the ringed gap, the glowing 3 would have too few crossings. So it holds a crossing.",
@@ -32,7 +31,7 @@ test "a hint points at the dot whose clue decides a gap" {
 }
 
 test "H shows a hint and no more, however long it's held" {
-  tab = open_tab("/?kolam=1")
+  tab = open_kolam(jasmine)
   tab.key_down("h")
   for _ in 0..10 { tab.key_repeat("h") }
 
@@ -41,7 +40,7 @@ test "H shows a hint and no more, however long it's held" {
 }
 
 test "a hint finds a wrong mark that breaks no rule yet" {
-  tab = open_tab("/?kolam=2")
+  tab = open_kolam(two_garlands)
   click_gaps(tab, "2-1 5-4")
   expect tab.count(css(".broken")) == 0
   tab.click("Hint")
@@ -51,7 +50,7 @@ test "a hint finds a wrong mark that breaks no rule yet" {
 }
 
 test "a hint goes away when the board changes under it" {
-  tab = open_tab("/?kolam=2")
+  tab = open_kolam(two_garlands)
   click_gaps(tab, "3-2")
   tab.click("Hint")
   expect tab.count(css(".ring")) == 1
@@ -60,7 +59,7 @@ test "a hint goes away when the board changes under it" {
 }
 
 test "a hint goes away when another tab changes the board, and the next is about the new board" {
-  (tab, other) = (open_tab("/?kolam=2"), open_tab("/?kolam=2"))
+  (tab, other) = (open_kolam(two_garlands), open_kolam(two_garlands))
   tab.click("Hint")
   expect tab.attribute(css(".ring"), "transform") == "translate(100 50)"
   click_gaps(other, "2-1")
@@ -70,7 +69,7 @@ test "a hint goes away when another tab changes the board, and the next is about
 }
 
 test "hints can be followed to the end of a kolam that needs looking ahead" {
-  tab = open_tab("/?kolam=10")
+  tab = open_kolam(marigold)
   var has_looked_ahead = false
   for _ in 0..tab.count(css(".gap.open")) {
     tab.click("Hint")
@@ -84,7 +83,7 @@ test "hints can be followed to the end of a kolam that needs looking ahead" {
 }
 
 test "the switch flags each choice that would close a loop, and is remembered" {
-  tab = open_tab("/?kolam=2")
+  tab = open_kolam(two_garlands)
   click_gaps(tab, "2-1 1-2 3-2 5-4 5-4")
   expect tab.count(css(".trap")) == 0
   tab.click("Flag choices that would close a loop")
@@ -96,7 +95,7 @@ test "the switch flags each choice that would close a loop, and is remembered" {
 }
 
 test "a hint sketches the choice that it rules out, and the loop as it would be" {
-  tab = open_tab("/?kolam=1")
+  tab = open_kolam(jasmine)
   tab.click("Hint")
 
   // Turns at (150, 100) would ring the top dot.
@@ -105,7 +104,7 @@ test "a hint sketches the choice that it rules out, and the loop as it would be"
 }
 
 test "a hint can reason from a full dot" {
-  tab = open_tab("/?kolam=2")
+  tab = open_kolam(two_garlands)
   click_gaps(tab, "2-1 4-1 3-2 2-3")
   tab.click("Hint")
   expect tab.has_text(
@@ -116,7 +115,7 @@ test "a hint can reason from a full dot" {
 }
 
 test "a hint can reason from a return count" {
-  tab = open_tab("/?kolam=4")
+  tab = open_kolam(pinwheel)
   click_gaps(tab, "3-2 3-4")
   tab.click("Hint")
   expect tab.has_text(
@@ -128,8 +127,8 @@ test "a hint can reason from a return count" {
 }
 
 test "each hint sketches the moves of its reason, and glows along the line as they'd leave it" {
-  tab = open_tab("/?kolam=10")
-  var attempt = Attempt(Frozen.of(book.patterns[9].kolam))
+  tab = open_kolam(marigold)
+  var attempt = blank_attempt(marigold)
   while hints.find_hint(attempt) is some(:deduction(found)) {
     tab.click("Hint")
     for move in [found.tried] + found.forced {
@@ -154,7 +153,7 @@ test "each hint sketches the moves of its reason, and glows along the line as th
 }
 
 test "a hint puts away the numbers along a line, which aren't about its reason" {
-  tab = open_tab("/?kolam=4")
+  tab = open_kolam(pinwheel)
   click_gaps(tab, "5-2 5-2 4-1")
   expect tab.texts(css(".board .tally")) == ["1"]
   tab.click("Hint")

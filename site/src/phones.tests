@@ -1,17 +1,18 @@
 // What's in view on a phone.
 import test_tabs { BoundingBox, BrowserTab, css, open_blank_tab }
-import ./helpers { gap, is_inside }
+import ./helpers { address_of, gap, is_inside }
+import ./samples { fish_pond, jasmine, mango_leaves, pinwheel, pongal }
 
 with test_tabs
 
 // `board` is where the board was when the kolam opened.
 data Phone { tab: BrowserTab, window: BoundingBox, board: BoundingBox }
 
-fn open_phone(size: (Int, Int), id: Int) -> Phone {
+fn open_phone(size: (Int, Int), id: Str) -> Phone {
   tab = open_blank_tab()
   tab.add_touch_screen()
   tab.resize(size.0, size.1)
-  tab.visit("/?kolam={id}")
+  tab.visit(address_of(id))
   window = BoundingBox { x: 0.0, y: 0.0, width: F64(size.0), height: F64(size.1) }
   Phone { tab, window, board: tab.bounding_box(css(".board")) }
 }
@@ -26,7 +27,7 @@ fn Phone.expect_in_view(self, selector: Str) {
 }
 
 test "a first hint's reason is in view, and so is the lesson" {
-  phone = open_phone(each((390, 664), (844, 340)), each(1, 4))
+  phone = open_phone(each((390, 664), (844, 340)), each(jasmine, pinwheel))
   phone.tab.tap("Hint")
   expect phone.tab.has_text(css(".hint"), "So it holds a crossing.")
   phone.expect_in_view(".hint, .lesson")
@@ -34,7 +35,7 @@ test "a first hint's reason is in view, and so is the lesson" {
 
 test "every hint is in view, all the way through Fish Pond and Pongal" {
   set_time_limit(120s)
-  phone = open_phone(each((390, 664), (844, 340)), each(13, 16))
+  phone = open_phone(each((390, 664), (844, 340)), each(fish_pond, pongal))
   for _ in 0..phone.tab.count(css(".gap.open")) {
     phone.tab.press("h")
     phone.expect_in_view(".hint")
@@ -45,7 +46,7 @@ test "every hint is in view, all the way through Fish Pond and Pongal" {
 }
 
 test "a complaint is in view, and so is why ink can't be changed" {
-  phone = open_phone((390, 664), 1)
+  phone = open_phone((390, 664), jasmine)
   for _ in 0..2 { phone.tab.tap(gap("3-2")) }
 
   expect phone.tab.has_text(css(".message"), "A loop has closed too soon")
@@ -58,7 +59,7 @@ test "a complaint is in view, and so is why ink can't be changed" {
 }
 
 test "the words for a count are in view" {
-  phone = open_phone((390, 664), 4)
+  phone = open_phone((390, 664), pinwheel)
   phone.tab.tap(gap("4-1"))
   expect phone.tab.texts(css(".message p"))
     == ["From this 1, the line passes 0 gaps and reaches an open one."]
@@ -66,7 +67,7 @@ test "the words for a count are in view" {
 }
 
 test "on the smallest phones, the board and all of a trial's buttons are in view" {
-  phone = open_phone(each((568, 320), (320, 480)), 7)
+  phone = open_phone(each((568, 320), (320, 480)), mango_leaves)
   phone.tab.tap("Pencil")
   expect phone.tab.texts(css(".tools button")) == [
     "Hint", "Rotate", "Undo", "Redo", "Clear", "Pencil", "Keep", "Rub out", "Rule out the guess",

@@ -2,6 +2,7 @@ import codec
 import sha256
 import ./grid { Point }
 import ./puzzle { Puzzle }
+import ./samples { kolam_at }
 
 test "an id leads back to the same kolam" (pick: Pick) { expect Pick.from_id(pick.id()) == pick }
 
@@ -38,7 +39,7 @@ fn word_at(puzzle: Puzzle, point: Point) -> Text {
 }
 
 fn picture_at(id: Str) -> Text {
-  puzzle = (Pick.from_id(id) else panic("{id} names no kolam")).kolam().puzzle
+  puzzle = kolam_at(id).puzzle
   dots = puzzle.start.shape.dots
   (width, height) = (dots.map(dot => dot.x).max() else 0, dots.map(dot => dot.y).max() else 0)
   rows = List.filled_by(height, y => {

@@ -1,16 +1,14 @@
-import test_tabs { css, open_tab }
-import ./attempt { Attempt }
-import ./book
-import ./helpers { color_difference, gap }
-import ./maker
+import test_tabs { css }
+import ./helpers { color_difference, gap, open_kolam }
 import ./model
+import ./samples { blank_attempt, kolam_at, pongal }
 import ./session { Session }
 
 with test_tabs
 
 test "partway through Pongal, each of over twenty strands is drawn in a color unlike the others" {
-  tab = open_tab("/?kolam=16")
-  var game = Session(Attempt(Frozen.of(book.patterns[15].kolam)))
+  tab = open_kolam(pongal)
+  var game = Session(blank_attempt(pongal))
   for _ in 0..2 * each(4, 20, 36) {
     tab.press("h")
     game.run(:hint)
@@ -33,7 +31,7 @@ test "partway through Pongal, each of over twenty strands is drawn in a color un
 }
 
 test "the last two strands look different, though the board was crowded earlier" {
-  (tab, kolam) = (open_tab("/?kolam=grand-3"), maker.make(:grand, 3))
+  (tab, kolam) = (open_kolam("grand-3"), kolam_at("grand-3"))
 
   // Settling the gaps across before the gaps down makes many short strands.
   points = kolam.puzzle.start.open_gaps().sorted_by(point => point.y % 2 == 0)

@@ -1,11 +1,14 @@
 import random
-import test_tabs { BrowserTab, css, open_blank_tab, open_tab }
-import ./helpers { click_gaps, gap, jasmine_gaps, mark_at, marks_on, open_with_marks }
+import test_tabs { BrowserTab, css }
+import ./helpers {
+  address_of, click_gaps, gap, has_drawn_tile, mark_at, marks_on, open_kolam, open_with_marks,
+}
+import ./samples { clay_lamp, jasmine, jasmine_gaps, pinwheel, two_garlands }
 
 with test_tabs
 
 test "moves can be undone and redone, by button or by key" {
-  tab = open_tab("/?kolam=2")
+  tab = open_kolam(two_garlands)
   expect tab.is_disabled("Undo") and tab.is_disabled("Redo") and tab.is_disabled("Clear")
   click_gaps(tab, "2-1 2-1 4-1")
   tab.click("Undo")
@@ -18,13 +21,13 @@ test "moves can be undone and redone, by button or by key" {
 }
 
 test "a click that changes nothing leaves nothing to undo" {
-  tab = open_tab("/?kolam=4")
+  tab = open_kolam(pinwheel)
   click_gaps(tab, "4-1")
   expect tab.is_disabled("Undo")
 }
 
 test "clearing keeps the marked crossings, and can be undone" {
-  tab = open_tab("/?kolam=4")
+  tab = open_kolam(pinwheel)
   click_gaps(tab, "2-1 3-2")
   tab.click("Clear")
   expect tab.count(css(".gap.open")) == 8
@@ -33,12 +36,12 @@ test "clearing keeps the marked crossings, and can be undone" {
 }
 
 test "each kolam's marks outlast a reload" {
-  tab = open_tab("/?kolam=2")
+  tab = open_kolam(two_garlands)
   click_gaps(tab, "2-1 4-1 4-1 1-2")
   tab.click("Undo")
-  tab.visit("/?kolam=3")
+  tab.visit(address_of(clay_lamp))
   expect mark_at(tab, "2-1") == "open"
-  tab.visit("/?kolam=2")
+  tab.visit(address_of(two_garlands))
   expect ["2-1", "4-1", "1-2"].map(name => mark_at(tab, name)) == ["crossing", "turns", "open"]
 }
 
@@ -54,7 +57,7 @@ fn crash(tab: BrowserTab) {
 
 test "whatever has been played is all there after a crash" {
   names = jasmine_gaps.split(' ').list()
-  tab = open_tab("/?kolam=1")
+  tab = open_kolam(jasmine)
   var rng = random.new(each(0..20)), has_finished = false
   for _ in 0..10 {
     match rng.below(8) {
@@ -75,7 +78,7 @@ test "whatever has been played is all there after a crash" {
 }
 
 test "two tabs on one kolam keep up with each other, and neither undoes the other's work" {
-  (first, second) = (open_tab("/?kolam=2"), open_tab("/?kolam=2"))
+  (first, second) = (open_kolam(two_garlands), open_kolam(two_garlands))
   click_gaps(first, "2-1")
   click_gaps(second, "4-1")
   expect mark_at(second, "2-1") == "crossing" and mark_at(first, "4-1") == "crossing"
@@ -84,12 +87,12 @@ test "two tabs on one kolam keep up with each other, and neither undoes the othe
 
 test "saved marks that were tampered with can't move a marked crossing" {
   letters = each("oooooooooooo", "x", "éééééé")
-  tab = open_with_marks("4", letters, area: each(:local, :unsent))
+  tab = open_with_marks(pinwheel, letters, area: each(:local, :unsent))
   expect tab.count(css(".gap.open")) == if letters.starts_with("o") { 0 } else { 8 }
 }
 
 test "play goes on when nothing can be saved" {
-  tab = open_tab("/?kolam=2")
+  tab = open_kolam(two_garlands)
   click_gaps(tab, "2-1")
   tab.set_storage_full(true)
   click_gaps(tab, "4-1 1-2")
@@ -97,18 +100,18 @@ test "play goes on when nothing can be saved" {
 }
 
 test "a finished kolam is drawn on its tile, even after it's cleared" {
-  tab = open_tab("/?kolam=1")
+  tab = open_kolam(jasmine)
   click_gaps(tab, jasmine_gaps)
   tab.click("Clear")
   tab.click("All kolam")
   expect tab.count(css(".tile .line")) == 1
-  expect tab.count(css(".tile[href='?kolam=1'] .line")) == 1
+  expect has_drawn_tile(tab, jasmine)
   tab.click("Go on to Two Garlands")
-  expect tab.address() == "/?kolam=2"
+  expect tab.address() == address_of(two_garlands)
 }
 
 test "the last gap finishes the kolam, and Undo takes that back" {
-  tab = open_tab("/?kolam=1")
+  tab = open_kolam(jasmine)
   click_gaps(tab, "3-2 2-3 4-3")
   expect tab.count(css(".tracing")) == 0 and not tab.is_visible("One unbroken line")
   click_gaps(tab, "3-4")
@@ -119,7 +122,7 @@ test "the last gap finishes the kolam, and Undo takes that back" {
 }
 
 test "the white line is one closed stroke, through each crossing twice" {
-  tab = open_tab("/?kolam=1")
+  tab = open_kolam(jasmine)
   click_gaps(tab, jasmine_gaps)
   stroke = (tab.attribute(css(".tracing .stroke"), "d") else "").split(' ').list()
   expect stroke.count(word => word == "M") == 1 and stroke[1] == stroke[stroke.size - 1]
@@ -133,7 +136,7 @@ test "the white line is one closed stroke, through each crossing twice" {
 
 // test/tracing.py watches it being drawn.
 test "Trace again draws the same line, and isn't a move" {
-  tab = open_tab("/?kolam=1")
+  tab = open_kolam(jasmine)
   click_gaps(tab, jasmine_gaps)
   line = tab.attribute(css(".tracing .stroke"), "d")
   tab.click("Trace again")
@@ -143,7 +146,7 @@ test "Trace again draws the same line, and isn't a move" {
 }
 
 test "with reduced motion, there's no Trace again, since nothing would be traced" {
-  tab = open_tab("/?kolam=1")
+  tab = open_kolam(jasmine)
   click_gaps(tab, jasmine_gaps)
   expect tab.is_visible("Trace again")
   tab.set_reduced_motion(true)
@@ -151,7 +154,7 @@ test "with reduced motion, there's no Trace again, since nothing would be traced
 }
 
 test "one line that breaks a clue isn't finished" {
-  tab = open_tab("/?kolam=2")
+  tab = open_kolam(two_garlands)
 
   // This is an H, where the clues ask for an I.
   click_gaps(tab, "1-2 1-4 5-2 5-4 2-3 4-3 3-2 3-4 2-1 2-1 4-1 4-1 2-5 2-5 4-5 4-5")
@@ -161,7 +164,7 @@ test "one line that breaks a clue isn't finished" {
 }
 
 test "the saved picture has the dots and the line that are on the screen" {
-  tab = open_tab("/?kolam=1")
+  tab = open_kolam(jasmine)
   click_gaps(tab, jasmine_gaps)
   tab.click("Save picture")
   [file] = tab.downloads() else panic("there isn't one download")
@@ -172,7 +175,7 @@ test "the saved picture has the dots and the line that are on the screen" {
 }
 
 test "turns aren't counted as crossings, and Next goes forward past a kolam that was skipped" {
-  tab = open_tab("/?kolam=2")
+  tab = open_kolam(two_garlands)
   click_gaps(tab, "2-1 4-1 3-2 2-3 4-3 3-4 2-5 4-5 1-2 1-2 1-4 1-4 5-2 5-2 5-4 5-4")
   expect tab.is_visible("It circles all 9 dots, crosses itself 8 times, and ends where it began.")
   expect tab.is_visible("Next: Clay Lamp")
@@ -182,7 +185,7 @@ test "turns aren't counted as crossings, and Next goes forward past a kolam that
 }
 
 test "Ctrl+Z on a finished kolam puts the focus on the gap that it opens" {
-  tab = open_tab("/?kolam=1")
+  tab = open_kolam(jasmine)
   for name in jasmine_gaps.split(' ') { tab.press_in(gap(name), "x") }
 
   tab.press("ctrl+z")
@@ -195,7 +198,7 @@ type Turn = settle | undo | redo | undo_button | clear_button | clear_in_other_t
 
 test "whatever finishes a kolam or opens it again, the focus goes to what's new" {
   names = jasmine_gaps.split(' ').list()
-  (tab, other) = (open_tab("/?kolam=1"), open_tab("/?kolam=1"))
+  (tab, other) = (open_kolam(jasmine), open_kolam(jasmine))
   for name in names.reversed() { tab.press_in(gap(name), "x") }
 
   for turn in [each(Turn.all), each(Turn.all), :undo, :redo] {
@@ -219,7 +222,7 @@ test "whatever finishes a kolam or opens it again, the focus goes to what's new"
 }
 
 test "Undo on an unfinished kolam leaves the focus where it is" {
-  tab = open_tab("/?kolam=2")
+  tab = open_kolam(two_garlands)
   click_gaps(tab, "2-1 4-1 1-2")
   tab.focus(gap("5-4"))
   tab.press("ctrl+z")

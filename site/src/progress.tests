@@ -2,27 +2,29 @@ import json
 import random
 import test_tabs { BrowserTab, css, open_tab, role }
 import ./helpers {
-  click_gaps, gap, has_trial, jasmine_gaps, mark_at, marks_on, open_garlands_trial,
+  address_of, click_gaps, gap, has_drawn_tile, has_trial, mark_at, marks_on, open_garlands_trial,
+  open_kolam, tile,
 }
+import ./samples { clay_lamp, jasmine, jasmine_gaps, kolam_at, pinwheel, pongal, two_garlands }
 
 with test_tabs
 
 fn expect_jasmine_and_garlands_as_left(tab: BrowserTab) {
   tab.visit("/")
-  expect tab.count(css(".tile[href='?kolam=1'] .line")) == 1
-  tab.visit("/?kolam=1")
+  expect has_drawn_tile(tab, jasmine)
+  tab.visit(address_of(jasmine))
   expect tab.is_visible("One unbroken line")
-  tab.visit("/?kolam=2")
+  tab.visit(address_of(two_garlands))
   expect marks_on(tab, ["2-1", "4-1"]) == ["crossing", "turns"]
   expect tab.count(css(".gap.open")) == 10
 }
 
 test "with a number in place of Pongal's letters, only Pongal starts blank" {
-  tab = open_tab("/?kolam=1")
+  tab = open_kolam(jasmine)
   click_gaps(tab, jasmine_gaps)
-  tab.visit("/?kolam=2")
+  tab.visit(address_of(two_garlands))
   click_gaps(tab, "2-1 4-1 4-1")
-  tab.visit("/?kolam=16")
+  tab.visit(address_of(pongal))
   blank = tab.count(css(".gap.open"))
   click_gaps(tab, "4-1")
 
@@ -32,7 +34,7 @@ test "with a number in place of Pongal's letters, only Pongal starts blank" {
   tab.store(:unsent, "kolam-progress", before + `"16":{"letters":5` + after, is_heard: false)
   expect_jasmine_and_garlands_as_left(tab)
 
-  tab.visit("/?kolam=16")
+  tab.visit(address_of(pongal))
   expect tab.count(css(".gap.open")) == blank
   click_gaps(tab, "6-1")
   tab.reload()
@@ -43,9 +45,9 @@ test "with a number in place of Pongal's letters, only Pongal starts blank" {
 data Entry { id: Text, letters: Text, is_finished: Bool }
 
 const entries = [
-  Entry { id: "1", letters: "xxxx", is_finished: true },
-  Entry { id: "2", letters: "xo..........", is_finished: false },
-  Entry { id: "3", letters: "ox.x........", is_finished: true },
+  Entry { id: jasmine, letters: "xxxx", is_finished: true },
+  Entry { id: two_garlands, letters: "xo..........", is_finished: false },
+  Entry { id: clay_lamp, letters: "ox.x........", is_finished: true },
 ]
 
 // Each of these goes in place of some stretch of an entry.
@@ -86,14 +88,14 @@ test "however one kolam's entry is damaged, the others keep their marks and stay
   from = rng.below(work.size)
   to = from + 1 + rng.below(work.size - from)
 
-  tab = open_tab("/?kolam={victim.id}")
+  tab = open_kolam(victim.id)
   tab.store(area, "kolam-progress", save_with(victim, work[..from] + scrap + work[to..]))
   tab.press("h")
   tab.press("h")
   for entry in entries.filter(entry => entry != victim) {
     tab.visit("/")
-    expect tab.count(css(".tile[href='?kolam={entry.id}'] .line")) == Int(entry.is_finished)
-    tab.click(css(".tile[href='?kolam={entry.id}']"))
+    expect has_drawn_tile(tab, entry.id) == entry.is_finished
+    tab.click(tile(entry.id))
     expect tab.count(css(".gap.open")) == entry.letters.bytes.count(letter => letter == '.')
   }
 }
@@ -151,7 +153,7 @@ test "with any scrap in place of any stretch of an entry, the others read back a
 }
 
 test "every kind of id is found in a damaged save, however it's spaced" {
-  id = each("16", "day-2027-03-01", "grand-999999")
+  id = each(pongal, "day-2027-03-01", "grand-999999")
   save = json.pretty(`{"by_id":{"1":5,"` + id + `":{"letters":"xo","is_finished":true}}}`)
   expect read_save(save)?.by_id.get(id) == Work { letters: "xo", is_finished: true }
 }
@@ -163,14 +165,14 @@ test "damage to a name loses nothing that was saved under another" {
     `{"by_id":{"1":{"letters":"xo"},"1":{"letters":"xxxx","is_finished":true}}}`,
     `{"by_id":{"16:{"letters":"xo"},"1":{"letters":"xxxx","is_finished":true}}}`,
   )
-  expect read_save(save)?.by_id.get("1") == Work { letters: "xxxx", is_finished: true }
+  expect read_save(save)?.by_id.get(jasmine) == Work { letters: "xxxx", is_finished: true }
 }
 
 expect read_save(`{"by_id":{}}`) == Progress {}
 
 test "if only a trial's part of the save is damaged, its kolam opens with just the ink" {
   tab = open_garlands_trial()
-  tab.visit("/?kolam=3")
+  tab.visit(address_of(clay_lamp))
   click_gaps(tab, "2-1")
   save = tab.stored(:unsent, "kolam-progress") else panic("nothing was saved")
   (before, some(trial)) = save.cut_text(`"trial":`) else panic("the trial wasn't saved")
@@ -180,13 +182,13 @@ test "if only a trial's part of the save is damaged, its kolam opens with just t
   tab.reload()
   expect mark_at(tab, "2-1") == "crossing"
 
-  tab.visit("/?kolam=2")
+  tab.visit(address_of(two_garlands))
   expect marks_on(tab, ["3-2", "2-3", "4-3", "3-4"]).all(mark => mark == "crossing")
   expect tab.count(css(".gap.open")) == 8 and not has_trial(tab)
 }
 
 test "with any scrap in place of any stretch of a trial, it's dropped, and nothing else is lost" {
-  inked = Attempt.from_letters(Frozen.of(book.patterns[1].kolam), "xo..........")
+  inked = Attempt.from_letters(Frozen.of(kolam_at(two_garlands)), "xo..........")
   var tried = copy inked
   tried.start_trial()
   for place in [11, 2] { tried.set(inked.figure.shape.gaps[place], :crossing) }
@@ -197,8 +199,8 @@ test "with any scrap in place of any stretch of a trial, it's dropped, and nothi
     trial: tried.trial_text(),
   }
 
-  jasmine = Work { letters: "x...", trial: "o1 #1" }
-  works: List<(Text, Work)> = [("1", jasmine), ("2", work), ("3", work)]
+  other = Work { letters: "x...", trial: "o1 #1" }
+  works: List<(Text, Work)> = [(jasmine, other), (two_garlands, work), (clay_lamp, work)]
   save = json.encode(Progress { by_id: Map.of(works, it => it) })
   start = save.find_bytes(`"2":`) else panic("it wasn't saved")
   first = start + (save[start..].find_bytes(`,"trial"`) else panic("it has no trial"))
@@ -208,8 +210,8 @@ test "with any scrap in place of any stretch of a trial, it's dropped, and nothi
     for to in from..=last {
       damaged = save[..from] + scrap + save[to..]
       by_id = (read_save(damaged) else panic("nothing was read of {damaged}")).by_id
-      expect by_id.get("1") == jasmine and by_id.get("3") == work
-      found = by_id.get("2") else panic("the entry was lost from {damaged}")
+      expect by_id.get(jasmine) == other and by_id.get(clay_lamp) == work
+      found = by_id.get(two_garlands) else panic("the entry was lost from {damaged}")
       expect Work { ..found, trial: work.trial } == work
       opened = Attempt.from_save(inked.kolam, found.letters, found.trial)
       expect opened == if found.trial == work.trial { tried } else { inked }
@@ -220,7 +222,7 @@ test "with any scrap in place of any stretch of a trial, it's dropped, and nothi
 test "the warning and an unreadable save both stay until a mark is changed" {
   tab = open_tab("/")
   tab.store(:unsent, "kolam-progress", "garbage")
-  tab.visit("/?kolam=4")
+  tab.visit(address_of(pinwheel))
   tab.press("k")
   click_gaps(tab, "4-1")
   tab.click("Rotate")
@@ -238,15 +240,15 @@ test "the warning and an unreadable save both stay until a mark is changed" {
 }
 
 test "the warning about a save that's cut short stays until a mark is changed" {
-  tab = open_tab("/?kolam=2")
+  tab = open_kolam(two_garlands)
   click_gaps(tab, "2-1 4-1")
-  tab.visit("/?kolam=3")
+  tab.visit(address_of(clay_lamp))
   click_gaps(tab, "2-1")
   save = tab.stored(:unsent, "kolam-progress") else panic("nothing was saved")
   entry = save.find_bytes(`"3":`) else panic("Clay Lamp wasn't saved")
   tab.store(:unsent, "kolam-progress", save[..entry + 22])
 
-  tab.visit("/?kolam=4")
+  tab.visit(address_of(pinwheel))
   expect tab.texts(role(:alert)) == [partly_read]
   tab.click("Hint")
   expect tab.texts(role(:alert)) == [partly_read]
@@ -254,7 +256,7 @@ test "the warning about a save that's cut short stays until a mark is changed" {
   expect tab.texts(role(:alert)) == [partly_read]
   click_gaps(tab, "5-2")
   expect tab.count(role(:alert)) == 0
-  tab.visit("/?kolam=2")
+  tab.visit(address_of(two_garlands))
   expect marks_on(tab, ["2-1", "4-1"]) == ["crossing", "crossing"]
 }
 
@@ -284,7 +286,7 @@ test "what's saved changes exactly when the marks or the trial do, and so does t
     (some(`{"by_id":{"1":{"letters":"x..."},"2":{"lett`), 1),
   )
 
-  tab = open_tab("/?kolam=4")
+  tab = open_kolam(pinwheel)
   var rng = random.new(each(0..3))
   for _ in 0..30 {
     // Writing the same marks again wouldn't show, so each press starts from a save without them.

@@ -1,13 +1,16 @@
 // Rotating the board, as a player meets it. Dots and gaps are named as they're seen at that moment,
 // such as "C2" and "A1–B1". test/rotating.py watches the board swing, with its numbers upright.
 import random
-import test_tabs { BoundingBox, BrowserTab, css, open_blank_tab, open_tab }
-import ./attempt { Attempt }
-import ./book
+import test_tabs { BoundingBox, BrowserTab, css, open_blank_tab }
+import ./attempt
 import ./curves { Vector }
 import ./helpers {
-  click_gaps, gap, gap_names, has_trial, is_inside, jasmine_gaps, open_garlands_trial,
-  open_with_marks,
+  address_of, click_gaps, gap, gap_names, has_trial, is_inside, open_garlands_trial, open_kolam,
+  open_with_marks, tile,
+}
+import ./samples {
+  blank_attempt, clay_lamp, fish_pond, jasmine, jasmine_gaps, kolam_at, mango_leaves, pinwheel,
+  two_garlands,
 }
 
 with test_tabs
@@ -74,7 +77,7 @@ fn rotate(tab: BrowserTab, times: Int = 1) {
 }
 
 test "Rotate takes the numbers and the marks round, and isn't a step for Undo" {
-  tab = open_tab("/?kolam=3")
+  tab = open_kolam(clay_lamp)
   tap(tab, "A1–B1")
   rotate(tab)
   expect rows(tab) == "122 3-3 1-2" and holding(tab, "crossing") == ["C1–C2"]
@@ -91,11 +94,11 @@ test "Rotate takes the numbers and the marks round, and isn't a step for Undo" {
 }
 
 test "a second tab follows the marks and keeps its own way up, and a reload is upright" {
-  first = open_tab("/?kolam=3")
+  first = open_kolam(clay_lamp)
   rotate(first)
   expect first.is_disabled("Undo") and first.stored(:unsent, "kolam-progress") is none
   tap(first, "A1–B1")
-  second = open_tab("/?kolam=3")
+  second = open_kolam(clay_lamp)
   expect rows(second) == "232 2-- 131" and holding(second, "crossing") == ["A2–A3"]
   tap(second, "A1–B1")
   expect rows(first) == "122 3-3 1-2" and holding(first, "crossing") == ["A1–B1", "C1–C2"]
@@ -105,16 +108,16 @@ test "a second tab follows the marks and keeps its own way up, and a reload is u
 }
 
 test "a kolam that's left while rotated opens the usual way up" {
-  tab = open_tab("/?kolam=3")
+  tab = open_kolam(clay_lamp)
   tab.press("q")
   expect rows(tab) == "122 3-3 1-2"
   tab.click("All kolam")
-  if each(true, false) { tab.back() } else { tab.click(css(".tile[href='?kolam=3']")) }
+  if each(true, false) { tab.back() } else { tab.click(tile(clay_lamp)) }
   expect rows(tab) == "232 2-- 131"
 }
 
 test "a hint stays on show and goes round with the board, which can then be finished" {
-  tab = open_tab("/?kolam=1")
+  tab = open_kolam(jasmine)
   tab.click("Hint")
   expect seen(tab, ".ring") == ["B1–B2"]
   rotate(tab)
@@ -141,13 +144,13 @@ test "a trial goes on while the board is rotated, and is saved in the same gaps"
 }
 
 test "a wide kolam that's finished on its side is traced that way, and saved as a wide picture" {
-  kolam = book.patterns[6].kolam
-  var attempt = Attempt(Frozen.of(kolam))
-  for point in kolam.answer.shape.gaps[1..] {
-    attempt.set(point, kolam.answer.at(point) else panic("not a gap"))
+  answer = kolam_at(mango_leaves).answer
+  var attempt = blank_attempt(mango_leaves)
+  for point in answer.shape.gaps[1..] {
+    attempt.set(point, answer.at(point) else panic("not a gap"))
   }
 
-  tab = open_with_marks("7", attempt.letters())
+  tab = open_with_marks(mango_leaves, attempt.letters())
   undo = tab.bounding_box("Undo")
   for is_tall in [false, true] {
     // Q does nothing once it's finished.
@@ -165,14 +168,14 @@ test "a wide kolam that's finished on its side is traced that way, and saved as 
 }
 
 test "holding Q rotates the board once" {
-  tab = open_tab("/?kolam=3")
+  tab = open_kolam(clay_lamp)
   tab.key_down("q")
   tab.key_repeat("q")
   expect rows(tab) == "122 3-3 1-2"
 }
 
 test "the focus goes round with its gap, and the keys go by the board as it lies" {
-  tab = open_tab("/?kolam=3")
+  tab = open_kolam(clay_lamp)
   tab.press_in(gap("2-1"), "q")
   expect seen(tab, ":focus") == ["C1–C2"]
   tab.press("left")
@@ -185,7 +188,7 @@ test "the focus goes round with its gap, and the keys go by the board as it lies
 }
 
 test "every gap keeps the focus, whether Rotate is pressed by its key or by a pointer" {
-  tab = open_tab("/?kolam=1")
+  tab = open_kolam(jasmine)
   for name in jasmine_gaps.split(' ') {
     tab.focus(gap(name))
     for by_key in [true, false, false, true] {
@@ -197,7 +200,7 @@ test "every gap keeps the focus, whether Rotate is pressed by its key or by a po
 }
 
 test "Tab, and Clear on a finished kolam, lead to the first gap as the board lies" {
-  tab = open_tab("/?kolam=1")
+  tab = open_kolam(jasmine)
   tab.press_in("Rotate", "enter")
   expect tab.is_focused("Rotate") and seen(tab, ".gap[tabindex='0']") == ["B1–B2"]
   for _ in 0..8 { tab.press("h") }
@@ -214,7 +217,7 @@ fn strokes(tab: BrowserTab) -> List<Text?> {
 }
 
 test "flags and labels go round with the board, and the strands keep their colors" {
-  tab = open_tab("/?kolam=2")
+  tab = open_kolam(two_garlands)
   tab.click("Flag choices that would close a loop")
   tab.click("Letter the ends of each strand")
   for _ in 0..2 { tap(tab, "A1–B1") }
@@ -231,7 +234,7 @@ test "flags and labels go round with the board, and the strands keep their color
 }
 
 test "a marked crossing's arrow, its count and a refused move are given as the board lies" {
-  tab = open_tab("/?kolam=4")
+  tab = open_kolam(pinwheel)
   click_gaps(tab, "2-1 4-1")
   tab.press("p")
   click_gaps(tab, "2-1")
@@ -259,7 +262,7 @@ fn dots_in(name: Str) -> Text {
 
 // Fish Pond is wider than it's tall, and has no dots in its corners.
 test "a screen reader hears each gap where it's seen, and reads the board from the top left" {
-  tab = open_tab("/?kolam=13")
+  tab = open_kolam(fish_pond)
   rotate(tab, times: each(0..4))
   expect gap_names(tab).map(name => dots_in(name)) == seen(tab, ".gap .seed")
   for part in [".gap .seed", ".flour"] {
@@ -270,7 +273,7 @@ test "a screen reader hears each gap where it's seen, and reads the board from t
 
 test "a tap lands in the gap under it, however the board lies, and is saved in that gap" {
   set_time_limit(120s)
-  tab = open_tab("/?kolam=7")
+  tab = open_kolam(mango_leaves)
   var rng = random.new(each(0..2))
   for quarters in 1..=4 {
     rotate(tab, times: quarters)
@@ -293,7 +296,7 @@ test "on a phone, a rotated board fits the same floor, in view with all the butt
   tab = open_blank_tab()
   tab.add_touch_screen()
   tab.resize(width, height)
-  tab.visit("/?kolam={each(2, 13)}")
+  tab.visit(address_of(each(two_garlands, fish_pond)))
   floor = tab.bounding_box(css(".floor"))
   tab.tap("Pencil")
   tab.tap("Rotate")

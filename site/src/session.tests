@@ -1,5 +1,5 @@
-import ./book
 import ./figure { Figure }
+import ./samples { blank_attempt, jasmine, pinwheel }
 
 type Press =
   | mark(u8, Mark)
@@ -31,10 +31,10 @@ fn commands_for(press: Press, attempt: Attempt) -> List<Command> {
 
 // The claims say what the other commands do to the board.
 test "Undo and Redo step through a plain list of the boards so far" (presses: List<Press>) {
-  pinwheel = Frozen.of(book.patterns[3].kolam)
-  var session = Session(Attempt(pinwheel))
-  var boards: List<Attempt> = [Attempt(pinwheel)], at = 0
-  for command in presses.flat_map(press => commands_for(press, Attempt(pinwheel))) {
+  start = blank_attempt(pinwheel)
+  var session = Session(start)
+  var boards: List<Attempt> = [start], at = 0
+  for command in presses.flat_map(press => commands_for(press, start)) {
     session.run(command)
     match command {
       :undo => at = max(at - 1, 0)
@@ -46,7 +46,7 @@ test "Undo and Redo step through a plain list of the boards so far" (presses: Li
       }
     }
 
-    expect session.attempt == boards[at] and session.attempt.kolam == pinwheel
+    expect session.attempt == boards[at] and session.attempt.kolam == start.kolam
     expect (session.can_undo(), session.can_redo()) == (at > 0, at < boards.size - 1)
   }
 }
@@ -99,8 +99,7 @@ fn Sheet.after(self, start: Attempt, command: Command, hint: Hint?, now: Int) ->
 
 test "trials go as they do in a model that dates each pencil mark" (presses: [Press; 60]) {
   // With most of the gaps settled, the answer is often completed.
-  pinwheel = Frozen.of(book.patterns[3].kolam)
-  start = Attempt(pinwheel)
+  start = blank_attempt(pinwheel)
   var session = Session(start)
   for _ in 0..2 * each(0, 6) { session.run(:hint) }
 
@@ -121,7 +120,7 @@ test "trials go as they do in a model that dates each pencil mark" (presses: [Pr
 }
 
 test "a command that's off leaves the hint on show" {
-  var session = Session(Attempt(Frozen.of(book.patterns[0].kolam)))
+  var session = Session(blank_attempt(jasmine))
   session.run(:hint)
   session.run(:end_trial(each(Ending.all)))
   expect session.hint is not none and not session.can_undo()
@@ -130,7 +129,7 @@ test "a command that's off leaves the hint on show" {
 test "play goes just as it would without Rotate, and nothing else moves the board" (
   presses: [Press; 60],
 ) {
-  start = Attempt(Frozen.of(book.patterns[3].kolam))
+  start = blank_attempt(pinwheel)
   var plain = Session(start)
   for _ in 0..2 * each(0, 6) { plain.run(:hint) }
 

@@ -1,10 +1,11 @@
-import test_tabs { css, open_tab, role }
-import ./helpers { click_gaps, open_with_marks }
+import test_tabs { css, role }
+import ./helpers { click_gaps, open_kolam, open_with_marks }
+import ./samples { jasmine, pinwheel, pongal, two_garlands }
 
 with test_tabs
 
 test "Strands counts the colored strands, closed loops included" {
-  tab = open_tab("/?kolam=1")
+  tab = open_kolam(jasmine)
   expect tab.texts(css("dd")) == ["4", "0"]
   click_gaps(tab, "3-2")
   expect tab.texts(css("dd")) == ["3", "1"] and tab.count(css(".loop")) == 0
@@ -13,11 +14,11 @@ test "Strands counts the colored strands, closed loops included" {
 }
 
 test "on a blank Pongal, only the strands through its marked crossings count" {
-  expect open_tab("/?kolam=16").texts(css("dd")) == ["68", "16"]
+  expect open_kolam(pongal).texts(css("dd")) == ["68", "16"]
 }
 
 test "a loop that closes too soon glows, until it's opened again" {
-  tab = open_tab("/?kolam=1")
+  tab = open_kolam(jasmine)
   click_gaps(tab, "3-2 3-2")
   expect tab.has_text(role(:status), "A loop has closed too soon")
 
@@ -33,7 +34,7 @@ test "a loop that closes too soon glows, until it's opened again" {
 }
 
 test "a dot's clue says which way it's wrong" {
-  tab = open_tab("/?kolam=2")
+  tab = open_kolam(two_garlands)
   click_gaps(tab, "1-2 1-4")
   expect tab.texts(role(:status)) == ["A red 1 has too many crossings beside it."]
   tab.click("Clear")
@@ -43,7 +44,7 @@ test "a dot's clue says which way it's wrong" {
 }
 
 test "a marked crossing numbers the gaps on its line, as the line grows" {
-  tab = open_tab("/?kolam=4")
+  tab = open_kolam(pinwheel)
   click_gaps(tab, "2-3")
   expect tab.texts(role(:status))
     == ["From this 4, the line passes 0 gaps and reaches an open one."]
@@ -59,7 +60,7 @@ test "a marked crossing numbers the gaps on its line, as the line grows" {
 }
 
 test "a return count says whether the line is early or late" {
-  tab = open_tab("/?kolam=4")
+  tab = open_kolam(pinwheel)
   click_gaps(tab, "5-2")
   expect tab.texts(role(:status)) == ["The line comes back to a marked 1 too late."]
   expect tab.texts(css(".board .return.broken")) == ["1"]
@@ -69,7 +70,7 @@ test "a return count says whether the line is early or late" {
 }
 
 test "a line that has come back after too many gaps is late" {
-  tab = open_with_marks("4", "xxxxoxxxxox.")
+  tab = open_with_marks(pinwheel, "xxxxoxxxxox.")
   click_gaps(tab, "2-3")
   expect tab.texts(css(".message p")) == [
     "The line comes back to a marked 4 too late.",
@@ -78,7 +79,7 @@ test "a line that has come back after too many gaps is late" {
 }
 
 test "each arrow points the way that its count is taken" {
-  tab = open_tab("/?kolam=4")
+  tab = open_kolam(pinwheel)
   arrows = [("200 50", -45), ("100 150", -135), ("200 150", 45), ("100 250", 135)]
   for (place, degrees) in arrows {
     expect tab.attribute(css(".board .return[transform='translate({place})'] .arrow"), "transform")
@@ -87,7 +88,7 @@ test "each arrow points the way that its count is taken" {
 }
 
 test "connected strands share a color, and separate ones don't" {
-  tab = open_tab("/?kolam=1")
+  tab = open_kolam(jasmine)
   click_gaps(tab, "3-2 3-4")
 
   // Each dot has four paths, clockwise from its top right. The middle dot's are 8 to 11, and its
@@ -100,7 +101,7 @@ test "connected strands share a color, and separate ones don't" {
 }
 
 test "the numbers along a line turn red once they pass its count" {
-  tab = open_tab("/?kolam=4")
+  tab = open_kolam(pinwheel)
   click_gaps(tab, "4-1 5-2 5-4 5-4")
   expect tab.texts(css(".board .tally")) == ["1", "2"]
   expect tab.texts(css(".board .tally.over")) == ["2"]

@@ -1,17 +1,17 @@
 import random
-import test_tabs { BrowserTab, css, open_tab }
+import test_tabs { BrowserTab, css }
 import ./attempt { Attempt }
-import ./book
 import ./grid { Coordinate, Point }
-import ./helpers { click_gaps, gap, jasmine_gaps, mark_at }
+import ./helpers { click_gaps, gap, mark_at, open_kolam }
 import ./model
+import ./samples { jasmine, jasmine_gaps, kolam_at, pinwheel, pongal, two_garlands }
 
 with test_tabs
 
 const letter_switch = "Letter the ends of each strand"
 
 fn open_lettered(id: Str) -> BrowserTab {
-  tab = open_tab("/?kolam={id}")
+  tab = open_kolam(id)
   tab.click(letter_switch)
   tab
 }
@@ -49,7 +49,7 @@ fn pairs(tab: BrowserTab) -> List<Text> {
 }
 
 test "the labels follow Jasmine's one strand, and go when it closes" {
-  tab = open_lettered("1")
+  tab = open_lettered(jasmine)
   expect pairs(tab).is_empty()
   click_gaps(tab, "3-2")
   expect pairs(tab) == ["2-3 4-3"]
@@ -60,13 +60,13 @@ test "the labels follow Jasmine's one strand, and go when it closes" {
 }
 
 test "a closed loop has no label" {
-  tab = open_lettered("1")
+  tab = open_lettered(jasmine)
   click_gaps(tab, "3-2 3-2")
   expect tab.count(css(".loop")) == 1 and pairs(tab) == ["2-3 4-3"]
 }
 
 test "the switch starts off, and is remembered, apart from the other one" {
-  tab = open_tab("/?kolam=2")
+  tab = open_kolam(two_garlands)
   click_gaps(tab, "3-2 2-3 4-3 3-4")
   expect not tab.is_checked(letter_switch) and tab.count(css(".tag")) == 0
   tab.click(letter_switch)
@@ -80,7 +80,7 @@ test "the switch starts off, and is remembered, apart from the other one" {
 }
 
 test "the switch changes no mark, and leaves the hint, Undo and Redo as they were" {
-  tab = open_tab("/?kolam=2")
+  tab = open_kolam(two_garlands)
   click_gaps(tab, "2-1 4-1")
   tab.click("Undo")
   tab.click("Hint")
@@ -97,8 +97,8 @@ test "the switch changes no mark, and leaves the hint, Undo and Redo as they wer
 }
 
 test "Pongal has 16 pairs of labels when it's blank, and 62 with every gap across crossed" {
-  tab = open_lettered("16")
-  for (strands, moves) in [(16, []), (62, book.patterns[15].kolam.puzzle.start.open_gaps())] {
+  tab = open_lettered(pongal)
+  for (strands, moves) in [(16, []), (62, kolam_at(pongal).puzzle.start.open_gaps())] {
     for point in moves.filter(point => point.y % 2 == 1) { tab.click(gap("{point.x}-{point.y}")) }
 
     shown = tab.texts(css(".tag"))
@@ -108,7 +108,7 @@ test "Pongal has 16 pairs of labels when it's blank, and 62 with every gap acros
 }
 
 test "a click on a label goes to the gap beneath" {
-  tab = open_lettered("1")
+  tab = open_lettered(jasmine)
   click_gaps(tab, "3-2")
   expect tab.count(css(".tag[transform='translate(123 127)']")) == 1
   tab.point_at(css(".board"), 123.0, 127.0)
@@ -118,7 +118,7 @@ test "a click on a label goes to the gap beneath" {
 }
 
 test "the saved picture is the same with the switch on" {
-  pictures = [open_lettered("1"), open_tab("/?kolam=1", browser: "other")].map(tab => {
+  pictures = [open_lettered(jasmine), open_kolam(jasmine, browser: "other")].map(tab => {
     click_gaps(tab, jasmine_gaps)
     tab.click("Save picture")
     tab.downloads()[0].text()
@@ -128,7 +128,7 @@ test "the saved picture is the same with the switch on" {
 }
 
 test "a gap's name goes on, after any warning, to give each label there and where it lies" {
-  tab = open_lettered("1")
+  tab = open_lettered(jasmine)
   click_gaps(tab, "3-2 2-3 4-3")
   ends = ", strand A at upper left, strand A at upper right"
   expect tab.texts(css(".tag")) == ["A", "A"]
@@ -140,11 +140,11 @@ test "a gap's name goes on, after any warning, to give each label there and wher
 }
 
 test "a screen reader hears just the labels that are drawn, in each of the four corners" {
-  tab = open_lettered("4")
+  tab = open_lettered(pinwheel)
   click_gaps(tab, "2-1 4-5")
   drawn = drawn_labels(tab).sorted_by(end => (end.down, end.across))
   expect drawn.count(end => end.gap == Point { x: 3, y: 2 }) == 4
-  for point in book.patterns[3].kolam.answer.shape.gaps {
+  for point in kolam_at(pinwheel).answer.shape.gaps {
     here = drawn.filter(end => end.gap == point).map(end => {
       row = if end.down < 0 { "upper" } else { "lower" }
       "{end.label} at {row} {if end.across < 0 { "left" } else { "right" }}"
@@ -156,10 +156,10 @@ test "a screen reader hears just the labels that are drawn, in each of the four 
 }
 
 // The model's ends, from the marks that were saved. Each has its strand's number for a label.
-fn model_ends(tab: BrowserTab, pattern: Int) -> List<Drawn> {
+fn model_ends(tab: BrowserTab, id: Str) -> List<Drawn> {
   save = tab.stored(:unsent, "kolam-progress") else ""
   letters = (save.cut_text(`"letters":"`).1 else "").cut('"').0
-  figure = Attempt.from_letters(Frozen.of(book.patterns[pattern].kolam), letters).figure
+  figure = Attempt.from_letters(Frozen.of(kolam_at(id)), letters).figure
   quarters = model.quarters(figure)
   var all = List<Drawn>()
   for i, step in figure.steps() {
@@ -174,8 +174,8 @@ fn model_ends(tab: BrowserTab, pattern: Int) -> List<Drawn> {
 }
 
 test "after each move, Undo, Redo, Clear and reload, two ends match just when a strand joins them" {
-  tab = open_lettered("4")
-  open = book.patterns[3].kolam.puzzle.start.open_gaps()
+  tab = open_lettered(pinwheel)
+  open = kolam_at(pinwheel).puzzle.start.open_gaps()
   var rng = random.new(each(0..4))
   for _ in 0..20 {
     match rng.below(10) {
@@ -189,7 +189,7 @@ test "after each move, Undo, Redo, Clear and reload, two ends match just when a 
       }
     }
 
-    [drawn, expected] = [drawn_labels(tab), model_ends(tab, 3)].map(ends => {
+    [drawn, expected] = [drawn_labels(tab), model_ends(tab, pinwheel)].map(ends => {
       ends.sorted_by(end => (end.gap.index(), end.down, end.across))
     }) else panic("not two")
 
@@ -208,8 +208,8 @@ fn strokes(tab: BrowserTab) -> List<Text?> {
 }
 
 test "a strand that a move doesn't touch keeps its label and its color in a second tab" {
-  first = open_lettered("2")
-  second = open_tab("/?kolam=2")
+  first = open_lettered(two_garlands)
+  second = open_kolam(two_garlands)
   click_gaps(first, "2-1")
   color = strokes(first)[4]
   for target in [
@@ -223,7 +223,7 @@ test "a strand that a move doesn't touch keeps its label and its color in a seco
 }
 
 test "two tabs that open together keep the same colors and labels, whichever of them is played" {
-  tabs = [open_lettered("2"), open_tab("/?kolam=2")]
+  tabs = [open_lettered(two_garlands), open_kolam(two_garlands)]
   names = "2-1 4-1 1-2 3-2 5-2 2-3 4-3 1-4 3-4 5-4 2-5 4-5".split(' ').list()
   var rng = random.new(each(0..4))
   for _ in 0..20 {

@@ -1,17 +1,18 @@
 // Trials, as a player meets them.
 import random
-import test_tabs { css, open_blank_tab, open_tab, role }
+import test_tabs { css, open_blank_tab, role }
 import ./helpers {
-  click_gaps, gap, gap_names, guessed_crossing, guessed_turns, has_trial, mark_at, marks_on,
-  open_garlands_trial, pencil_crossing,
+  address_of, click_gaps, gap, gap_names, guessed_crossing, guessed_turns, has_trial, mark_at,
+  marks_on, open_garlands_trial, open_kolam, pencil_crossing,
 }
+import ./samples { clay_lamp, jasmine, pinwheel, pongal, two_garlands }
 
 with test_tabs
 
 const in_ink = "That mark is in ink, so it can’t be changed until the trial ends."
 
 test "during a trial, a tap or a key on ink changes nothing and says why, and Hint and Clear are off" {
-  tab = open_tab("/?kolam=2")
+  tab = open_kolam(two_garlands)
   click_gaps(tab, "3-2 2-3 4-3 3-4")
   expect tab.texts(css("dd")) == ["8", "4"]
   tab.click("Pencil")
@@ -59,7 +60,7 @@ test "Rub out leaves the ink, and Keep inks the pencil marks, right or wrong" {
 }
 
 test "a trial starts from the choice that a hint rules out, and a pencil mark can finish the kolam" {
-  tab = open_tab("/?kolam=1")
+  tab = open_kolam(jasmine)
   tab.click("Hint")
   tab.click("Pencil")
   expect tab.count(css(".ring, .sketch, .hint")) == 0 and mark_at(tab, "3-2") == guessed_turns
@@ -79,7 +80,7 @@ test "a trial starts from the choice that a hint rules out, and a pencil mark ca
 }
 
 test "a hint about a mistake just goes when a trial starts" {
-  tab = open_tab("/?kolam=2")
+  tab = open_kolam(two_garlands)
   click_gaps(tab, "5-4")
   tab.click("Hint")
   before = gap_names(tab)
@@ -89,7 +90,7 @@ test "a hint about a mistake just goes when a trial starts" {
 }
 
 test "starting a trial and each pencil move are a step each for Undo and Redo" {
-  tab = open_tab("/?kolam=3")
+  tab = open_kolam(clay_lamp)
   click_gaps(tab, "2-1")
   tab.click("Pencil")
   click_gaps(tab, "4-1 1-2")
@@ -104,7 +105,7 @@ test "starting a trial and each pencil move are a step each for Undo and Redo" {
 }
 
 test "Keys lists a key for Pencil, for each ending and for Rotate" {
-  tab = open_tab("/?kolam=2")
+  tab = open_kolam(two_garlands)
   tab.click(css("summary"))
   expect tab.texts(css("details dt"))[3..]
     == ["Pencil", "Keep", "Rub out", "Rule out the guess", "Rotate"]
@@ -124,7 +125,7 @@ test "Pencil takes the focus from a button that a trial's start or end removes o
     ("h p", "Keep", "ctrl+z"),
     ("p k", "Hint", "ctrl+z"),
   )
-  tab = open_tab("/?kolam=2")
+  tab = open_kolam(two_garlands)
   click_gaps(tab, "3-2")
   for earlier in keys_before.words() { tab.press(earlier) }
 
@@ -134,14 +135,14 @@ test "Pencil takes the focus from a button that a trial's start or end removes o
 }
 
 test "Pencil takes the focus from Undo, when a trial's start was the last step to undo" {
-  tab = open_tab("/?kolam=2")
+  tab = open_kolam(two_garlands)
   tab.press("p")
   tab.press_in("Undo", "enter")
   expect not has_trial(tab) and tab.is_focused("Pencil")
 }
 
 test "the focus stays on anything else while a trial starts and ends" {
-  tab = open_tab("/?kolam=2")
+  tab = open_kolam(two_garlands)
   click_gaps(tab, "3-2")
   target = each(gap("5-4"), "Undo", "Letter the ends of each strand")
   tab.focus(target)
@@ -152,7 +153,7 @@ test "the focus stays on anything else while a trial starts and ends" {
 }
 
 test "when ruling out the guess finishes the kolam, the focus goes to its panel, and back to the gap" {
-  tab = open_tab("/?kolam=1")
+  tab = open_kolam(jasmine)
   click_gaps(tab, "3-2 2-3 4-3")
   tab.press("p")
   tab.right_click(gap("3-4"))
@@ -173,7 +174,7 @@ test "holding Enter on an ending doesn't start another trial" {
 }
 
 test "the guess keeps its age through a change and a reload, and ruling it out isn't checked" {
-  tab = open_tab("/?kolam=2")
+  tab = open_kolam(two_garlands)
   tab.click("Pencil")
   expect tab.is_disabled("Rule out the guess")
   click_gaps(tab, "4-3 4-5 2-1 4-3")
@@ -190,7 +191,7 @@ test "the guess keeps its age through a change and a reload, and ruling it out i
 }
 
 test "a marked crossing counts along pencil, and a second tab follows the trial and can end it" {
-  tab = open_tab("/?kolam=4")
+  tab = open_kolam(pinwheel)
   tab.click("Pencil")
   click_gaps(tab, "5-2")
   expect tab.texts(css(".board .return.broken")) == ["1"]
@@ -199,7 +200,7 @@ test "a marked crossing counts along pencil, and a second tab follows the trial 
   expect tab.texts(css(".board .tally")) == ["1", "2"] and not tab.is_visible(in_ink)
 
   tab.focus("Keep")
-  other = open_tab("/?kolam=4")
+  other = open_kolam(pinwheel)
   expect gap_names(other) == gap_names(tab)
   other.click("Rule out the guess")
   for it in [tab, other] {
@@ -211,15 +212,15 @@ test "a marked crossing counts along pencil, and a second tab follows the trial 
 test "a trial waits with its own kolam" {
   tab = open_garlands_trial()
   during = gap_names(tab)
-  tab.visit("/?kolam=3")
+  tab.visit(address_of(clay_lamp))
   click_gaps(tab, "2-1")
   expect mark_at(tab, "2-1") == "crossing" and not has_trial(tab)
-  tab.visit("/?kolam=2")
+  tab.visit(address_of(two_garlands))
   expect gap_names(tab) == during and has_trial(tab)
 }
 
 test "Rub out leaves the marks that the trial began with, whatever two tabs have done since" {
-  (first, second) = (open_tab("/?kolam=2"), open_tab("/?kolam=2"))
+  (first, second) = (open_kolam(two_garlands), open_kolam(two_garlands))
   click_gaps(first, "3-2 1-2 1-2")
   at_start = gap_names(first)
   first.press("p")
@@ -266,7 +267,7 @@ test "each pencil mark has a square, and the guess has the solid one" {
 }
 
 test "the same marks get the same colors, labels, flags, clues and words in pencil as in ink" {
-  (inked, penciled) = (open_tab("/?kolam=4"), open_tab("/?kolam=4", browser: "other"))
+  (inked, penciled) = (open_kolam(pinwheel), open_kolam(pinwheel, browser: "other"))
   penciled.press("p")
   seed = each(0..6)
   shown = [inked, penciled].map(tab => {
@@ -297,7 +298,7 @@ test "on a phone, the board stays where it is, in view with the trial's buttons"
   tab = open_blank_tab()
   tab.add_touch_screen()
   tab.resize(width, height)
-  tab.visit("/?kolam=16")
+  tab.visit(address_of(pongal))
   board = tab.bounding_box(css(".board"))
   tab.tap("Hint")
   tab.tap("Pencil")
