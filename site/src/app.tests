@@ -1,6 +1,6 @@
 import test_tabs { css, open_blank_tab, open_tab, role, wait }
 import ./helpers {
-  address_of, click_gaps, gap, has_drawn_tile, mark_at, marks_on, open_kolam, open_with_marks,
+  address_of, click_gaps, has_drawn_tile, mark_at, marks_on, open_kolam, open_with_marks,
 }
 import ./samples { jasmine, jasmine_gaps, pinwheel, two_garlands }
 
@@ -119,22 +119,6 @@ test "the last kolam to be finished completes the book" {
   expect tab.is_visible("That completes the book.")
   tab.click("All kolam")
   expect tab.count(css(".tile .line")) == 16 and tab.texts(css(".welcome a")) == ["Today’s kolam"]
-}
-
-test "on a phone, the largest kolam opens with its board and its tools in view" {
-  tab = open_blank_tab()
-  tab.add_touch_screen()
-  tab.resize(360, 640)
-  tab.visit("/")
-  expect not tab.overflows_horizontally(css("html"))
-  tab.tap("Pongal")
-  expect not tab.overflows_horizontally(css("html"))
-  expect tab.bounding_box(css("h1")).y >= 0.0
-  hint = tab.bounding_box("Hint")
-  expect hint.y + hint.height <= 640.0
-  expect tab.bounding_box(gap("4-1")).width >= 44.0
-  tab.tap(gap("4-1"))
-  expect mark_at(tab, "4-1") == "crossing"
 }
 
 test "nothing that's done at random breaks the page" {

@@ -2,7 +2,9 @@ import random
 import test_tabs { css }
 import ./attempt { Attempt }
 import ./figure { Mark }
-import ./helpers { click_gaps, gap, has_points, mark_at, open_kolam, open_with_marks }
+import ./helpers {
+  click_gaps, gap, has_points, mark_at, open_kolam, open_with_marks, piece_of_line,
+}
 import ./returns
 import ./samples { blank_attempt, pinwheel, two_garlands }
 
@@ -93,7 +95,7 @@ test "a strand reaches the middle of a crossing, and bends short of a pair of tu
   tab = open_kolam(two_garlands)
 
   // This path runs from the top of the first dot, at (50, 50), to the gap on its right.
-  path = ".board .strands path:first-child"
+  path = piece_of_line(0)
   tab.click(gap("2-1"))
   expect has_points(tab, path, "50.0,14.6 100.0,50.0")
   tab.click(gap("2-1"))

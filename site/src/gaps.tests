@@ -1,5 +1,5 @@
-import test_tabs { BrowserTab, css, open_blank_tab }
-import ./helpers { address_of, click_gaps, gap, mark_at, open_kolam }
+import test_tabs { BrowserTab, css }
+import ./helpers { address_of, click_gaps, gap, mark_at, open_kolam, open_on_phone }
 import ./samples { pinwheel, pongal, two_garlands }
 
 with test_tabs
@@ -40,10 +40,7 @@ test "a click or a right click on a dot changes no gap" {
 }
 
 test "a finger on a dot changes no gap, and one just outside its disc does" {
-  tab = open_blank_tab()
-  tab.add_touch_screen()
-  tab.resize(390, 800)
-  tab.visit(address_of(each(two_garlands, pongal)))
+  tab = open_on_phone(address_of(each(two_garlands, pongal)), 390, 800)
   for (x, y) in on_dots[..5] {
     tap_at(tab, x, y)
     expect tab.is_disabled("Undo")

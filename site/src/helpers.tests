@@ -1,6 +1,6 @@
 // Steps and questions that the page tests share. A gap is named by its point, such as "2-1".
 import colors
-import test_tabs { BoundingBox, BrowserTab, TabStorageArea, css, open_tab }
+import test_tabs { BrowserTab, TabStorageArea, css, open_blank_tab, open_tab }
 import ./samples { jasmine, two_garlands }
 
 pub fn address_of(id: Str) -> Text { "/?kolam={id}" }
@@ -8,6 +8,14 @@ pub fn address_of(id: Str) -> Text { "/?kolam={id}" }
 // Tabs in the same browser share their storage.
 pub fn open_kolam(id: Str, browser: Str = "tab") -> BrowserTab {
   open_tab(address_of(id), browser: browser)
+}
+
+pub fn open_on_phone(address: Str, width: Int, height: Int) -> BrowserTab {
+  tab = open_blank_tab()
+  tab.add_touch_screen()
+  tab.resize(width, height)
+  tab.visit(address)
+  tab
 }
 
 pub fn tile(id: Str) -> Text { css(".tile[href='?kolam={id}']") }
@@ -47,9 +55,16 @@ pub fn has_points(tab: BrowserTab, selector: Str, points: Str) -> Bool {
   points.split(' ').all(point => words.has(point))
 }
 
-pub fn is_inside(box: BoundingBox, outer: BoundingBox) -> Bool {
-  outer.x <= box.x <= outer.x + outer.width - box.width
-    and outer.y <= box.y <= outer.y + outer.height - box.height
+// Each dot has four pieces of line, clockwise from its top right. This selects one of them.
+pub fn piece_of_line(index: Int) -> Text { ".board .strands path:nth-child({index + 1})" }
+
+// The color of each piece of line on the board.
+pub fn line_colors(tab: BrowserTab) -> List<Text> {
+  pieces = tab.count(css(".board .strands path"))
+  expect pieces > 0 and pieces == 4 * tab.count(css(".board .dot"))
+  List.filled_by(pieces, i => {
+    tab.attribute(css(piece_of_line(i)), "stroke") else panic("piece {i} has no color")
+  })
 }
 
 // The distance in Oklab between two of CSS's colors. Side by side, the eye can just see 0.02.

@@ -1,7 +1,7 @@
-// What's in view on a phone.
-import test_tabs { BoundingBox, BrowserTab, css, open_blank_tab }
-import ./helpers { address_of, gap, is_inside }
-import ./samples { fish_pond, jasmine, mango_leaves, pinwheel, pongal }
+// What's in view on a phone. test/fitting.py tries many more sizes.
+import test_tabs { BoundingBox, BrowserTab, css }
+import ./helpers { address_of, gap, has_trial, mark_at, open_on_phone }
+import ./samples { fish_pond, jasmine, mango_leaves, pinwheel, pongal, two_garlands }
 
 with test_tabs
 
@@ -9,12 +9,14 @@ with test_tabs
 data Phone { tab: BrowserTab, window: BoundingBox, board: BoundingBox }
 
 fn open_phone(size: (Int, Int), id: Str) -> Phone {
-  tab = open_blank_tab()
-  tab.add_touch_screen()
-  tab.resize(size.0, size.1)
-  tab.visit(address_of(id))
+  tab = open_on_phone(address_of(id), size.0, size.1)
   window = BoundingBox { x: 0.0, y: 0.0, width: F64(size.0), height: F64(size.1) }
   Phone { tab, window, board: tab.bounding_box(css(".board")) }
+}
+
+fn is_inside(box: BoundingBox, outer: BoundingBox) -> Bool {
+  outer.x <= box.x <= outer.x + outer.width - box.width
+    and outer.y <= box.y <= outer.y + outer.height - box.height
 }
 
 // Expects these parts of the panel to be in view, with the board where it was, and the buttons.
@@ -75,4 +77,45 @@ test "on the smallest phones, the board and all of a trial's buttons are in view
   phone.expect_in_view(".tools")
   expect not phone.tab.overflows_horizontally(css("html, aside, .tools button"))
   expect phone.tab.bounding_boxes(css(".tools button")).all(box => box.width >= 44.0)
+}
+
+test "the largest kolam opens with its board and its tools in view" {
+  tab = open_on_phone("/", 360, 640)
+  expect not tab.overflows_horizontally(css("html"))
+  tab.tap("Pongal")
+  expect not tab.overflows_horizontally(css("html"))
+  expect tab.bounding_box(css("h1")).y >= 0.0
+  hint = tab.bounding_box("Hint")
+  expect hint.y + hint.height <= 640.0
+  expect tab.bounding_box(gap("4-1")).width >= 44.0
+  tab.tap(gap("4-1"))
+  expect mark_at(tab, "4-1") == "crossing"
+}
+
+test "the board stays where it is, in view with the trial's buttons" {
+  size = each((390, 844), (360, 640), (320, 568), (844, 390))
+  Phone { tab, window, board } = open_phone(size, pongal)
+  tab.tap("Hint")
+  tab.tap("Pencil")
+  expect tab.bounding_box(css(".board")) == board and not tab.overflows_horizontally(css("html"))
+  for target in [css(".board"), "Keep", "Rub out", "Rule out the guess", "Undo", "Redo"] {
+    box = tab.bounding_box(target)
+    expect is_inside(box, window) and box.width >= 44.0
+  }
+
+  tab.tap("Rule out the guess")
+  expect tab.bounding_box(css(".board")) == board and not has_trial(tab)
+}
+
+test "a rotated board fits the same floor, in view with all the buttons" {
+  size = each((390, 844), (320, 568), (844, 390))
+  Phone { tab, window, .. } = open_phone(size, each(two_garlands, fish_pond))
+  floor = tab.bounding_box(css(".floor"))
+  tab.tap("Pencil")
+  tab.tap("Rotate")
+  expect tab.bounding_box(css(".floor")) == floor and is_inside(floor, window)
+  expect is_inside(tab.bounding_box(css(".board .strands")), floor)
+  expect not tab.overflows_horizontally(css("html"))
+  buttons = tab.bounding_boxes(css(".tools button"))
+  expect buttons.size == 9 and buttons.all(box => is_inside(box, window) and box.width >= 44.0)
 }

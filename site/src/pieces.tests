@@ -1,5 +1,5 @@
 import test_tabs { css }
-import ./helpers { color_difference, gap, open_kolam }
+import ./helpers { color_difference, gap, line_colors, open_kolam, piece_of_line }
 import ./model
 import ./samples { blank_attempt, kolam_at, pongal }
 import ./session { Session }
@@ -14,19 +14,18 @@ test "partway through Pongal, each of over twenty strands is drawn in a color un
     game.run(:hint)
   }
 
-  quarters = model.quarters(game.attempt.figure)
-  var strokes = Map<Int, Text>()
+  (quarters, colors) = (model.quarters(game.attempt.figure), line_colors(tab))
+  var by_strand = Map<Int, Text>()
   for i, quarter in quarters {
     if not quarter.is_led_through { continue }
-    path = css(".board .strands path:nth-child({i + 1}):not(.loose)")
-    stroke = tab.attribute(path, "stroke") else "none"
-    expect strokes.get_or_insert(quarter.strand, stroke) == stroke
+    expect tab.count(css("{piece_of_line(i)}:not(.loose)")) == 1
+    expect by_strand.get_or_insert(quarter.strand, colors[i]) == colors[i]
   }
 
-  expect strokes.size > 20
+  expect by_strand.size > 20
   expect tab.count(css(".board .strands .loose")) == quarters.count(it => not it.is_led_through)
-  for strand, stroke in strokes {
-    expect strokes.all((other, its) => other == strand or color_difference(stroke, its) >= 0.08)
+  for strand, color in by_strand {
+    expect by_strand.all((other, its) => other == strand or color_difference(color, its) >= 0.08)
   }
 }
 
@@ -40,11 +39,8 @@ test "the last two strands look different, though the board was crowded earlier"
     tab.press_in(gap("{point.x}-{point.y}"), key)
   }
 
-  strokes = List.filled_by(tab.count(css(".board .strands path")), i => {
-    tab.attribute(css(".board .strands path:nth-child({i + 1})"), "stroke") else "none"
-  })
-
-  other = strokes.first_where(stroke => stroke != strokes[0]) else panic("there's one color")
+  colors = line_colors(tab)
+  other = colors.first_where(color => color != colors[0]) else panic("there's one color")
   expect tab.texts(css("dd")) == ["1", "2"] and tab.count(css(".board .strands .loose")) == 0
-  expect color_difference(strokes[0], other) >= 0.08
+  expect color_difference(colors[0], other) >= 0.08
 }

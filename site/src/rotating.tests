@@ -1,11 +1,11 @@
 // Rotating the board, as a player meets it. Dots and gaps are named as they're seen at that moment,
 // such as "C2" and "A1–B1". test/rotating.py watches the board swing, with its numbers upright.
 import random
-import test_tabs { BoundingBox, BrowserTab, css, open_blank_tab }
+import test_tabs { BoundingBox, BrowserTab, css }
 import ./attempt
 import ./curves { Vector }
 import ./helpers {
-  address_of, click_gaps, gap, gap_names, has_trial, is_inside, open_garlands_trial, open_kolam,
+  click_gaps, gap, gap_names, has_trial, line_colors, open_garlands_trial, open_kolam,
   open_with_marks, tile,
 }
 import ./samples {
@@ -210,19 +210,13 @@ test "Tab, and Clear on a finished kolam, lead to the first gap as the board lie
   expect seen(tab, ":focus") == ["B1–B2"] and tab.is_focused(gap("2-3"))
 }
 
-fn strokes(tab: BrowserTab) -> List<Text?> {
-  List.filled_by(tab.count(css(".board .strands path")), i => {
-    tab.attribute(css(".board .strands path:nth-child({i + 1})"), "stroke")
-  })
-}
-
 test "flags and labels go round with the board, and the strands keep their colors" {
   tab = open_kolam(two_garlands)
   tab.click("Flag choices that would close a loop")
   tab.click("Letter the ends of each strand")
   for _ in 0..2 { tap(tab, "A1–B1") }
 
-  (flagged, colors) = (css(".gap[aria-label*='would close']"), strokes(tab))
+  (flagged, colors) = (css(".gap[aria-label*='would close']"), line_colors(tab))
   warning = "open, turns would close a loop"
   expect tab.name_of(flagged)
     == "Between A1 and A2 (clue 1): {warning}, strand A at upper left, strand A at upper right"
@@ -230,7 +224,7 @@ test "flags and labels go round with the board, and the strands keep their color
   expect tab.name_of(flagged)
     == "Between B1 (clue 1) and C1: {warning}, strand A at upper right, strand A at lower right"
   expect holding(tab, "turns") == ["C1–C2"] and seen(tab, ".trap") == ["B1–C1"]
-  expect strokes(tab) == colors and tab.texts(css(".tag")).sorted() == ["A", "A", "B", "B"]
+  expect line_colors(tab) == colors and tab.texts(css(".tag")).sorted() == ["A", "A", "B", "B"]
 }
 
 test "a marked crossing's arrow, its count and a refused move are given as the board lies" {
@@ -288,21 +282,4 @@ test "a tap lands in the gap under it, however the board lies, and is saved in t
     expect gap_names(tab) == names
     tab.reload()
   }
-}
-
-test "on a phone, a rotated board fits the same floor, in view with all the buttons" {
-  (width, height) = each((390, 844), (320, 568), (844, 390))
-  window = BoundingBox { x: 0.0, y: 0.0, width: F64(width), height: F64(height) }
-  tab = open_blank_tab()
-  tab.add_touch_screen()
-  tab.resize(width, height)
-  tab.visit(address_of(each(two_garlands, fish_pond)))
-  floor = tab.bounding_box(css(".floor"))
-  tab.tap("Pencil")
-  tab.tap("Rotate")
-  expect tab.bounding_box(css(".floor")) == floor and is_inside(floor, window)
-  expect is_inside(tab.bounding_box(css(".board .strands")), floor)
-  expect not tab.overflows_horizontally(css("html"))
-  buttons = tab.bounding_boxes(css(".tools button"))
-  expect buttons.size == 9 and buttons.all(box => is_inside(box, window) and box.width >= 44.0)
 }

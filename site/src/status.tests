@@ -1,5 +1,5 @@
 import test_tabs { css, role }
-import ./helpers { click_gaps, open_kolam, open_with_marks }
+import ./helpers { click_gaps, line_colors, open_kolam, open_with_marks }
 import ./samples { jasmine, pinwheel, pongal, two_garlands }
 
 with test_tabs
@@ -91,13 +91,12 @@ test "connected strands share a color, and separate ones don't" {
   tab = open_kolam(jasmine)
   click_gaps(tab, "3-2 3-4")
 
-  // Each dot has four paths, clockwise from its top right. The middle dot's are 8 to 11, and its
-  // upper half is now joined to the top dot, and its lower half to the bottom one.
-  strokes =
-    List.filled_by(20, i => tab.attribute(css(".board .strands path:nth-child({i + 1})"), "stroke"))
-  expect [1, 2, 3, 8, 11].all(i => strokes[i] == strokes[0])
-  expect [9, 10, 17, 18, 19].all(i => strokes[i] == strokes[16])
-  expect strokes[0] != strokes[16] and tab.count(css(".board .strands .loose")) == 8
+  // The middle dot's pieces are 8 to 11. Its upper half is now joined to the top dot, and its lower
+  // half to the bottom one.
+  colors = line_colors(tab)
+  expect [1, 2, 3, 8, 11].all(i => colors[i] == colors[0])
+  expect [9, 10, 17, 18, 19].all(i => colors[i] == colors[16])
+  expect colors[0] != colors[16] and tab.count(css(".board .strands .loose")) == 8
 }
 
 test "the numbers along a line turn red once they pass its count" {

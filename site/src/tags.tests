@@ -2,7 +2,7 @@ import random
 import test_tabs { BrowserTab, css }
 import ./attempt { Attempt }
 import ./grid { Coordinate, Point }
-import ./helpers { click_gaps, gap, mark_at, open_kolam }
+import ./helpers { click_gaps, gap, line_colors, mark_at, open_kolam }
 import ./model
 import ./samples { jasmine, jasmine_gaps, kolam_at, pinwheel, pongal, two_garlands }
 
@@ -202,22 +202,17 @@ test "after each move, Undo, Redo, Clear and reload, two ends match just when a 
   }
 }
 
-// Each dot of Two Garlands has four paths, clockwise from its top right.
-fn strokes(tab: BrowserTab) -> List<Text?> {
-  List.filled_by(36, i => tab.attribute(css(".board .strands path:nth-child({i + 1})"), "stroke"))
-}
-
 test "a strand that a move doesn't touch keeps its label and its color in a second tab" {
   first = open_lettered(two_garlands)
   second = open_kolam(two_garlands)
   click_gaps(first, "2-1")
-  color = strokes(first)[4]
+  color = line_colors(first)[4]
   for target in [
     gap("4-5"), gap("4-3"), gap("5-4"), "Undo", "Undo", "Undo", "Pencil", gap("4-5"), "Rub out",
   ] {
     first.click(target)
     for tab in [first, second] {
-      expect mark_at(tab, "4-1").contains("strand B at upper left") and strokes(tab)[4] == color
+      expect mark_at(tab, "4-1").contains("strand B at upper left") and line_colors(tab)[4] == color
     }
   }
 }
@@ -240,6 +235,6 @@ test "two tabs that open together keep the same colors and labels, whichever of 
     }
 
     other.show()
-    expect strokes(other) == strokes(tab) and drawn_labels(other) == drawn_labels(tab)
+    expect line_colors(other) == line_colors(tab) and drawn_labels(other) == drawn_labels(tab)
   }
 }

@@ -1,11 +1,11 @@
 // Trials, as a player meets them.
 import random
-import test_tabs { css, open_blank_tab, role }
+import test_tabs { css, role }
 import ./helpers {
-  address_of, click_gaps, gap, gap_names, guessed_crossing, guessed_turns, has_trial, mark_at,
-  marks_on, open_garlands_trial, open_kolam, pencil_crossing,
+  address_of, click_gaps, gap, gap_names, guessed_crossing, guessed_turns, has_trial, line_colors,
+  mark_at, marks_on, open_garlands_trial, open_kolam, pencil_crossing,
 }
-import ./samples { clay_lamp, jasmine, pinwheel, pongal, two_garlands }
+import ./samples { clay_lamp, jasmine, pinwheel, two_garlands }
 
 with test_tabs
 
@@ -279,35 +279,12 @@ test "the same marks get the same colors, labels, flags, clues and words in penc
     }
 
     tab.click(gap("2-3"))
-    strokes = List.filled_by(36, i => {
-      tab.attribute(css(".board .strands path:nth-child({i + 1})"), "stroke") else "none"
-    })
-
     names = gap_names(tab).map(name => name.replace(", in pencil", "").replace(", the guess", ""))
     parts = [
       ".tag", ".trap", ".loop", ".board .met", ".board .broken", ".board .tally", ".status-card",
     ]
-    (strokes, names, parts.map(part => tab.texts(css(part))))
+    (line_colors(tab), names, parts.map(part => tab.texts(css(part))))
   })
 
   expect has_trial(penciled) and shown[0] == shown[1]
-}
-
-test "on a phone, the board stays where it is, in view with the trial's buttons" {
-  (width, height) = each((390, 844), (360, 640), (320, 568), (844, 390))
-  tab = open_blank_tab()
-  tab.add_touch_screen()
-  tab.resize(width, height)
-  tab.visit(address_of(pongal))
-  board = tab.bounding_box(css(".board"))
-  tab.tap("Hint")
-  tab.tap("Pencil")
-  expect tab.bounding_box(css(".board")) == board and not tab.overflows_horizontally(css("html"))
-  for target in [css(".board"), "Keep", "Rub out", "Rule out the guess", "Undo", "Redo"] {
-    box = tab.bounding_box(target)
-    expect box.y >= 0.0 and box.y + box.height <= F64(height) and box.width >= 44.0
-  }
-
-  tab.tap("Rule out the guess")
-  expect tab.bounding_box(css(".board")) == board and not has_trial(tab)
 }
