@@ -1,8 +1,6 @@
-import test_tabs { css, open_blank_tab, open_tab, role, wait }
-import ./helpers {
-  address_of, click_gaps, has_drawn_tile, mark_at, marks_on, open_kolam, open_with_marks,
-}
-import ./samples { jasmine, jasmine_gaps, pinwheel, two_garlands }
+import test_tabs { css, open_tab, role, wait }
+import ./helpers { Entry, address_of, click_gaps, open_kolam, save_areas, save_of, store_save }
+import ./samples { jasmine, jasmine_gaps, pinwheel }
 
 with test_tabs
 
@@ -41,9 +39,9 @@ test "each link on the home screen is named as finished exactly when its kolam i
   ids = List.filled_by(16, i => "{i + 1}") + ["day-2027-03-01"]
   parity = each(0, 1)
   finished = ids.filter(id => ids.find(id).map(i => i % 2) == parity)
-  entries = (finished + ["day-2027-02-28"]).map(id => `"` + id + `":{"is_finished":true}`)
+  entries = (finished + ["day-2027-02-28"]).map(id => Entry { id, is_finished: true })
   tab = open_tab("/")
-  tab.store(:unsent, "kolam-progress", `{"by_id":{` + entries.join(",") + "}}")
+  store_save(tab, save_of(entries))
   for id in ids {
     name = tab.name_of(css("a[href='?kolam={id}']:not(.primary)"))
     expect name.ends_with(", finished") == finished.has(id)
@@ -70,33 +68,6 @@ test "an address shows the clues that it always has" {
   expect open_kolam(id).texts(css(".board .clue")).join(" ") == clues
 }
 
-test "marks that an earlier version saved come back in the same gaps" {
-  (id, letters, crossing, turns) = each(
-    ("small-1", "ox...x........", "2-3", "4-1"),
-    ("day-2027-03-01", "x..o................................", "7-2", "5-4"),
-  )
-  tab = open_with_marks(id, letters, area: each(:local, :unsent))
-  expect (mark_at(tab, crossing), mark_at(tab, turns)) == ("crossing", "turns")
-}
-
-test "work from before saves moved to `:unsent` is played on, and isn't back once it's cleared" {
-  tab = open_blank_tab()
-  earlier = `{"by_id":{"1":{"letters":"xxxx","is_finished":true},"2":{"letters":"xo.........."}}}`
-  tab.store(:local, "kolam-progress", earlier)
-  tab.visit(address_of(jasmine))
-  tab.click("Clear")
-  tab.reload()
-  expect tab.count(css(".gap.open")) == 4
-
-  tab.visit(address_of(two_garlands))
-  click_gaps(tab, "1-2")
-  tab.reload()
-  expect marks_on(tab, ["2-1", "4-1", "1-2"]) == ["crossing", "turns", "crossing"]
-  tab.click("All kolam")
-  expect has_drawn_tile(tab, jasmine) and tab.count(css(".tile .line")) == 1
-  expect tab.stored(:local, "kolam-progress") == earlier
-}
-
 test "a bad address says so, and offers the book" {
   tab = open_tab("/?kolam=99")
   expect tab.has_text(role(:alert), "no kolam at that address") and tab.is_visible("Begin")
@@ -112,8 +83,8 @@ test "a finished fresh kolam leads to another of its size" {
 
 test "the last kolam to be finished completes the book" {
   tab = open_tab("/")
-  others = List.filled_by(15, i => `"` + "{i + 2}" + `":{"is_finished":true}`)
-  tab.store(each(:local, :unsent), "kolam-progress", `{"by_id":{` + others.join(",") + "}}")
+  others = List.filled_by(15, i => Entry { id: "{i + 2}", is_finished: true })
+  store_save(tab, save_of(others), area: each(save_areas))
   tab.visit(address_of(jasmine))
   click_gaps(tab, jasmine_gaps)
   expect tab.is_visible("That completes the book.")

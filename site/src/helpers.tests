@@ -1,5 +1,6 @@
 // Steps and questions that the page tests share. A gap is named by its point, such as "2-1".
 import colors
+import json
 import test_tabs { BrowserTab, TabStorageArea, css, open_blank_tab, open_tab }
 import ./samples { jasmine, two_garlands }
 
@@ -32,10 +33,42 @@ pub fn click_gaps(tab: BrowserTab, names: Str) {
   for name in names.split(' ') { tab.click(gap(name)) }
 }
 
-// Opens a kolam for which these marks were saved, with a letter for each gap.
-pub fn open_with_marks(id: Str, letters: Str, area: TabStorageArea = :unsent) -> BrowserTab {
+// A kolam's entry in a save that a test writes. The stored names are spelled out here, and not
+// taken from the code, so that a change to them is noticed.
+pub data Entry { id: Text, ink: Text? = none, is_finished: Bool? = none }
+
+// It leaves out the parts that weren't given.
+pub fn Entry.json(self) -> Text {
+  var parts = List<Text>()
+  if @ink is some(ink) { parts.push(`"letters":` + json.quote(ink)) }
+  if @is_finished is some(is_finished) { parts.push(`"is_finished":` + "{is_finished}") }
+  `{` + parts.join(",") + `}`
+}
+
+pub fn save_of(entries: [Entry]) -> Text {
+  `{"by_id":{` + entries.map(entry => "{json.quote(entry.id)}:{entry.json()}").join(",") + `}}`
+}
+
+// The page saves in `:unsent`, and still reads what it once saved in `:local`.
+pub const save_areas = [TabStorageArea.unsent, :local]
+
+pub fn stored_save(tab: BrowserTab, area: TabStorageArea = :unsent) -> Text? {
+  tab.stored(area, "kolam-progress")
+}
+
+pub fn store_save(
+  tab: BrowserTab,
+  save: Str?,
+  area: TabStorageArea = :unsent,
+  is_heard: Bool = true,
+) {
+  tab.store(area, "kolam-progress", save, is_heard: is_heard)
+}
+
+// Opens a kolam for which this ink was saved, with an x, an o or a dot for each gap.
+pub fn open_with_marks(id: Str, ink: Str, area: TabStorageArea = :unsent) -> BrowserTab {
   tab = open_kolam(jasmine)
-  tab.store(area, "kolam-progress", `{"by_id":{"` + id + `":{"letters":"` + letters + `"}}}`)
+  store_save(tab, save_of([Entry { id, ink }]), area: area)
   tab.visit(address_of(id))
   tab
 }

@@ -1,9 +1,6 @@
-import random
-import test_tabs { BrowserTab, css }
-import ./helpers {
-  address_of, click_gaps, gap, has_drawn_tile, mark_at, marks_on, open_kolam, open_with_marks,
-}
-import ./samples { clay_lamp, jasmine, jasmine_gaps, pinwheel, two_garlands }
+import test_tabs { css }
+import ./helpers { click_gaps, gap, mark_at, open_kolam }
+import ./samples { jasmine, jasmine_gaps, pinwheel, two_garlands }
 
 with test_tabs
 
@@ -33,81 +30,6 @@ test "clearing keeps the marked crossings, and can be undone" {
   expect tab.count(css(".gap.open")) == 8
   tab.click("Undo")
   expect tab.count(css(".gap.open")) == 6
-}
-
-test "each kolam's marks outlast a reload" {
-  tab = open_kolam(two_garlands)
-  click_gaps(tab, "2-1 4-1 4-1 1-2")
-  tab.click("Undo")
-  tab.visit(address_of(clay_lamp))
-  expect mark_at(tab, "2-1") == "open"
-  tab.visit(address_of(two_garlands))
-  expect ["2-1", "4-1", "1-2"].map(name => mark_at(tab, name)) == ["crossing", "turns", "open"]
-}
-
-// A crash can undo what's in these areas, but not what's in `:unsent`. test/crash.py has a real
-// one.
-fn crash(tab: BrowserTab) {
-  for area in [test_tabs.TabStorageArea.local, :session, :device, :tab] {
-    for key in tab.stored_keys(area) { tab.store(area, key, none, is_heard: false) }
-  }
-
-  tab.reload()
-}
-
-test "whatever has been played is all there after a crash" {
-  names = jasmine_gaps.split(' ').list()
-  tab = open_kolam(jasmine)
-  var rng = random.new(each(0..20)), has_finished = false
-  for _ in 0..10 {
-    match rng.below(8) {
-      0..=3 => if tab.count(css(".gap")) > 0 { tab.click(gap(names[rng.below(4)])) }
-      4 => tab.press("ctrl+z")
-      5 => if tab.is_enabled("Clear") { tab.click("Clear") }
-      else => for _ in 0..4 { tab.press("h") }
-    }
-
-    has_finished = has_finished or tab.is_visible("One unbroken line")
-  }
-
-  before = marks_on(tab, names)
-  crash(tab)
-  expect marks_on(tab, names) == before
-  tab.click("All kolam")
-  expect tab.count(css(".tile .line")) == Int(has_finished)
-}
-
-test "two tabs on one kolam keep up with each other, and neither undoes the other's work" {
-  (first, second) = (open_kolam(two_garlands), open_kolam(two_garlands))
-  click_gaps(first, "2-1")
-  click_gaps(second, "4-1")
-  expect mark_at(second, "2-1") == "crossing" and mark_at(first, "4-1") == "crossing"
-  expect first.is_disabled("Undo")
-}
-
-test "saved marks that were tampered with can't move a marked crossing" {
-  letters = each("oooooooooooo", "x", "éééééé")
-  tab = open_with_marks(pinwheel, letters, area: each(:local, :unsent))
-  expect tab.count(css(".gap.open")) == if letters.starts_with("o") { 0 } else { 8 }
-}
-
-test "play goes on when nothing can be saved" {
-  tab = open_kolam(two_garlands)
-  click_gaps(tab, "2-1")
-  tab.set_storage_full(true)
-  click_gaps(tab, "4-1 1-2")
-  expect tab.count(css(".gap.open")) == 9
-}
-
-test "a finished kolam is drawn on its tile, even after it's cleared" {
-  tab = open_kolam(jasmine)
-  click_gaps(tab, jasmine_gaps)
-  tab.click("Clear")
-  tab.click("All kolam")
-  expect tab.count(css(".tile .line")) == 1
-  expect has_drawn_tile(tab, jasmine)
-  tab.click("Go on to Two Garlands")
-  expect tab.address() == address_of(two_garlands)
 }
 
 test "the last gap finishes the kolam, and Undo takes that back" {

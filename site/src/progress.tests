@@ -1,13 +1,120 @@
+// Saving, as a player meets it.
 import json
 import random
-import test_tabs { BrowserTab, css, open_tab, role }
+import test_tabs { BrowserTab, css, open_blank_tab, open_tab, role }
 import ./helpers {
-  address_of, click_gaps, gap, has_drawn_tile, has_trial, mark_at, marks_on, open_garlands_trial,
-  open_kolam, tile,
+  Entry, address_of, click_gaps, gap, has_drawn_tile, has_trial, mark_at, marks_on,
+  open_garlands_trial, open_kolam, open_with_marks, save_areas, save_of, store_save, stored_save,
+  tile,
 }
 import ./samples { clay_lamp, jasmine, jasmine_gaps, kolam_at, pinwheel, pongal, two_garlands }
 
 with test_tabs
+
+test "each kolam's marks outlast a reload" {
+  tab = open_kolam(two_garlands)
+  click_gaps(tab, "2-1 4-1 4-1 1-2")
+  tab.click("Undo")
+  tab.visit(address_of(clay_lamp))
+  expect mark_at(tab, "2-1") == "open"
+  tab.visit(address_of(two_garlands))
+  expect ["2-1", "4-1", "1-2"].map(name => mark_at(tab, name)) == ["crossing", "turns", "open"]
+}
+
+test "a finished kolam is drawn on its tile, even after it's cleared" {
+  tab = open_kolam(jasmine)
+  click_gaps(tab, jasmine_gaps)
+  tab.click("Clear")
+  tab.click("All kolam")
+  expect tab.count(css(".tile .line")) == 1
+  expect has_drawn_tile(tab, jasmine)
+  tab.click("Go on to Two Garlands")
+  expect tab.address() == address_of(two_garlands)
+}
+
+// A crash can undo what's in these areas, but not what's in `:unsent`. test/crash.py has a real
+// one.
+fn crash(tab: BrowserTab) {
+  for area in [test_tabs.TabStorageArea.local, :session, :device, :tab] {
+    for key in tab.stored_keys(area) { tab.store(area, key, none, is_heard: false) }
+  }
+
+  tab.reload()
+}
+
+test "whatever has been played is all there after a crash" {
+  names = jasmine_gaps.split(' ').list()
+  tab = open_kolam(jasmine)
+  var rng = random.new(each(0..20)), has_finished = false
+  for _ in 0..10 {
+    match rng.below(8) {
+      0..=3 => if tab.count(css(".gap")) > 0 { tab.click(gap(names[rng.below(4)])) }
+      4 => tab.press("ctrl+z")
+      5 => if tab.is_enabled("Clear") { tab.click("Clear") }
+      else => for _ in 0..4 { tab.press("h") }
+    }
+
+    has_finished = has_finished or tab.is_visible("One unbroken line")
+  }
+
+  before = marks_on(tab, names)
+  crash(tab)
+  expect marks_on(tab, names) == before
+  tab.click("All kolam")
+  expect tab.count(css(".tile .line")) == Int(has_finished)
+}
+
+test "two tabs on one kolam keep up with each other, and neither undoes the other's work" {
+  (first, second) = (open_kolam(two_garlands), open_kolam(two_garlands))
+  click_gaps(first, "2-1")
+  click_gaps(second, "4-1")
+  expect mark_at(second, "2-1") == "crossing" and mark_at(first, "4-1") == "crossing"
+  expect first.is_disabled("Undo")
+}
+
+test "play goes on when nothing can be saved" {
+  tab = open_kolam(two_garlands)
+  click_gaps(tab, "2-1")
+  tab.set_storage_full(true)
+  click_gaps(tab, "4-1 1-2")
+  expect tab.count(css(".gap.open")) == 9
+}
+
+test "marks that an earlier version saved come back in the same gaps" {
+  (id, letters, crossing, turns) = each(
+    ("small-1", "ox...x........", "2-3", "4-1"),
+    ("day-2027-03-01", "x..o................................", "7-2", "5-4"),
+  )
+  tab = open_with_marks(id, letters, area: each(save_areas))
+  expect (mark_at(tab, crossing), mark_at(tab, turns)) == ("crossing", "turns")
+}
+
+test "work from before saves moved to `:unsent` is played on, and isn't back once it's cleared" {
+  tab = open_blank_tab()
+  earlier = save_of([
+    Entry { id: jasmine, ink: "xxxx", is_finished: true },
+    Entry { id: two_garlands, ink: "xo.........." },
+  ])
+  store_save(tab, earlier, area: :local)
+  tab.visit(address_of(jasmine))
+  tab.click("Clear")
+  tab.reload()
+  expect tab.count(css(".gap.open")) == 4
+
+  tab.visit(address_of(two_garlands))
+  click_gaps(tab, "1-2")
+  tab.reload()
+  expect marks_on(tab, ["2-1", "4-1", "1-2"]) == ["crossing", "turns", "crossing"]
+  tab.click("All kolam")
+  expect has_drawn_tile(tab, jasmine) and tab.count(css(".tile .line")) == 1
+  expect stored_save(tab, area: :local) == earlier
+}
+
+test "saved marks that were tampered with can't move a marked crossing" {
+  letters = each("oooooooooooo", "x", "éééééé")
+  tab = open_with_marks(pinwheel, letters, area: each(save_areas))
+  expect tab.count(css(".gap.open")) == if letters.starts_with("o") { 0 } else { 8 }
+}
 
 fn expect_jasmine_and_garlands_as_left(tab: BrowserTab) {
   tab.visit("/")
@@ -28,10 +135,10 @@ test "with a number in place of Pongal's letters, only Pongal starts blank" {
   blank = tab.count(css(".gap.open"))
   click_gaps(tab, "4-1")
 
-  save = tab.stored(:unsent, "kolam-progress") else panic("nothing was saved")
+  save = stored_save(tab) else panic("nothing was saved")
   (before, some(entry)) = save.cut_text(`"16":{"letters":"`) else panic("Pongal wasn't saved")
   (_, some(after)) = entry.cut('"') else panic("the letters don't end")
-  tab.store(:unsent, "kolam-progress", before + `"16":{"letters":5` + after, is_heard: false)
+  store_save(tab, before + `"16":{"letters":5` + after, is_heard: false)
   expect_jasmine_and_garlands_as_left(tab)
 
   tab.visit(address_of(pongal))
@@ -42,12 +149,10 @@ test "with a number in place of Pongal's letters, only Pongal starts blank" {
   expect_jasmine_and_garlands_as_left(tab)
 }
 
-data Entry { id: Text, letters: Text, is_finished: Bool }
-
 const entries = [
-  Entry { id: jasmine, letters: "xxxx", is_finished: true },
-  Entry { id: two_garlands, letters: "xo..........", is_finished: false },
-  Entry { id: clay_lamp, letters: "ox.x........", is_finished: true },
+  Entry { id: jasmine, ink: "xxxx", is_finished: true },
+  Entry { id: two_garlands, ink: "xo..........", is_finished: false },
+  Entry { id: clay_lamp, ink: "ox.x........", is_finished: true },
 ]
 
 // Each of these goes in place of some stretch of an entry.
@@ -67,37 +172,35 @@ const scraps: List<Text> = [
   `{"1":{}}`,
 ]
 
-fn Entry.saved_work(self) -> Text {
-  json.fill(`{"letters": ?, "is_finished": ?}`, @letters, @is_finished)
-}
-
 fn save_with(victim: Entry, damaged_work: Str) -> Text {
-  members = entries.map(entry => {
-    json.quote(entry.id) + ":" + if entry == victim { damaged_work } else { entry.saved_work() }
-  })
-
-  `{"by_id":{` + members.join(",") + "}}"
+  save_of(entries).replace(victim.json(), damaged_work)
 }
 
 test "however one kolam's entry is damaged, the others keep their marks and stay finished" {
   scrap = each(scraps)
-  area = each(test_tabs.TabStorageArea.unsent, :local)
+  area = each(save_areas)
   var rng = random.new(each(0..2) + 2 * Int(area) + 10 * (scraps.find(scrap) else 0))
   victim = entries[rng.below(entries.size)]
-  work = victim.saved_work()
+  work = victim.json()
   from = rng.below(work.size)
   to = from + 1 + rng.below(work.size - from)
 
   tab = open_kolam(victim.id)
-  tab.store(area, "kolam-progress", save_with(victim, work[..from] + scrap + work[to..]))
+  store_save(tab, save_with(victim, work[..from] + scrap + work[to..]), area: area)
   tab.press("h")
   tab.press("h")
   for entry in entries.filter(entry => entry != victim) {
     tab.visit("/")
     expect has_drawn_tile(tab, entry.id) == entry.is_finished
     tab.click(tile(entry.id))
-    expect tab.count(css(".gap.open")) == entry.letters.bytes.count(letter => letter == '.')
+    expect tab.count(css(".gap.open")) == entry.ink?.bytes.count(letter => letter == '.')
   }
+}
+
+// A save that has these entries, and breaks off in the next, which is Two Garlands'.
+fn cut_short(whole: [Entry]) -> Text {
+  save = save_of(whole + [Entry { id: two_garlands, ink: "" }])
+  save[..save.size - `ers":""}}}`.size]
 }
 
 const nothing_read = "Your saved progress couldn’t be read, but you can still play."
@@ -106,7 +209,7 @@ const partly_read = "Some of your saved progress couldn’t be read, but the res
 test "if none of the save can be read, the page says so, and play goes on" {
   tab = open_tab("/")
   save = each("nonsense", "5", `{"by_id":[`, `{"by_id":7}`, `{"by_id":{"2":{"letters":5}}}`)
-  tab.store(each(:unsent, :local), "kolam-progress", save)
+  store_save(tab, save, area: each(save_areas))
   tab.visit("/")
   expect tab.texts(role(:alert)) == [nothing_read]
   tab.click("Two Garlands")
@@ -118,8 +221,8 @@ test "if none of the save can be read, the page says so, and play goes on" {
 
 test "a save that's cut short keeps the entries that it still has, and the page says so" {
   tab = open_tab("/")
-  save = `{"by_id":{"1":{"letters":"xxxx","is_finished":true},"2":{"lett`
-  tab.store(each(:unsent, :local), "kolam-progress", save)
+  save = cut_short([Entry { id: jasmine, ink: "xxxx", is_finished: true }])
+  store_save(tab, save, area: each(save_areas))
   expect tab.texts(role(:alert)) == [partly_read]
   tab.click("Two Garlands")
   click_gaps(tab, "2-1")
@@ -129,23 +232,24 @@ test "a save that's cut short keeps the entries that it still has, and the page 
 
 test "a damaged kolam starts blank, though an earlier version saved marks for it" {
   tab = open_tab("/")
-  tab.store(:local, "kolam-progress", `{"by_id":{"2":{"letters":"xo.........."}}}`)
-  tab.store(:unsent, "kolam-progress", save_with(entries[1], each("5", `{"letters":5}`)))
+  store_save(tab, save_of([Entry { id: two_garlands, ink: "xo.........." }]), area: :local)
+  store_save(tab, save_with(entries[1], each("5", `{"letters":5}`)))
   tab.click("Two Garlands")
   expect tab.count(css(".gap.open")) == 12 and tab.count(role(:alert)) == 0
 }
 
 test "with any scrap in place of any stretch of an entry, the others read back as they were saved" {
   victim = each(entries)
-  work = victim.saved_work()
+  work = victim.json()
   for scrap in scraps {
     for from in 0..=work.size {
       for to in from..=work.size {
         save = save_with(victim, work[..from] + scrap + work[to..])
         progress = read_save(save) else panic("nothing was read of {save}")
         for entry in entries.filter(entry => entry != victim) {
-          expect progress.by_id.get(entry.id)
-            == Work { letters: entry.letters, is_finished: entry.is_finished }
+          found = progress.by_id.get(entry.id) else panic("an entry was lost from {save}")
+          expect found.letters == entry.ink and found.is_finished == entry.is_finished
+          expect found.trial is none
         }
       }
     }
@@ -154,7 +258,10 @@ test "with any scrap in place of any stretch of an entry, the others read back a
 
 test "every kind of id is found in a damaged save, however it's spaced" {
   id = each(pongal, "day-2027-03-01", "grand-999999")
-  save = json.pretty(`{"by_id":{"1":5,"` + id + `":{"letters":"xo","is_finished":true}}}`)
+  damaged = Entry { id: jasmine }
+  save = json.pretty(
+    save_of([damaged, Entry { id, ink: "xo", is_finished: true }]).replace(damaged.json(), "5")
+  )
   expect read_save(save)?.by_id.get(id) == Work { letters: "xo", is_finished: true }
 }
 
@@ -174,11 +281,11 @@ test "if only a trial's part of the save is damaged, its kolam opens with just t
   tab = open_garlands_trial()
   tab.visit(address_of(clay_lamp))
   click_gaps(tab, "2-1")
-  save = tab.stored(:unsent, "kolam-progress") else panic("nothing was saved")
+  save = stored_save(tab) else panic("nothing was saved")
   (before, some(trial)) = save.cut_text(`"trial":`) else panic("the trial wasn't saved")
   (_, some(after)) = trial.cut('}') else panic("the entry doesn't end")
   damaged = each("5", `{}`, `"x2 x0`, `"x2 x0 #1"`)
-  tab.store(:unsent, "kolam-progress", before + `"trial":` + damaged + "}" + after)
+  store_save(tab, before + `"trial":` + damaged + "}" + after)
   tab.reload()
   expect mark_at(tab, "2-1") == "crossing"
 
@@ -221,14 +328,14 @@ test "with any scrap in place of any stretch of a trial, it's dropped, and nothi
 
 test "the warning and an unreadable save both stay until a mark is changed" {
   tab = open_tab("/")
-  tab.store(:unsent, "kolam-progress", "garbage")
+  store_save(tab, "garbage")
   tab.visit(address_of(pinwheel))
   tab.press("k")
   click_gaps(tab, "4-1")
   tab.click("Rotate")
   tab.click("Hint")
   expect tab.texts(role(:alert)) == [nothing_read]
-  expect tab.stored(:unsent, "kolam-progress") == "garbage"
+  expect stored_save(tab) == "garbage"
   tab.reload()
   expect tab.texts(role(:alert)) == [nothing_read]
 
@@ -244,9 +351,9 @@ test "the warning about a save that's cut short stays until a mark is changed" {
   click_gaps(tab, "2-1 4-1")
   tab.visit(address_of(clay_lamp))
   click_gaps(tab, "2-1")
-  save = tab.stored(:unsent, "kolam-progress") else panic("nothing was saved")
+  save = stored_save(tab) else panic("nothing was saved")
   entry = save.find_bytes(`"3":`) else panic("Clay Lamp wasn't saved")
-  tab.store(:unsent, "kolam-progress", save[..entry + 22])
+  store_save(tab, save[..entry + 22])
 
   tab.visit(address_of(pinwheel))
   expect tab.texts(role(:alert)) == [partly_read]
@@ -281,20 +388,20 @@ fn press_something(tab: BrowserTab, edit rng: random.Rng) {
 test "what's saved changes exactly when the marks or the trial do, and so does the warning" {
   (save, warnings) = each(
     (none, 0),
-    (some(`{"by_id":{"1":{"letters":"x..."}}}`), 0),
+    (some(save_of([Entry { id: jasmine, ink: "x..." }])), 0),
     (some("garbage"), 1),
-    (some(`{"by_id":{"1":{"letters":"x..."},"2":{"lett`), 1),
+    (some(cut_short([Entry { id: jasmine, ink: "x..." }])), 1),
   )
 
   tab = open_kolam(pinwheel)
   var rng = random.new(each(0..3))
   for _ in 0..30 {
     // Writing the same marks again wouldn't show, so each press starts from a save without them.
-    tab.store(:unsent, "kolam-progress", save)
+    store_save(tab, save)
     before = marks_and_trial(tab)
     press_something(tab, edit rng)
     is_same = marks_and_trial(tab) == before
-    expect (tab.stored(:unsent, "kolam-progress") == save) == is_same
+    expect (stored_save(tab) == save) == is_same
     expect tab.count(role(:alert)) == if is_same { warnings } else { 0 }
   }
 }

@@ -6,7 +6,7 @@ import ./attempt
 import ./curves { Vector }
 import ./helpers {
   click_gaps, gap, gap_names, has_trial, line_colors, open_garlands_trial, open_kolam,
-  open_with_marks, tile,
+  open_with_marks, stored_save, tile,
 }
 import ./samples {
   blank_attempt, clay_lamp, fish_pond, jasmine, jasmine_gaps, kolam_at, mango_leaves, pinwheel,
@@ -96,7 +96,7 @@ test "Rotate takes the numbers and the marks round, and isn't a step for Undo" {
 test "a second tab follows the marks and keeps its own way up, and a reload is upright" {
   first = open_kolam(clay_lamp)
   rotate(first)
-  expect first.is_disabled("Undo") and first.stored(:unsent, "kolam-progress") is none
+  expect first.is_disabled("Undo") and stored_save(first) is none
   tap(first, "A1–B1")
   second = open_kolam(clay_lamp)
   expect rows(second) == "232 2-- 131" and holding(second, "crossing") == ["A2–A3"]
