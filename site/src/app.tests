@@ -1,6 +1,8 @@
-import test_tabs { css, open_tab, role, wait }
-import ./helpers { Entry, address_of, click_gaps, open_kolam, save_areas, save_of, store_save }
-import ./samples { jasmine, jasmine_gaps, pinwheel }
+import test_tabs { css, open_blank_tab, open_tab, role, wait }
+import ./helpers {
+  Entry, address_of, click_gaps, finish_by_hints, open_kolam, save_areas, save_of, store_save,
+}
+import ./samples { jasmine, jasmine_gaps, pinwheel, pongal }
 
 with test_tabs
 
@@ -12,6 +14,20 @@ test "a tile opens its kolam, and there's a way back" {
   expect tab.count(css(".board .dot")) == 13
   tab.click("All kolam")
   expect tab.is_visible("Begin")
+}
+
+test "each kind of kolam has its own heading and caption, and the window has its title" {
+  tab = open_blank_tab()
+  tab.set_language("en-US")
+  tab.visit(address_of(pinwheel))
+  expect tab.title() == "Pinwheel · One Line Around the Dots"
+  for (id, caption, heading) in [
+    ("small-7", "Fresh dots · No. 7", "A small kolam"),
+    ("day-2027-01-09", "Kolam of the day", "January 9, 2027"),
+  ] {
+    tab.visit(address_of(id))
+    expect tab.texts(css("hgroup > *")) == [caption, heading]
+  }
 }
 
 test "today's kolam is the same for everyone, and changes at midnight" {
@@ -29,8 +45,7 @@ test "today's kolam is the same for everyone, and changes at midnight" {
 test "a screen reader hears that today's kolam is finished" {
   tab = open_tab("/")
   tab.click("Today’s kolam")
-  for _ in 0..2 * tab.count(css(".gap.open")) { tab.press("h") }
-
+  finish_by_hints(tab)
   tab.click("All kolam")
   expect tab.name_of(css(".welcome a:last-child")).ends_with(", finished")
 }
@@ -75,10 +90,26 @@ test "a bad address says so, and offers the book" {
 
 test "a finished fresh kolam leads to another of its size" {
   tab = open_kolam("small-1")
-  for _ in 0..2 * tab.count(css(".gap.open")) { tab.press("h") }
+  finish_by_hints(tab)
   tab.click("A fresh small kolam")
   expect tab.address().starts_with("/?kolam=small-") and tab.address() != "/?kolam=small-1"
   expect tab.is_disabled("Clear") and tab.count(css(".tracing")) == 0
+}
+
+test "a finished daily kolam leads to a fresh one, which is large on a Saturday" {
+  (id, offer) =
+    each(("day-2027-01-09", "A fresh large kolam"), ("day-2027-01-11", "A fresh medium kolam"))
+  tab = open_kolam(id)
+  finish_by_hints(tab)
+  expect tab.texts(css(".finished .primary")) == [offer]
+}
+
+test "after the book's last kolam, Next goes round to the first that's unfinished" {
+  tab = open_kolam(jasmine)
+  click_gaps(tab, jasmine_gaps)
+  tab.visit(address_of(pongal))
+  finish_by_hints(tab)
+  expect tab.texts(css(".finished .primary")) == ["Next: Two Garlands"]
 }
 
 test "the last kolam to be finished completes the book" {

@@ -3,7 +3,7 @@ import test_tabs { css }
 import ./attempt { Attempt }
 import ./figure { Mark }
 import ./helpers {
-  click_gaps, gap, has_points, mark_at, open_kolam, open_with_marks, piece_of_line,
+  click_gaps, flags_switch, gap, has_points, mark_at, open_kolam, open_with_marks, piece_of_line,
 }
 import ./returns
 import ./samples { blank_attempt, pinwheel, two_garlands }
@@ -117,7 +117,7 @@ test "with marks at random, each loop glows, and each flag is drawn in its gap" 
   expect tab.count(css(".loop")) == loops.size
   expect loops.all(steps => tab.count(css(".loop[d='{curves.path(figure, steps)}']")) == 1)
 
-  tab.click("Flag choices that would close a loop")
+  tab.click(flags_switch)
   flagged = traps.loop_traps(figure)
   expect tab.count(css(".trap")) == flagged.size
   for trap in flagged {
@@ -147,7 +147,7 @@ test "with marks at random, a marked crossing is red just when its numbers show 
 
 test "a crossing can be flagged too, beside a pair of turns" {
   tab = open_with_marks(two_garlands, "xoxx...o....")
-  tab.click("Flag choices that would close a loop")
+  tab.click(flags_switch)
   expect tab.count(css(".trap")) == 3
   expect mark_at(tab, "2-3") == "open, a crossing would close a loop"
   expect has_points(tab, ".trap[transform='translate(100 150)'] + .sketch", "100.0,150.0")

@@ -108,6 +108,11 @@ pub fn color_difference(first: Str, second: Str) -> F64 {
   ((one.0 - other.0).pow(2.0) + (one.1 - other.1).pow(2.0) + (one.2 - other.2).pow(2.0)).sqrt()
 }
 
+// Each open gap takes two presses: one to show its hint, and one to follow it.
+pub fn finish_by_hints(tab: BrowserTab) {
+  for _ in 0..2 * tab.count(css(".gap.open")) { tab.press("h") }
+}
+
 pub fn has_trial(tab: BrowserTab) -> Bool { tab.is_visible("Rub out") }
 
 // The name of every gap, which gives its mark, and says whether that's in pencil or the guess.
@@ -123,6 +128,9 @@ pub fn open_garlands_trial() -> BrowserTab {
   click_gaps(tab, "1-2 2-1")
   tab
 }
+
+pub const flags_switch = "Flag choices that would close a loop"
+pub const labels_switch = "Letter the ends of each strand"
 
 pub const pencil_crossing = "crossing, in pencil"
 pub const guessed_crossing = "crossing, in pencil, the guess"

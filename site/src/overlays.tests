@@ -1,5 +1,5 @@
 import test_tabs { css }
-import ./helpers { click_gaps, has_points, mark_at, open_kolam }
+import ./helpers { click_gaps, flags_switch, gap_names, has_points, mark_at, open_kolam }
 import ./samples { blank_attempt, clay_lamp, jasmine, marigold, pinwheel, two_garlands }
 
 with test_tabs
@@ -58,6 +58,15 @@ test "a hint goes away when the board changes under it" {
   expect tab.count(css(".ring")) == 0 and tab.is_visible("Hint")
 }
 
+test "a hint stays through K with no trial, but goes on Ctrl+Z with nothing to undo" {
+  tab = open_kolam(jasmine)
+  tab.click("Hint")
+  tab.press("k")
+  expect tab.count(css(".ring, .hint")) == 2
+  tab.press("ctrl+z")
+  expect tab.count(css(".ring, .hint")) == 0 and tab.count(css(".gap.open")) == 4
+}
+
 test "a hint goes away when another tab changes the board, and the next is about the new board" {
   (tab, other) = (open_kolam(two_garlands), open_kolam(two_garlands))
   tab.click("Hint")
@@ -86,12 +95,26 @@ test "the switch flags each choice that would close a loop, and is remembered" {
   tab = open_kolam(two_garlands)
   click_gaps(tab, "2-1 1-2 3-2 5-4 5-4")
   expect tab.count(css(".trap")) == 0
-  tab.click("Flag choices that would close a loop")
+  tab.click(flags_switch)
   tab.reload()
   expect tab.count(css(".trap")) == 1
   expect mark_at(tab, "4-5") == "open, turns would close a loop"
-  tab.click("Flag choices that would close a loop")
+  tab.click(flags_switch)
   expect tab.count(css(".trap")) == 0 and mark_at(tab, "4-5") == "open"
+}
+
+test "a hint hides the flags, but not from a screen reader, and the switch takes them away" {
+  tab = open_kolam(jasmine)
+  explanation = "In a red gap, the dotted choice is the one to avoid."
+  tab.click(flags_switch)
+  expect tab.count(css(".trap")) == 4 and tab.is_visible(explanation)
+  tab.click("Hint")
+  expect tab.count(css(".trap")) == 0
+  expect gap_names(tab).count(name => name.ends_with("turns would close a loop")) == 4
+  tab.click("Settle it")
+  expect tab.count(css(".trap")) == 3
+  tab.click(flags_switch)
+  expect tab.count(css(".trap")) == 0 and not tab.is_visible(explanation)
 }
 
 test "a hint sketches the choice that it rules out, and the loop as it would be" {

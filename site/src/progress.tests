@@ -3,7 +3,7 @@ import json
 import random
 import test_tabs { BrowserTab, css, open_blank_tab, open_tab, role }
 import ./helpers {
-  Entry, address_of, click_gaps, gap, has_drawn_tile, has_trial, mark_at, marks_on,
+  Entry, address_of, click_gaps, gap, has_drawn_tile, has_trial, labels_switch, mark_at, marks_on,
   open_garlands_trial, open_kolam, open_with_marks, save_areas, save_of, store_save, stored_save,
   tile,
 }
@@ -19,6 +19,14 @@ test "each kolam's marks outlast a reload" {
   expect mark_at(tab, "2-1") == "open"
   tab.visit(address_of(two_garlands))
   expect ["2-1", "4-1", "1-2"].map(name => mark_at(tab, name)) == ["crossing", "turns", "open"]
+}
+
+test "an id with a leading zero is the same kolam, with the same marks" {
+  tab = open_kolam("0{pinwheel}")
+  expect tab.texts(css("h1")) == ["Pinwheel"]
+  click_gaps(tab, "3-2")
+  tab.visit(address_of(pinwheel))
+  expect mark_at(tab, "3-2") == "crossing" and tab.count(css(".gap.open")) == 7
 }
 
 test "a finished kolam is drawn on its tile, even after it's cleared" {
@@ -70,6 +78,21 @@ test "two tabs on one kolam keep up with each other, and neither undoes the othe
   click_gaps(second, "4-1")
   expect mark_at(second, "2-1") == "crossing" and mark_at(first, "4-1") == "crossing"
   expect first.is_disabled("Undo")
+}
+
+test "a tab that follows a move puts away its count, and it follows a switch too" {
+  (first, second) = (open_kolam(pinwheel), open_kolam(pinwheel))
+  counted = "From this 1, the line passes 1 gap and comes back."
+  click_gaps(first, "4-1 5-2 5-2")
+  expect first.is_visible(counted) and first.count(css(".board .tally")) == 1
+  click_gaps(second, "3-2")
+  expect first.texts(css("dd")) == ["6", "6"] and first.is_disabled("Undo")
+  expect not first.is_visible(counted) and first.count(css(".board .tally")) == 0
+
+  expect first.count(css(".tag")) == 0
+  second.click(labels_switch)
+  expect first.is_checked(labels_switch) and first.count(css(".tag")) > 0
+  expect first.texts(css(".tag")) == second.texts(css(".tag"))
 }
 
 test "play goes on when nothing can be saved" {

@@ -5,8 +5,8 @@ import test_tabs { BoundingBox, BrowserTab, css }
 import ./attempt
 import ./curves { Vector }
 import ./helpers {
-  click_gaps, gap, gap_names, has_trial, line_colors, open_garlands_trial, open_kolam,
-  open_with_marks, stored_save, tile,
+  click_gaps, flags_switch, gap, gap_names, has_trial, labels_switch, line_colors,
+  open_garlands_trial, open_kolam, open_with_marks, stored_save, tile,
 }
 import ./samples {
   blank_attempt, clay_lamp, fish_pond, jasmine, jasmine_gaps, kolam_at, mango_leaves, pinwheel,
@@ -212,8 +212,8 @@ test "Tab, and Clear on a finished kolam, lead to the first gap as the board lie
 
 test "flags and labels go round with the board, and the strands keep their colors" {
   tab = open_kolam(two_garlands)
-  tab.click("Flag choices that would close a loop")
-  tab.click("Letter the ends of each strand")
+  tab.click(flags_switch)
+  tab.click(labels_switch)
   for _ in 0..2 { tap(tab, "A1–B1") }
 
   (flagged, colors) = (css(".gap[aria-label*='would close']"), line_colors(tab))

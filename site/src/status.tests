@@ -17,6 +17,21 @@ test "on a blank Pongal, only the strands through its marked crossings count" {
   expect open_kolam(pongal).texts(css("dd")) == ["68", "16"]
 }
 
+test "only a hint speaks of a wrong mark that breaks no rule, and a guess has its own advice" {
+  tab = open_kolam(two_garlands)
+  click_gaps(tab, "5-4")
+  expect tab.texts(role(:status))
+    == ["Settle every gap, so that the strands join into one closed line."]
+  tab.click("Hint")
+  expect tab.texts(css(".hint")) == [
+    "The ringed gap doesn’t hold what the answer has there. Open it again, and go on from the rest.",
+  ]
+  tab.click("Open it")
+  tab.click("Pencil")
+  click_gaps(tab, "2-1")
+  expect tab.texts(role(:status)) == ["You’re in pencil. Follow the guess, and see where it leads."]
+}
+
 test "a loop that closes too soon glows, until it's opened again" {
   tab = open_kolam(jasmine)
   click_gaps(tab, "3-2 3-2")

@@ -2,17 +2,17 @@ import random
 import test_tabs { BrowserTab, css }
 import ./attempt { Attempt }
 import ./grid { Coordinate, Point }
-import ./helpers { click_gaps, gap, line_colors, mark_at, open_kolam, stored_save }
+import ./helpers {
+  click_gaps, flags_switch, gap, labels_switch, line_colors, mark_at, open_kolam, stored_save,
+}
 import ./model
 import ./samples { jasmine, jasmine_gaps, kolam_at, pinwheel, pongal, two_garlands }
 
 with test_tabs
 
-const letter_switch = "Letter the ends of each strand"
-
 fn open_lettered(id: Str) -> BrowserTab {
   tab = open_kolam(id)
-  tab.click(letter_switch)
+  tab.click(labels_switch)
   tab
 }
 
@@ -68,14 +68,14 @@ test "a closed loop has no label" {
 test "the switch starts off, and is remembered, apart from the other one" {
   tab = open_kolam(two_garlands)
   click_gaps(tab, "3-2 2-3 4-3 3-4")
-  expect not tab.is_checked(letter_switch) and tab.count(css(".tag")) == 0
-  tab.click(letter_switch)
+  expect not tab.is_checked(labels_switch) and tab.count(css(".tag")) == 0
+  tab.click(labels_switch)
   expected: List<Text> = ["1-2 4-5", "1-4 4-1", "2-1 5-4", "2-5 5-2"]
   expect pairs(tab) == expected
   tab.reload()
-  expect tab.is_checked(letter_switch) and pairs(tab) == expected
-  expect not tab.is_checked("Flag choices that would close a loop")
-  tab.click(letter_switch)
+  expect tab.is_checked(labels_switch) and pairs(tab) == expected
+  expect not tab.is_checked(flags_switch)
+  tab.click(labels_switch)
   expect tab.count(css(".tag")) == 0
 }
 
@@ -85,7 +85,7 @@ test "the switch changes no mark, and leaves the hint, Undo and Redo as they wer
   tab.click("Undo")
   tab.click("Hint")
   for _ in 0..3 {
-    tab.click(letter_switch)
+    tab.click(labels_switch)
     expect tab.count(css(".ring")) == 1 and tab.count(css(".gap.open")) == 11
   }
 
@@ -133,9 +133,9 @@ test "a gap's name goes on, after any warning, to give each label there and wher
   ends = ", strand A at upper left, strand A at upper right"
   expect tab.texts(css(".tag")) == ["A", "A"]
   expect tab.name_of(gap("3-4")) == "Between B2 and B3: open{ends}"
-  tab.click("Flag choices that would close a loop")
+  tab.click(flags_switch)
   expect mark_at(tab, "3-4") == "open, turns would close a loop{ends}"
-  tab.click(letter_switch)
+  tab.click(labels_switch)
   expect mark_at(tab, "3-4") == "open, turns would close a loop"
 }
 

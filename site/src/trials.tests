@@ -2,8 +2,8 @@
 import random
 import test_tabs { css, role }
 import ./helpers {
-  address_of, click_gaps, gap, gap_names, guessed_crossing, guessed_turns, has_trial, line_colors,
-  mark_at, marks_on, open_garlands_trial, open_kolam, pencil_crossing,
+  address_of, click_gaps, flags_switch, gap, gap_names, guessed_crossing, guessed_turns, has_trial,
+  labels_switch, line_colors, mark_at, marks_on, open_garlands_trial, open_kolam, pencil_crossing,
 }
 import ./samples { clay_lamp, jasmine, pinwheel, two_garlands }
 
@@ -144,7 +144,7 @@ test "Pencil takes the focus from Undo, when a trial's start was the last step t
 test "the focus stays on anything else while a trial starts and ends" {
   tab = open_kolam(two_garlands)
   click_gaps(tab, "3-2")
-  target = each(gap("5-4"), "Undo", "Letter the ends of each strand")
+  target = each(gap("5-4"), "Undo", labels_switch)
   tab.focus(target)
   for key in ["p", "k", "ctrl+z", "r"] {
     tab.press(key)
@@ -271,8 +271,8 @@ test "the same marks get the same colors, labels, flags, clues and words in penc
   penciled.press("p")
   seed = each(0..6)
   shown = [inked, penciled].map(tab => {
-    tab.click("Flag choices that would close a loop")
-    tab.click("Letter the ends of each strand")
+    tab.click(flags_switch)
+    tab.click(labels_switch)
     var rng = random.new(seed)
     for _ in 0..6 {
       tab.click(gap(["2-1", "1-2", "3-2", "5-2", "1-4", "4-5"][rng.below(6)]))
