@@ -1,11 +1,11 @@
 #!/usr/bin/env python3
 """Looks at gray pictures of the board, on a phone that's 390 pixels wide."""
-from chromium import Browser, site_and_profile
+from chromium import site_and_profile
+from page import PINWHEEL, PONGAL, Page
 
-PAGE_HELPERS = """
-const all = selector => [...document.querySelectorAll(selector)];
-const click = element => element.dispatchEvent(new MouseEvent('click', { bubbles: true }));
+PHONE = (390, 844, 3)
 
+HELPERS = """
 const develop = async png => {
   const bitmap = await createImageBitmap(new Blob([Uint8Array.from(atob(png), it => it.charCodeAt(0))]));
   const canvas = new OffscreenCanvas(bitmap.width, bitmap.height).getContext('2d');
@@ -15,13 +15,12 @@ const develop = async png => {
 
 // How light the picture is, from 0 to 255, at a point in the drawing's units.
 const gray = (x, y) => {
-  const at = new DOMPoint(x, y).matrixTransform(all('.board')[0].getScreenCTM());
+  const at = new DOMPoint(x, y).matrixTransform(one('.board').getScreenCTM());
   const [column, row] = [at.x, at.y].map(it => Math.floor(it * devicePixelRatio));
   const [red, green, blue] = picture.data.subarray(4 * (row * picture.width + column));
   return Math.round(0.299 * red + 0.587 * green + 0.114 * blue);
 };
 
-const box = element => element.getBoundingClientRect().toJSON();
 const is_out_of_view = it => box(it).top < 0 || box(it).bottom > 844 || box(it).left < 0 || box(it).right > 390;
 const middle = element => {
   const { e, f } = element.transform.baseVal.consolidate().matrix;
@@ -29,11 +28,11 @@ const middle = element => {
 };
 
 // The gaps that seem to have a square, going by two opposite sides of it that no strand covers.
-const squares = () => Object.fromEntries(all('.gap:not([aria-label*=marked])').flatMap(gap => {
-  const [x, y] = middle(gap), is_across = x % 100 == 0;
+const squares = () => Object.fromEntries(all('.gap:not([aria-label*=marked])').flatMap(element => {
+  const [x, y] = middle(element), is_across = x % 100 == 0;
   const is_white = distance => [-distance, distance].every(it =>
     (is_across ? gray(x, y + it) : gray(x + it, y)) > 230);
-  return is_white(20) ? [[gap.id, is_white(14) ? 'solid' : 'frame']] : [];
+  return is_white(20) ? [[element.id, is_white(14) ? 'solid' : 'frame']] : [];
 }));
 
 const label_and_clue_grays = () => all('.tag, .board .return, .board .dot:has(.clue)').flatMap(element => {
@@ -43,65 +42,53 @@ const label_and_clue_grays = () => all('.tag, .board .return, .board .dot:has(.c
 """
 
 
-def open_on_phone(browser, address):
-    browser.open_tab(is_private=True)
-    browser.call("Emulation.setDeviceMetricsOverride", width=390, height=844, deviceScaleFactor=3, mobile=True)
-    browser.call("Page.navigate", url=address)
-    browser.expect("the board", "all('.board').length", 1)
+def take_picture(page):
+    page.run("window.picture = null; finish_animations()")
+    page.run(f"develop('{page.call('Page.captureScreenshot')['data']}')")
+    page.expect("the picture", "picture != null", True)
 
 
-def tap(browser, gaps):
-    for gap in gaps.split():
-        browser.run(f"click(all('#gap-{gap}')[0])")
-
-
-def take_picture(browser):
-    browser.run("window.picture = null; document.getAnimations().forEach(it => it.finish())")
-    browser.run(f"develop('{browser.call('Page.captureScreenshot')['data']}')")
-    browser.expect("the picture", "picture != null", True)
-
-
-def check_met_clues(browser, site):
-    open_on_phone(browser, f"{site}/?kolam=4")
-    tap(browser, "5-2 5-2 3-2 3-4")
-    browser.expect("the met clues", "all('.board .met').map(it => it.textContent)", ["4", "1"])
-    take_picture(browser)
+def check_met_clues(page):
+    page.open_afresh(PINWHEEL, phone=PHONE)
+    page.tap_gaps("5-2 5-2 3-2 3-4")
+    page.expect("the met clues", "all('.board .met').map(it => it.textContent)", ["4", "1"])
+    take_picture(page)
 
     # These are just inside the top of each disc, and on its edge.
-    dot, dot_edge = browser.run("[gray(150, 135.5), gray(150, 132)]")
-    mark, mark_edge = browser.run("[gray(200, 35.5), gray(200, 32)]")
+    dot, dot_edge = page.run("[gray(150, 135.5), gray(150, 132)]")
+    mark, mark_edge = page.run("[gray(200, 35.5), gray(200, 32)]")
     assert dot - mark > 50, f"a met marked crossing ({mark}) isn't much darker than a met dot ({dot})"
     assert mark_edge - dot_edge > 50, f"its ring ({mark_edge}) is like the dot's edge ({dot_edge})"
 
 
-def check_pencil(browser, site):
-    open_on_phone(browser, f"{site}/?kolam=16")
-    browser.run("all('[role=switch]').forEach(click)")
+def check_pencil(page):
+    page.open_afresh(PONGAL, phone=PHONE)
+    page.run("all('[role=switch]').forEach(tap)")
     for _ in range(20):
-        browser.run("click(all('.tools .primary')[0])")
-    browser.expect("the open gaps after ten hints", "all('.gap.open').length", 58)
-    board = browser.run("box(all('.board')[0])")
-    browser.run("click(all('#pencil')[0])")
-    tap(browser, "5-8 4-7 4-7 3-2 10-11 1-4 1-4")
-    browser.expect("the board's place", "box(all('.board')[0])", board)
-    browser.expect("what's out of view", "all('.board, .tools button').filter(is_out_of_view).length", 0)
+        page.run("tap(one('.tools .primary'))")
+    page.expect("the open gaps after ten hints", "all('.gap.open').length", 58)
+    board = page.run("box(one('.board')).toJSON()")
+    page.run("tap(one('#pencil'))")
+    page.tap_gaps("5-8 4-7 4-7 3-2 10-11 1-4 1-4")
+    page.expect("the board's place", "box(one('.board')).toJSON()", board)
+    page.expect("what's out of view", "all('.board, .tools button').filter(is_out_of_view).length", 0)
 
     pencil = {"gap-4-7": "frame", "gap-3-2": "frame", "gap-10-11": "frame", "gap-1-4": "frame"}
     for guess_holds in ["a crossing", "turns"]:
-        take_picture(browser)
-        browser.expect(f"the squares, with {guess_holds} for the guess", "squares()", {"gap-5-8": "solid", **pencil})
+        take_picture(page)
+        page.expect(f"the squares, with {guess_holds} for the guess", "squares()", {"gap-5-8": "solid", **pencil})
 
         # The labels and the clues look just as they do without the squares.
-        with_squares = browser.run("label_and_clue_grays()")
-        browser.run("all('.pencil, .guess-edge').forEach(it => it.style.opacity = 0)")
-        take_picture(browser)
-        assert browser.run("squares()") == {}, "ink looks like pencil"
-        changes = [abs(a - b) for a, b in zip(with_squares, browser.run("label_and_clue_grays()"))]
+        with_squares = page.run("label_and_clue_grays()")
+        page.run("all('.pencil, .guess-edge').forEach(it => it.style.opacity = 0)")
+        take_picture(page)
+        assert page.run("squares()") == {}, "ink looks like pencil"
+        changes = [abs(a - b) for a, b in zip(with_squares, page.run("label_and_clue_grays()"))]
         assert max(changes) < 10, "a square hides a label or a clue"
-        browser.run("all('.pencil, .guess-edge').forEach(it => it.style.opacity = 1)")
-        tap(browser, "5-8")
+        page.run("all('.pencil, .guess-edge').forEach(it => it.style.opacity = 1)")
+        page.tap_gaps("5-8")
 
 
-with site_and_profile() as (site, profile), Browser(profile, PAGE_HELPERS) as browser:
-    check_met_clues(browser, site)
-    check_pencil(browser, site)
+with site_and_profile() as (site, profile), Page(site, profile, HELPERS) as page:
+    check_met_clues(page)
+    check_pencil(page)

@@ -4,12 +4,10 @@
 A page test only knows boxes, and a slanted arrow's box is much larger than the arrow. This asks
 Chromium about the shapes themselves.
 """
-from chromium import Browser, site_and_profile
+from chromium import site_and_profile
+from page import PONGAL, Page
 
-PAGE_HELPERS = """
-const all = selector => [...document.querySelectorAll(selector)];
-const click = element => element.dispatchEvent(new MouseEvent('click', { bubbles: true }));
-const box = element => element.getBoundingClientRect();
+HELPERS = """
 const meet = (a, b) => a.left < b.right && b.left < a.right && a.top < b.bottom && b.top < a.bottom;
 
 const covers = (tag, shape) => meet(box(tag), box(shape)) && Array.from({ length: 100 }, (_, i) => {
@@ -31,29 +29,27 @@ const faults = () => all('.tag').flatMap(tag => {
 """
 
 
-def check_every_way_up(browser, what):
+def check_every_way_up(page, what):
     for presses in range(4):
-        browser.expect(f"{what}, rotated {presses} times", "faults()", [])
-        browser.run("click(all('button').find(it => it.textContent == 'Rotate'))")
-        browser.run("document.getAnimations().forEach(it => it.finish())")
+        page.expect(f"{what}, rotated {presses} times", "faults()", [])
+        page.run("tap(button('Rotate'))")
+        page.run("finish_animations()")
 
 
-def check(browser, site, kolam, crossed_parity):
-    browser.open_tab(is_private=True)
-    browser.call("Emulation.setDeviceMetricsOverride", width=390, height=800, deviceScaleFactor=3, mobile=True)
-    browser.call("Page.navigate", url=f"{site}/?kolam={kolam}")
-    browser.expect("the switches", "all('[role=switch]').length", 2)
-    browser.run("click(all('[role=switch]')[1])")
-    browser.expect("some labels", "all('.tag').length > 0", True)
-    check_every_way_up(browser, f"a blank {kolam}")
+def check(page, kolam, crossed_parity):
+    page.open_afresh(kolam, phone=(390, 800, 3))
+    page.expect("the switches", "all('[role=switch]').length", 2)
+    page.run("tap(all('[role=switch]')[1])")
+    page.expect("some labels", "all('.tag').length > 0", True)
+    check_every_way_up(page, f"a blank {kolam}")
 
     # With just the gaps across, or just those down, crossed, nearly every piece of line has a label.
-    browser.run(f"all('.gap.open').filter(gap => gap.id.split('-')[1] % 2 == {crossed_parity}).forEach(click)")
-    browser.expect(f"whether {kolam} is crowded", "all('.tag').length > 100", True)
-    check_every_way_up(browser, f"a crowded {kolam}")
+    page.run(f"all('.gap.open').filter(it => it.id.split('-')[1] % 2 == {crossed_parity}).forEach(tap)")
+    page.expect(f"whether {kolam} is crowded", "all('.tag').length > 100", True)
+    check_every_way_up(page, f"a crowded {kolam}")
 
 
-with site_and_profile() as (site, profile), Browser(profile, PAGE_HELPERS) as browser:
-    for kolam in ["16", "grand-3"]:
+with site_and_profile() as (site, profile), Page(site, profile, HELPERS) as page:
+    for kolam in [PONGAL, "grand-3"]:
         for crossed_parity in [0, 1]:
-            check(browser, site, kolam, crossed_parity)
+            check(page, kolam, crossed_parity)

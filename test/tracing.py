@@ -4,18 +4,16 @@
 A page test finishes every animation before it looks. This stops the page's clock instead, moves
 the animations to chosen moments, and asks the browser which parts of the line have been drawn.
 """
-from chromium import Browser, site_and_profile
+from chromium import site_and_profile
+from page import JASMINE, Page
 
 # Jasmine's line has 20 steps. It's looked at near the middle of each, where it never crosses itself.
 STEPS = 20
-PAGE_HELPERS = """
-const tracing = () => document.querySelector('.tracing');
+HELPERS = """
+const tracing = () => one('.tracing');
 const animations = () => tracing().getAnimations({ subtree: true });
-const click = element => element.dispatchEvent(new MouseEvent('click', { bubbles: true }));
-const button = label =>
-  [...document.querySelectorAll('button')].find(it => it.textContent.trim() == label);
 
-const moveTo = fraction => animations().forEach(animation => {
+const move_to = fraction => animations().forEach(animation => {
   const { delay, duration } = animation.effect.getComputedTiming();
   animation.currentTime = delay + fraction * duration;
 });
@@ -28,57 +26,54 @@ const drawn = selector => [...tracing().querySelectorAll(selector)].map(path =>
 """ % (STEPS, STEPS)
 
 
-def finish_jasmine(browser, site, motion):
-    browser.open_tab(is_private=True)
-    browser.call("Emulation.setEmulatedMedia", features=[{"name": "prefers-reduced-motion", "value": motion}])
-    browser.call("Page.navigate", url=f"{site}/?kolam=1")
-    browser.expect("the open gaps", "document.querySelectorAll('.gap.open').length", 4)
-    browser.call("Animation.enable")
-    browser.call("Animation.setPlaybackRate", playbackRate=0)
-    browser.run("document.querySelectorAll('.gap').forEach(click)")
-    browser.expect("a tracing", "tracing() != null", True)
+def finish_jasmine(page, motion):
+    page.open_afresh(JASMINE, motion=motion)
+    page.expect("the open gaps", "all('.gap.open').length", 4)
+    page.stop_clock()
+    page.run("all('.gap').forEach(tap)")
+    page.expect("a tracing", "tracing() != null", True)
 
 
-def expect_poured(browser, what, steps):
+def expect_poured(page, what, steps):
     # The flour has three layers, which have to keep together.
-    browser.expect(what, "drawn('.poured')", ["#" * steps + "." * (STEPS - steps)] * 3)
+    page.expect(what, "drawn('.poured')", ["#" * steps + "." * (STEPS - steps)] * 3)
 
 
-def expect_one_stroke(browser, when):
-    expect_poured(browser, f"the line {when}", 0)
-    browser.expect("the milliseconds", "animations().map(it => it.effect.getTiming().duration)", [1650] * 4)
+def expect_one_stroke(page, when):
+    expect_poured(page, f"the line {when}", 0)
+    page.expect("the milliseconds", "animations().map(it => it.effect.getTiming().duration)", [1650] * 4)
     for step in range(STEPS):
-        browser.run(f"moveTo({(step + 0.5) / STEPS})")
-        expect_poured(browser, f"the line at step {step}", step + 1)
-        browser.expect("the pinch of flour", "drawn('.pinch')", [("." * step + "#").ljust(STEPS, ".")])
+        page.run(f"move_to({(step + 0.5) / STEPS})")
+        expect_poured(page, f"the line at step {step}", step + 1)
+        page.expect("the pinch of flour", "drawn('.pinch')", [("." * step + "#").ljust(STEPS, ".")])
 
-    browser.run("animations().forEach(it => it.finish())")
-    expect_poured(browser, "the finished line", STEPS)
-    browser.expect("the pinch at the end", "drawn('.pinch')", ["." * STEPS])
+    page.run("animations().forEach(it => it.finish())")
+    expect_poured(page, "the finished line", STEPS)
+    page.expect("the pinch at the end", "drawn('.pinch')", ["." * STEPS])
 
 
-def expect_no_dead_button(browser):
+def expect_no_dead_button(page):
     """Trace again has to be on offer exactly when pressing it draws the line."""
-    is_offered = browser.run("button('Trace again').checkVisibility()")
-    browser.run("window.before = tracing(); click(button('Trace again'))")
-    browser.expect("a new tracing", "tracing() != before", True)
-    browser.expect("whether Trace again draws anything", "animations().length > 0", is_offered)
+    is_offered = page.run("button('Trace again').checkVisibility()")
+    page.run("window.before = tracing(); tap(button('Trace again'))")
+    page.expect("a new tracing", "tracing() != before", True)
+    page.expect("whether Trace again draws anything", "animations().length > 0", is_offered)
 
 
-def check(browser, site):
-    finish_jasmine(browser, site, "no-preference")
-    browser.expect("the color", "getComputedStyle(tracing().querySelector('.stroke')).stroke", "rgb(255, 250, 240)")
-    expect_one_stroke(browser, "as the last gap is settled")
+def check(page):
+    finish_jasmine(page, "no-preference")
+    page.expect("the color", "getComputedStyle(tracing().querySelector('.stroke')).stroke", "rgb(255, 250, 240)")
+    expect_one_stroke(page, "as the last gap is settled")
     for _ in range(2):
-        browser.run("click(button('Trace again'))")
-        expect_one_stroke(browser, "after Trace again")
-    expect_no_dead_button(browser)
+        page.run("tap(button('Trace again'))")
+        expect_one_stroke(page, "after Trace again")
+    expect_no_dead_button(page)
 
-    finish_jasmine(browser, site, "reduce")
-    expect_poured(browser, "the line with reduced motion", STEPS)
-    browser.expect("the animations with reduced motion", "animations().length", 0)
-    expect_no_dead_button(browser)
+    finish_jasmine(page, "reduce")
+    expect_poured(page, "the line with reduced motion", STEPS)
+    page.expect("the animations with reduced motion", "animations().length", 0)
+    expect_no_dead_button(page)
 
 
-with site_and_profile() as (site, profile), Browser(profile, PAGE_HELPERS) as browser:
-    check(browser, site)
+with site_and_profile() as (site, profile), Page(site, profile, HELPERS) as page:
+    check(page)
