@@ -1,4 +1,6 @@
 """What the scripts beside this file share: opening a kolam, and acting on the page as a player."""
+import contextlib
+
 from chromium import Browser
 
 JASMINE, TWO_GARLANDS, CLAY_LAMP, PINWHEEL = "1", "2", "3", "4"
@@ -50,6 +52,14 @@ class Page(Browser):
         if motion:
             self.call("Emulation.setEmulatedMedia", features=[{"name": "prefers-reduced-motion", "value": motion}])
         self.visit(kolam)
+
+    @contextlib.contextmanager
+    def running_first(self, code):
+        """Runs this before the site's own script, in each page that's opened meanwhile."""
+        self.call("Page.enable")
+        script = self.call("Page.addScriptToEvaluateOnNewDocument", source=f"{{{self.page_helpers}{code}}}")
+        yield
+        self.call("Page.removeScriptToEvaluateOnNewDocument", **script)
 
     def resize(self, width, height, pixel_ratio=1, is_phone=False):
         self.call("Emulation.setDeviceMetricsOverride", width=width, height=height, deviceScaleFactor=pixel_ratio, mobile=is_phone)

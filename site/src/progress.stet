@@ -73,7 +73,7 @@ live saved_earlier = storage.slot("kolam-progress", Progress {}, from_text: read
 pub var is_restored = false
 
 // Storage doesn't say when it has put everything back, but it answers no call for a file until it
-// has. There's no such file. test/restoring.py checks that this is long enough to wait.
+// has. There's no such file. test/slow_restore.py checks that this is long enough to wait.
 task wait_until_restored {
   _ = await Storage.get_file("kolam-progress")
   @saved.read_again()

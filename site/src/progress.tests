@@ -40,8 +40,8 @@ test "a finished kolam is drawn on its tile, even after it's cleared" {
   expect tab.address() == address_of(two_garlands)
 }
 
-// A crash can undo what's in these areas, but not what's in `:unsent`. test/crash.py has a real
-// one.
+// A crash can undo what's in these areas, but not what's in `:unsent`. test/real_crash.py has a
+// real one.
 fn crash(tab: BrowserTab) {
   for area in [test_tabs.TabStorageArea.local, :session, :device, :tab] {
     for key in tab.stored_keys(area) { tab.store(area, key, none, is_heard: false) }
