@@ -1,5 +1,4 @@
-// A player's work on a kolam.
-import crc
+// A kolam that's being played: its marks so far, and any trial.
 import ./figure { Figure, Mark }
 import ./grid { Point, Step }
 import ./kolam { Kolam }
@@ -181,86 +180,4 @@ pub proof fn pencil_counts_as_ink(penciled: Attempt, inked: Attempt) {
   claim if penciled.kolam == inked.kolam and penciled.figure == inked.figure {
     penciled.fault() == inked.fault() and penciled.is_solved() == inked.is_solved()
   }
-}
-
-table letter(mark: Mark) -> u8 {
-  :open     => '.'
-  :crossing => 'x'
-  :turns    => 'o'
-}
-
-// Whether the text has the letter for each of the figure's gaps, in order.
-spec fn spells(text: Str, figure: Figure) -> Bool {
-  text.size == figure.shape.gaps.size
-    and every i, gap in figure.shape.gaps { text[i] == letter(figure.at(gap) else :open) }
-}
-
-// A letter for each gap, for saving. Pencil marks are left out, so they can't come back as ink.
-pub fn Attempt.letters(self) -> Text {
-  claim spells(result, @ink())
-
-  var text = ""
-  for gap in @figure.shape.gaps { text.push(letter(@ink().at(gap) else panic("not a gap"))) }
-
-  text
-}
-
-// Anyone may have edited what was saved, so it's played back as moves. Letters that don't fit this
-// kolam are ignored.
-pub fn Attempt.from_letters(kolam: Frozen<Kolam>, letters: Str) -> Attempt {
-  claim result.kolam == kolam and result.trial is none
-
-  // What `letters` wrote comes back as it was.
-  claim every saved: Figure {
-    if saved.extends(kolam.puzzle.start) and spells(letters, saved) {
-      every point: Point { result.figure.at(point) == saved.at(point) }
-    }
-  }
-
-  var attempt = Attempt(kolam)
-  gaps = kolam.answer.shape.gaps
-  if letters.size != gaps.size { return attempt }
-  for i, gap in gaps {
-    invariant every saved: Figure {
-      if saved.extends(kolam.puzzle.start) and spells(letters, saved) {
-        every done in gaps[..i] { attempt.figure.at(done) == saved.at(done) }
-      }
-    }
-
-    attempt.set(gap, Mark.all.first_where(mark => letter(mark) == letters[i]) else :open)
-  }
-
-  attempt
-}
-
-// A trial, for saving beside the letters, as in "x2 o0 #1234". Each pencil mark is its letter and
-// its gap's place, with the oldest first. The checksum covers the ink too, so that a trial only
-// comes back whole, and on the board that it began on.
-pub fn Attempt.trial_text(self) -> Text? {
-  trial = try @trial
-  var text = ""
-  for gap in trial.pencil {
-    text.push(letter(@figure.at(gap) else panic("not a gap")))
-    text.add("{@figure.shape.gaps.find(gap) else panic("not a gap")} ")
-  }
-
-  "{text}#{crc.crc32(0, @letters() + text)}"
-}
-
-// The trial is played back as moves, and dropped unless it would then be saved as the same text.
-pub fn Attempt.from_save(kolam: Frozen<Kolam>, letters: Str, trial_text: Text?) -> Attempt {
-  // Whatever stands for the trial, none of it becomes ink, and none of the ink is lost.
-  claim result.kolam == kolam and result.ink() == Attempt.from_letters(kolam, letters).figure
-
-  inked = Attempt.from_letters(kolam, letters)
-  text = trial_text else return inked
-  var resumed = copy inked
-  resumed.start_trial()
-  for word in text.words() {
-    mark = Mark.all.first_where(it => letter(it) == word[0]) else continue
-    place = word[1..].parse_digits(10) else continue
-    resumed.set(kolam.answer.shape.gaps.get(place) else continue, mark)
-  }
-
-  if resumed.trial_text() == text { resumed } else { inked }
 }

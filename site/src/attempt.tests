@@ -1,20 +1,20 @@
-import ./samples { blank_attempt, kolam_at, pongal, two_garlands }
+import ./samples { ink_of, inked_attempt, kolam_at, two_garlands }
 
 // Two Garlands, with a crossing in ink in its first gap, and a trial just begun.
 fn begun() -> Attempt {
-  var attempt = Attempt.from_letters(Frozen.of(kolam_at(two_garlands)), "x...........")
+  var attempt = inked_attempt(two_garlands, "x...........")
   attempt.start_trial()
   attempt
 }
 
 const gaps = kolam_at(two_garlands).answer.shape.gaps
 
-test "during a trial, ink can't be changed, and pencil isn't among the saved letters" {
+test "during a trial, ink can't be changed, and pencil isn't saved as ink" {
   var attempt = begun()
   attempt.set(gaps[0], each(Mark.all))
   expect attempt == begun()
   attempt.set(gaps[1], :turns)
-  expect attempt.figure.at(gaps[1]) == :turns and attempt.letters() == "x..........."
+  expect attempt.figure.at(gaps[1]) == :turns and ink_of(attempt) == "x..........."
 }
 
 test "a pencil mark keeps its age when it's changed, and loses it when it's opened" {
@@ -30,7 +30,7 @@ test "a pencil mark keeps its age when it's changed, and loses it when it's open
 }
 
 test "each ending leaves its own marks in ink" {
-  (ending, guessed, letters) = each(
+  (ending, guessed, ink) = each(
     (Ending.keep, Mark.turns, "xx.o........"),
     (:rub_out, :turns, "x..........."),
     (:rule_out, :turns, "x..x........"),
@@ -40,7 +40,7 @@ test "each ending leaves its own marks in ink" {
   attempt.set(gaps[3], guessed)
   attempt.set(gaps[1], :crossing)
   attempt.end_trial(ending)
-  expect attempt.trial is none and attempt.letters() == letters
+  expect attempt.trial is none and ink_of(attempt) == ink
 }
 
 test "with no guess, there's nothing to rule out" {
@@ -56,7 +56,7 @@ test "a pencil mark that completes the answer inks them all, and no trial starts
   }
 
   attempt.start_trial()
-  expect attempt.is_solved() and attempt.trial is none and attempt.letters() == "xxoxoxxoxoxx"
+  expect attempt.is_solved() and attempt.trial is none and ink_of(attempt) == "xxoxoxxoxoxx"
 }
 
 test "a full board that isn't the answer stays in pencil" {
@@ -64,28 +64,4 @@ test "a full board that isn't the answer stays in pencil" {
   for gap in gaps { attempt.set(gap, :crossing) }
 
   expect attempt.pencil() == gaps[1..] and not attempt.is_solved()
-}
-
-test "on the largest board, any trial reads back as it was saved, ages included" (
-  ink: List<(u8, Mark)>,
-  pencil: List<(u8, Mark)>,
-) {
-  var attempt = blank_attempt(pongal)
-  places = attempt.kolam.answer.shape.gaps
-  for (place, mark) in ink { attempt.set(places[place % places.size], mark) }
-
-  attempt.start_trial()
-  for (place, mark) in pencil { attempt.set(places[place % places.size], mark) }
-
-  expect Attempt.from_save(attempt.kolam, attempt.letters(), attempt.trial_text()) == attempt
-}
-
-test "a trial that was saved by this version still opens" {
-  attempt = Attempt.from_save(begun().kolam, "x...........", "o3 x1 #2654651632")
-  expect attempt.pencil() == [gaps[3], gaps[1]] and attempt.figure.at(gaps[3]) == :turns
-}
-
-test "a saved trial doesn't come back on other ink" {
-  letters = each("o...........", "............", "x", "xxoxoxxoxoxx")
-  expect Attempt.from_save(begun().kolam, letters, begun().trial_text()).trial is none
 }

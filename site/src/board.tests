@@ -6,7 +6,7 @@ import ./helpers {
   click_gaps, flags_switch, gap, has_points, mark_at, open_kolam, open_with_marks, piece_of_line,
 }
 import ./returns
-import ./samples { blank_attempt, pinwheel, two_garlands }
+import ./samples { blank_attempt, ink_of, pinwheel, two_garlands }
 
 with test_tabs
 
@@ -112,7 +112,7 @@ fn pinwheel_at_random(seed: Int) -> Attempt {
 
 test "with marks at random, each loop glows, and each flag is drawn in its gap" {
   attempt = pinwheel_at_random(each(0..24))
-  (figure, tab) = (attempt.figure, open_with_marks(pinwheel, attempt.letters()))
+  (figure, tab) = (attempt.figure, open_with_marks(pinwheel, ink_of(attempt)))
   loops = strands.separate_loops(figure)
   expect tab.count(css(".loop")) == loops.size
   expect loops.all(steps => tab.count(css(".loop[d='{curves.path(figure, steps)}']")) == 1)
@@ -130,7 +130,7 @@ test "with marks at random, each loop glows, and each flag is drawn in its gap" 
 
 test "with marks at random, a marked crossing is red just when its numbers show why" {
   attempt = pinwheel_at_random(each(0..24))
-  tab = open_with_marks(pinwheel, attempt.letters())
+  tab = open_with_marks(pinwheel, ink_of(attempt))
   for clue in attempt.kolam.puzzle.return_clues {
     tab.click(gap("{clue.gap().x}-{clue.gap().y}"))
     route = returns.route(attempt.figure, clue.leaving)

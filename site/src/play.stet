@@ -14,6 +14,7 @@ import ./rotation { Rotation }
 import ./rules { Rules }
 import ./session { Command, Session }
 import ./status { SaveNotice, Status }
+import ./work { Work }
 
 const keys: List<shortcuts.Command<Command>> = [
   shortcuts.Command { id: Command.hint, label: "Show a hint, or follow it", keys: "h" },
@@ -30,25 +31,21 @@ live shows_traps = storage.slot("kolam-shows-traps", false)
 live shows_labels = storage.slot("kolam-shows-labels", false)
 
 pub view Play(pick: Pick) {
-  var game = Session(
-    Attempt.from_save(Frozen.of(pick.kolam()), progress.letters(pick), progress.trial(pick))
-  )
+  var game = Session(progress.work_on(pick).resume(Frozen.of(pick.kolam())))
   var tracings = 0
   var listener = shortcuts.Listener()
 
   live is_solved = @game.attempt.is_solved()
-  live saved_letters = progress.letters(pick)
-  live saved_trial = progress.trial(pick)
+  live saved = progress.work_on(pick).on_board()
 
   // If another tab plays the same kolam, this one follows it.
   task follow_other_tabs {
-    restart on @saved_letters, @saved_trial
+    restart on @saved
 
-    is_ours =
-      @saved_letters == @game.attempt.letters() and @saved_trial == @game.attempt.trial_text()
-    if not is_ours and not @saved_letters.is_empty() {
+    is_ours = @saved == Work.of(@game.attempt).on_board()
+    if not is_ours and not @saved.ink.is_empty() {
       before = @game.attempt
-      @game.follow(Attempt.from_save(before.kolam, @saved_letters, @saved_trial))
+      @game.follow(@saved.resume(before.kolam))
       keep_focus(before, @game.attempt, @game.rotation)
     }
   }
@@ -57,7 +54,7 @@ pub view Play(pick: Pick) {
     before = @game.attempt
     @game.run(command)
     keep_focus(before, @game.attempt, @game.rotation)
-    if @game.attempt != before { progress.save(pick, @game.attempt) }
+    if @game.attempt != before { progress.save(pick, Work.of(@game.attempt)) }
   }
 
   // A key that's held isn't a second press, or one hint would run on to the answer.

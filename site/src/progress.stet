@@ -1,13 +1,9 @@
 // What the browser remembers of each kolam that has been played.
 import json { Json }
 import storage
-import ./attempt { Attempt }
 import ./book
 import ./picks { BookIndex, Pick }
-
-// A kolam still counts as finished after it has been cleared to be played again.
-data Work { letters: Text = "", is_finished: Bool = false, trial: Text? = none }
-Work is Json
+import ./work { Work }
 
 // `is_torn` says that the saved text wasn't even JSON, so there's no telling which kolam it has
 // lost.
@@ -34,9 +30,9 @@ fn salvage(text: Str) -> Map<Text, Work> {
     edit work = by_id.get_or_insert(pick.id(), Work {})
     found = read_entry(after.cut('}').0) else continue
 
-    // Damage can repeat an id, as when 16 loses its 6. The first letters that fit are then kept.
-    if work.letters.is_empty() or work.letters.size != pick.kolam().answer.shape.gaps.size {
-      (work.letters, work.trial) = (found.letters, found.trial)
+    // Damage can repeat an id, as when 16 loses its 6. The first ink that fits is then kept.
+    if work.ink.is_empty() or work.ink.size != pick.kolam().answer.shape.gaps.size {
+      (work.ink, work.trial) = (found.ink, found.trial)
     }
 
     if found.is_finished { work.is_finished = true }
@@ -92,13 +88,9 @@ pub fn loss() -> Loss? {
   if @saved_earlier.value.is_torn { :partial } else { none }
 }
 
-fn work_on(pick: Pick) -> Work {
+pub fn work_on(pick: Pick) -> Work {
   @saved.value.by_id.get(pick.id()) else @saved_earlier.value.by_id.get(pick.id()) else Work {}
 }
-
-pub fn letters(pick: Pick) -> Text { work_on(pick).letters }
-
-pub fn trial(pick: Pick) -> Text? { work_on(pick).trial }
 
 pub fn is_finished(pick: Pick) -> Bool { work_on(pick).is_finished }
 
@@ -108,14 +100,14 @@ pub fn next_in_book(start: Int) -> BookIndex? {
   indexes.first_where(index => not is_finished(:in_book(index)))
 }
 
-pub fn save(pick: Pick, attempt: Attempt) {
+// A kolam that has been finished stays so, whatever is saved for it later.
+pub fn save(pick: Pick, latest: Work) {
   if not @is_restored { panic("what a crash took may not be back yet") }
 
-  (id, written, is_solved) = (pick.id(), attempt.letters(), attempt.is_solved())
-  (so_far, trial_text) = (work_on(pick), attempt.trial_text())
+  (id, so_far) = (pick.id(), work_on(pick))
   @saved.change(progress => {
     progress.is_torn = false
     edit work = progress.by_id.get_or_insert(id, so_far)
-    work = Work { letters: written, is_finished: work.is_finished or is_solved, trial: trial_text }
+    work = Work { ..latest, is_finished: work.is_finished or latest.is_finished }
   })
 }

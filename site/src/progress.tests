@@ -7,7 +7,7 @@ import ./helpers {
   open_garlands_trial, open_kolam, open_with_marks, save_areas, save_of, store_save, stored_save,
   tile,
 }
-import ./samples { clay_lamp, jasmine, jasmine_gaps, kolam_at, pinwheel, pongal, two_garlands }
+import ./samples { clay_lamp, inked_attempt, jasmine, jasmine_gaps, pinwheel, pongal, two_garlands }
 
 with test_tabs
 
@@ -104,11 +104,11 @@ test "play goes on when nothing can be saved" {
 }
 
 test "marks that an earlier version saved come back in the same gaps" {
-  (id, letters, crossing, turns) = each(
+  (id, ink, crossing, turns) = each(
     ("small-1", "ox...x........", "2-3", "4-1"),
     ("day-2027-03-01", "x..o................................", "7-2", "5-4"),
   )
-  tab = open_with_marks(id, letters, area: each(save_areas))
+  tab = open_with_marks(id, ink, area: each(save_areas))
   expect (mark_at(tab, crossing), mark_at(tab, turns)) == ("crossing", "turns")
 }
 
@@ -134,9 +134,9 @@ test "work from before saves moved to `:unsent` is played on, and isn't back onc
 }
 
 test "saved marks that were tampered with can't move a marked crossing" {
-  letters = each("oooooooooooo", "x", "éééééé")
-  tab = open_with_marks(pinwheel, letters, area: each(save_areas))
-  expect tab.count(css(".gap.open")) == if letters.starts_with("o") { 0 } else { 8 }
+  ink = each("oooooooooooo", "x", "éééééé")
+  tab = open_with_marks(pinwheel, ink, area: each(save_areas))
+  expect tab.count(css(".gap.open")) == if ink.starts_with("o") { 0 } else { 8 }
 }
 
 fn expect_jasmine_and_garlands_as_left(tab: BrowserTab) {
@@ -149,7 +149,7 @@ fn expect_jasmine_and_garlands_as_left(tab: BrowserTab) {
   expect tab.count(css(".gap.open")) == 10
 }
 
-test "with a number in place of Pongal's letters, only Pongal starts blank" {
+test "with a number in place of Pongal's ink, only Pongal starts blank" {
   tab = open_kolam(jasmine)
   click_gaps(tab, jasmine_gaps)
   tab.visit(address_of(two_garlands))
@@ -160,7 +160,7 @@ test "with a number in place of Pongal's letters, only Pongal starts blank" {
 
   save = stored_save(tab) else panic("nothing was saved")
   (before, some(entry)) = save.cut_text(`"16":{"letters":"`) else panic("Pongal wasn't saved")
-  (_, some(after)) = entry.cut('"') else panic("the letters don't end")
+  (_, some(after)) = entry.cut('"') else panic("the ink doesn't end")
   store_save(tab, before + `"16":{"letters":5` + after, is_heard: false)
   expect_jasmine_and_garlands_as_left(tab)
 
@@ -271,7 +271,7 @@ test "with any scrap in place of any stretch of an entry, the others read back a
         progress = read_save(save) else panic("nothing was read of {save}")
         for entry in entries.filter(entry => entry != victim) {
           found = progress.by_id.get(entry.id) else panic("an entry was lost from {save}")
-          expect found.letters == entry.ink and found.is_finished == entry.is_finished
+          expect found.ink == entry.ink and found.is_finished == entry.is_finished
           expect found.trial is none
         }
       }
@@ -285,7 +285,7 @@ test "every kind of id is found in a damaged save, however it's spaced" {
   save = json.pretty(
     save_of([damaged, Entry { id, ink: "xo", is_finished: true }]).replace(damaged.json(), "5")
   )
-  expect read_save(save)?.by_id.get(id) == Work { letters: "xo", is_finished: true }
+  expect read_save(save)?.by_id.get(id) == Work { ink: "xo", is_finished: true }
 }
 
 test "damage to a name loses nothing that was saved under another" {
@@ -295,7 +295,7 @@ test "damage to a name loses nothing that was saved under another" {
     `{"by_id":{"1":{"letters":"xo"},"1":{"letters":"xxxx","is_finished":true}}}`,
     `{"by_id":{"16:{"letters":"xo"},"1":{"letters":"xxxx","is_finished":true}}}`,
   )
-  expect read_save(save)?.by_id.get(jasmine) == Work { letters: "xxxx", is_finished: true }
+  expect read_save(save)?.by_id.get(jasmine) == Work { ink: "xxxx", is_finished: true }
 }
 
 expect read_save(`{"by_id":{}}`) == Progress {}
@@ -318,18 +318,13 @@ test "if only a trial's part of the save is damaged, its kolam opens with just t
 }
 
 test "with any scrap in place of any stretch of a trial, it's dropped, and nothing else is lost" {
-  inked = Attempt.from_letters(Frozen.of(kolam_at(two_garlands)), "xo..........")
+  inked = inked_attempt(two_garlands, "xo..........")
   var tried = copy inked
   tried.start_trial()
   for place in [11, 2] { tried.set(inked.figure.shape.gaps[place], :crossing) }
 
-  work = Work {
-    letters: tried.letters(),
-    is_finished: each(true, false),
-    trial: tried.trial_text(),
-  }
-
-  other = Work { letters: "x...", trial: "o1 #1" }
+  work = Work { ..Work.of(tried), is_finished: each(true, false) }
+  other = Work { ink: "x...", trial: "o1 #1" }
   works: List<(Text, Work)> = [(jasmine, other), (two_garlands, work), (clay_lamp, work)]
   save = json.encode(Progress { by_id: Map.of(works, it => it) })
   start = save.find_bytes(`"2":`) else panic("it wasn't saved")
@@ -343,7 +338,7 @@ test "with any scrap in place of any stretch of a trial, it's dropped, and nothi
       expect by_id.get(jasmine) == other and by_id.get(clay_lamp) == work
       found = by_id.get(two_garlands) else panic("the entry was lost from {damaged}")
       expect Work { ..found, trial: work.trial } == work
-      opened = Attempt.from_save(inked.kolam, found.letters, found.trial)
+      opened = found.resume(inked.kolam)
       expect opened == if found.trial == work.trial { tried } else { inked }
     }
   }

@@ -9,8 +9,8 @@ import ./helpers {
   open_garlands_trial, open_kolam, open_with_marks, stored_save, tile,
 }
 import ./samples {
-  blank_attempt, clay_lamp, fish_pond, jasmine, jasmine_gaps, kolam_at, mango_leaves, pinwheel,
-  two_garlands,
+  blank_attempt, clay_lamp, fish_pond, ink_of, jasmine, jasmine_gaps, kolam_at, mango_leaves,
+  pinwheel, two_garlands,
 }
 
 with test_tabs
@@ -150,7 +150,7 @@ test "a wide kolam that's finished on its side is traced that way, and saved as 
     attempt.set(point, answer.at(point) else panic("not a gap"))
   }
 
-  tab = open_with_marks(mango_leaves, attempt.letters())
+  tab = open_with_marks(mango_leaves, ink_of(attempt))
   undo = tab.bounding_box("Undo")
   for is_tall in [false, true] {
     // Q does nothing once it's finished.

@@ -3,6 +3,7 @@ import ./attempt { Attempt }
 import ./book
 import ./kolam { Kolam }
 import ./picks { Pick }
+import ./work { Work }
 
 pub const jasmine = "1"
 pub const two_garlands = "2"
@@ -20,6 +21,11 @@ pub const jasmine_gaps = "3-2 2-3 4-3 3-4"
 pub fn kolam_at(id: Str) -> Kolam { (Pick.from_id(id) else panic("{id} names no kolam")).kolam() }
 
 pub fn blank_attempt(id: Str) -> Attempt { Attempt(Frozen.of(kolam_at(id))) }
+
+// Ink is written as it's saved, with an x, an o or a dot for each gap.
+pub fn inked_attempt(id: Str, ink: Str) -> Attempt { Work { ink }.resume(Frozen.of(kolam_at(id))) }
+
+pub fn ink_of(attempt: Attempt) -> Text { Work.of(attempt).ink }
 
 test "each name here is its kolam's title" {
   (id, title) = each(

@@ -1,12 +1,11 @@
 import random
 import test_tabs { BrowserTab, css }
-import ./attempt { Attempt }
 import ./grid { Coordinate, Point }
 import ./helpers {
   click_gaps, flags_switch, gap, labels_switch, line_colors, mark_at, open_kolam, stored_save,
 }
 import ./model
-import ./samples { jasmine, jasmine_gaps, kolam_at, pinwheel, pongal, two_garlands }
+import ./samples { inked_attempt, jasmine, jasmine_gaps, kolam_at, pinwheel, pongal, two_garlands }
 
 with test_tabs
 
@@ -158,8 +157,8 @@ test "a screen reader hears just the labels that are drawn, in each of the four 
 // The model's ends, from the marks that were saved. Each has its strand's number for a label.
 fn model_ends(tab: BrowserTab, id: Str) -> List<Drawn> {
   save = stored_save(tab) else ""
-  letters = (save.cut_text(`"letters":"`).1 else "").cut('"').0
-  figure = Attempt.from_letters(Frozen.of(kolam_at(id)), letters).figure
+  ink = (save.cut_text(`"letters":"`).1 else "").cut('"').0
+  figure = inked_attempt(id, ink).figure
   quarters = model.quarters(figure)
   var all = List<Drawn>()
   for i, step in figure.steps() {
