@@ -15,7 +15,7 @@ pub view Finished(pick: Pick, answer: Figure, on.trace) {
     <h2 tabindex="-1" autofocus>"One unbroken line"</h2>
     <p>{words.praise(answer)}</p>
     match pick {
-      :in_book(index) => if progress.next_in_book(index + 1) is some(next) {
+      :in_book(index) => if picks.next_in_book(index + 1, progress.is_finished) is some(next) {
         <a class="button primary" href={places.address(:in_book(next))}>
           "Next: {book.patterns[next].title}"
           <Icon name={icons.arrow_right}/>

@@ -49,6 +49,12 @@ pub fn save_of(entries: [Entry]) -> Text {
   `{"by_id":{` + entries.map(entry => "{json.quote(entry.id)}:{entry.json()}").join(",") + `}}`
 }
 
+// A save that has these entries, and breaks off in the next, which is Two Garlands'.
+pub fn cut_short(whole: [Entry]) -> Text {
+  save = save_of(whole + [Entry { id: two_garlands, ink: "" }])
+  save[..save.size - `ers":""}}}`.size]
+}
+
 // The page saves in `:unsent`, and still reads what it once saved in `:local`.
 pub const save_areas = [TabStorageArea.unsent, :local]
 

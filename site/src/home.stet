@@ -47,7 +47,7 @@ pub view Home(is_lost: Bool) {
           "At dawn in South India, kolam are drawn on the threshold in rice flour. Some are a single line that weaves around a grid of dots. Decide where it crosses itself and where it turns away, so that it circles every dot and closes as one stroke."
         </p>
         <div class="row">
-          if progress.next_in_book(0) is some(index) {
+          if picks.next_in_book(0, progress.is_finished) is some(index) {
             <a class="button primary" href={places.address(:in_book(index))}>
               if index == 0 { "Begin" } else { "Go on to {book.patterns[index].title}" }
             </a>

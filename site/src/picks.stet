@@ -45,3 +45,9 @@ pub fn daily_level(date: time.Date) -> Level {
 pub fn Pick.lesson(self) -> Text? {
   if self is :in_book(index) { book.patterns[index].lesson } else { none }
 }
+
+// The first unfinished kolam in the book, looking from `start` and then round from the beginning.
+pub fn next_in_book(start: Int, is_finished: fn(Pick) -> Bool) -> BookIndex? {
+  indexes = List.filled_by(book.patterns.size, i => BookIndex((start + i) % book.patterns.size))
+  indexes.first_where(index => not is_finished(:in_book(index)))
+}

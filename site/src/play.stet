@@ -54,7 +54,7 @@ pub view Play(pick: Pick) {
     before = @game.attempt
     @game.run(command)
     keep_focus(before, @game.attempt, @game.rotation)
-    if @game.attempt != before { progress.save(pick, Work.of(@game.attempt)) }
+    if @game.attempt != before { progress.record(pick, Work.of(@game.attempt)) }
   }
 
   // A key that's held isn't a second press, or one hint would run on to the answer.
