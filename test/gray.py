@@ -35,7 +35,7 @@ const squares = () => Object.fromEntries(all('.gap:not([aria-label*=marked])').f
   return is_white(20) ? [[element.id, is_white(14) ? 'solid' : 'frame']] : [];
 }));
 
-const label_and_clue_grays = () => all('.tag, .board .return, .board .dot:has(.clue)').flatMap(element => {
+const label_and_clue_grays = () => all('.label, .board .return, .board .dot:has(.clue)').flatMap(element => {
   const [x, y] = middle(element), offsets = [-7, -3.5, 0, 3.5, 7];
   return offsets.flatMap(across => offsets.map(down => gray(x + across, y + down)));
 });

@@ -33,7 +33,7 @@ def open_pongal(page, motion):
     page.expect("the switches", "all('[role=switch]').length", 2)
     page.stop_clock()
     page.run("all('[role=switch], #gap-3-2, #gap-2-3').forEach(tap)")
-    page.expect("the labels and the count", "['.tag', '.board .tally'].every(it => all(it).length)", True)
+    page.expect("the labels and the count", "['.label', '.board .tally'].every(it => all(it).length)", True)
     page.run("finish_animations()")
 
 

@@ -19,7 +19,7 @@
 }
 
 /* Numbers and labels stay upright. */
-.board :global(:is(text, .tag rect)) { transform: rotate(calc(-1 * var(--angle))) }
+.board :global(:is(text, .label rect)) { transform: rotate(calc(-1 * var(--angle))) }
 
 /* When the line is whole, its color and the clues fade, and leave a guide for the flour. */
 .solved :global(.strands) { opacity: 0.3; transition: opacity 0.8s }

@@ -2,16 +2,14 @@
 import ./curves { unit }
 import ./drawing { Tracing }
 import ./figure { Figure }
+import ./flags
 import ./gaps { Gaps }
+import ./label_layer { LabelLayer }
 import ./labels
-import ./overlays {
-  HintGlow, HintMarks, LoopGlow, PencilSquares, RouteGlow, RouteNumbers, TrapFlag,
-}
+import ./overlays { Flag, HintGlow, HintMarks, LoopGlow, PencilSquares, RouteGlow, RouteNumbers }
 import ./pieces { Pieces }
 import ./session { Command, Session }
 import ./strands
-import ./tags { Tags }
-import ./traps
 
 // A small figure gets a wider margin, so that it isn't blown up to fill the window.
 fn view_box(figure: Figure) -> Text {
@@ -23,14 +21,14 @@ fn view_box(figure: Figure) -> Text {
 // A finished figure is traced again whenever `tracings` changes.
 pub view Board(
   session: Session,
-  shows_traps: Bool,
+  shows_flags: Bool,
   shows_labels: Bool,
   tracings: Int,
   on.command: Command,
 ) {
   live figure = session.attempt.figure
   live is_solved = session.attempt.is_solved()
-  live flagged = if shows_traps { traps.loop_traps(@figure) } else { [] }
+  live flagged = if shows_flags { flags.flagged_moves(@figure) } else { [] }
   live ends = if shows_labels { labels.ends(session) } else { [] }
   live counted = if @is_solved { none } else { session.counted }
 
@@ -58,8 +56,8 @@ pub view Board(
     if session.hint is some(hint) {
       <HintMarks figure={@figure} hint={hint}/>
     } else {
-      for trap in @flagged key (trap.gap.index(), trap.choice) {
-        <TrapFlag figure={@figure} trap={trap}/>
+      for move in @flagged key (move.gap.index(), move.choice) {
+        <Flag figure={@figure} move={move}/>
       }
     }
     if @is_solved {
@@ -67,13 +65,13 @@ pub view Board(
     } else {
       <Gaps
         attempt={session.attempt}
-        traps={@flagged}
+        flagged={@flagged}
         ends={@ends}
         rotation={session.rotation}
         on.command={on.command(value)}
       />
       if shows_labels {
-        <Tags puzzle={session.attempt.kolam.puzzle} ends={@ends} rotation={session.rotation}/>
+        <LabelLayer puzzle={session.attempt.kolam.puzzle} ends={@ends} rotation={session.rotation}/>
       }
     }
   </svg>

@@ -118,13 +118,13 @@ test "with marks at random, each loop glows, and each flag is drawn in its gap" 
   expect loops.all(steps => tab.count(css(".loop[d='{curves.path(figure, steps)}']")) == 1)
 
   tab.click(flags_switch)
-  flagged = traps.loop_traps(figure)
-  expect tab.count(css(".trap")) == flagged.size
-  for trap in flagged {
-    sketch = curves.gap_path(figure.having(trap.gap, trap.choice), trap.gap)
-    expect tab.count(css(".trap[transform='{curves.placed_at(trap.gap)}'] + [d='{sketch}']")) == 1
-    choice = if trap.choice == :crossing { "a crossing" } else { "turns" }
-    expect mark_at(tab, "{trap.gap.x}-{trap.gap.y}").contains("{choice} would close a loop")
+  flagged = flags.flagged_moves(figure)
+  expect tab.count(css(".flag")) == flagged.size
+  for move in flagged {
+    sketch = curves.gap_path(figure.having(move.gap, move.choice), move.gap)
+    expect tab.count(css(".flag[transform='{curves.placed_at(move.gap)}'] + [d='{sketch}']")) == 1
+    choice = if move.choice == :crossing { "a crossing" } else { "turns" }
+    expect mark_at(tab, "{move.gap.x}-{move.gap.y}").contains("{choice} would close a loop")
   }
 }
 
@@ -148,13 +148,13 @@ test "with marks at random, a marked crossing is red just when its numbers show 
 test "a crossing can be flagged too, beside a pair of turns" {
   tab = open_with_marks(two_garlands, "xoxx...o....")
   tab.click(flags_switch)
-  expect tab.count(css(".trap")) == 3
+  expect tab.count(css(".flag")) == 3
   expect mark_at(tab, "2-3") == "open, a crossing would close a loop"
-  expect has_points(tab, ".trap[transform='translate(100 150)'] + .sketch", "100.0,150.0")
+  expect has_points(tab, ".flag[transform='translate(100 150)'] + .sketch", "100.0,150.0")
   expect mark_at(tab, "5-2") == "open, turns would close a loop"
   expect has_points(
     tab,
-    ".trap[transform='translate(250 100)'] + .sketch",
+    ".flag[transform='translate(250 100)'] + .sketch",
     "250.0,85.4 250.0,114.6",
   )
 }

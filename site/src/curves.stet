@@ -69,8 +69,8 @@ pub fn gap_path(figure: Figure, gap: Point) -> Text {
 }
 
 // A place on the line just as it reaches a gap. The line passes each gap twice, and the two places
-// are far enough apart to have a label each.
-pub fn label_position(figure: Figure, step: Step) -> Vector {
+// are far enough apart to have a number each.
+pub fn tally_position(figure: Figure, step: Step) -> Vector {
   [_, before_end, _, end] = second_half(figure, step)
   (if figure.at(step.to) == :crossing { before_end } else { end }) * F64(unit)
 }

@@ -37,7 +37,7 @@ pub fn focus(gap: Point) { Window.focus("gap-{gap.x}-{gap.y}") }
 // Tab stops at just one gap, and the arrow keys move from there.
 pub view Gaps(
   attempt: Attempt,
-  traps: [Move],
+  flagged: [Move],
   ends: [End],
   rotation: Rotation,
   on.command: Command,
@@ -76,7 +76,7 @@ pub view Gaps(
       transform={placed_at(gap)}
       role="button"
       tabindex={if gap == @tab_stop { 0 } else { -1 }}
-      aria-label={words.gap_label(attempt, gap, mark, traps, ends, rotation)}
+      aria-label={words.full_gap_name(attempt, gap, mark, flagged, ends, rotation)}
       on.focus={@last_focused = gap}
       on.click={choose(gap, next_mark(mark))}
       on.contextmenu.prevent={choose(gap, next_mark(next_mark(mark)))}

@@ -1,4 +1,5 @@
-// A label at each end of a colored strand, for a player who can't tell the colors apart.
+// A label at each end of a colored strand, for a player who can't tell the colors apart. The
+// second switch shows them.
 import ./grid { Step }
 import ./lines
 import ./session { Session }

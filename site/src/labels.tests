@@ -11,7 +11,7 @@ test "every color has a label of its own, of one or two letters" {
   }
 }
 
-type Press = mark(u8, Mark) | undo | redo | start_over
+type Press = mark(u8, Mark) | undo | redo | clear
 type Presses = List<Press> where it.size <= 8
 
 test "after any presses on Pongal, the labels pair off the ends of the model's strands" (
@@ -22,18 +22,18 @@ test "after any presses on Pongal, the labels pair off the ends of the model's s
   gaps = attempt.kolam.answer.shape.gaps
   for i, gap in gaps { attempt.set(gap, marks[i]) }
 
-  var game = Session(attempt)
+  var session = Session(attempt)
   for press in presses {
-    game.run(match press {
+    session.run(match press {
       :mark(gap, mark) => Command.mark(gaps[gap % gaps.size], mark)
       :undo => :undo
       :redo => :redo
-      :start_over => :start_over
+      :clear => :clear
     })
   }
 
-  figure = game.attempt.figure
-  (found, quarters, steps) = (ends(game), model.quarters(figure), figure.steps())
+  figure = session.attempt.figure
+  (found, quarters, steps) = (ends(session), model.quarters(figure), figure.steps())
   var by_strand = Map<Int, List<Text>>()
   for end in found {
     place = steps.find_where(step => step.index() == end.leaving.index()) else panic("no such step")

@@ -17,7 +17,7 @@
 
 .sketch { fill: none; stroke: var(--flour); stroke-width: 4.5; stroke-linecap: round; stroke-dasharray: 0 7.5 }
 .sketch.ruled-out { stroke: #ffb3bd }
-.trap { fill: var(--alarm); opacity: 0.45 }
+.flag { fill: var(--alarm); opacity: 0.45 }
 .clue-glow { fill: var(--alarm); opacity: 0.85 }
 .ring { fill: none; stroke: var(--turmeric); stroke-width: 3 }
 

@@ -19,7 +19,7 @@ pub view RouteGlow(figure: Figure, clue: ReturnClue) {
 // Numbers the gaps that the line passes from a marked crossing.
 pub view RouteNumbers(figure: Figure, clue: ReturnClue) {
   for i, step in returns.route(figure, clue.leaving).passed key i {
-    at = curves.label_position(figure, step)
+    at = curves.tally_position(figure, step)
     <g class="tally" class.over={i >= clue.count} transform="translate({at.x} {at.y})">
       <circle r="11.5"/>
       <text>"{i + 1}"</text>
@@ -52,9 +52,9 @@ view Sketch(figure: Figure, move: Move, is_ruled_out: Bool) {
   />
 }
 
-pub view TrapFlag(figure: Figure, trap: Move) {
-  <circle class="trap" r="25" transform={placed_at(trap.gap)}/>
-  <Sketch figure={figure} move={trap} is_ruled_out={true}/>
+pub view Flag(figure: Figure, move: Move) {
+  <circle class="flag" r="25" transform={placed_at(move.gap)}/>
+  <Sketch figure={figure} move={move} is_ruled_out={true}/>
 }
 
 // The part of a hint that goes under the strands.

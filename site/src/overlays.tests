@@ -94,27 +94,27 @@ test "hints can be followed to the end of a kolam that needs looking ahead" {
 test "the switch flags each choice that would close a loop, and is remembered" {
   tab = open_kolam(two_garlands)
   click_gaps(tab, "2-1 1-2 3-2 5-4 5-4")
-  expect tab.count(css(".trap")) == 0
+  expect tab.count(css(".flag")) == 0
   tab.click(flags_switch)
   tab.reload()
-  expect tab.count(css(".trap")) == 1
+  expect tab.count(css(".flag")) == 1
   expect mark_at(tab, "4-5") == "open, turns would close a loop"
   tab.click(flags_switch)
-  expect tab.count(css(".trap")) == 0 and mark_at(tab, "4-5") == "open"
+  expect tab.count(css(".flag")) == 0 and mark_at(tab, "4-5") == "open"
 }
 
 test "a hint hides the flags, but not from a screen reader, and the switch takes them away" {
   tab = open_kolam(jasmine)
   explanation = "In a red gap, the dotted choice is the one to avoid."
   tab.click(flags_switch)
-  expect tab.count(css(".trap")) == 4 and tab.is_visible(explanation)
+  expect tab.count(css(".flag")) == 4 and tab.is_visible(explanation)
   tab.click("Hint")
-  expect tab.count(css(".trap")) == 0
+  expect tab.count(css(".flag")) == 0
   expect gap_names(tab).count(name => name.ends_with("turns would close a loop")) == 4
   tab.click("Settle it")
-  expect tab.count(css(".trap")) == 3
+  expect tab.count(css(".flag")) == 3
   tab.click(flags_switch)
-  expect tab.count(css(".trap")) == 0 and not tab.is_visible(explanation)
+  expect tab.count(css(".flag")) == 0 and not tab.is_visible(explanation)
 }
 
 test "a hint sketches the choice that it rules out, and the loop as it would be" {

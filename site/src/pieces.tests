@@ -8,13 +8,13 @@ with test_tabs
 
 test "partway through Pongal, each of over twenty strands is drawn in a color unlike the others" {
   tab = open_kolam(pongal)
-  var game = Session(blank_attempt(pongal))
+  var session = Session(blank_attempt(pongal))
   for _ in 0..2 * each(4, 20, 36) {
     tab.press("h")
-    game.run(:hint)
+    session.run(:hint)
   }
 
-  (quarters, colors) = (model.quarters(game.attempt.figure), line_colors(tab))
+  (quarters, colors) = (model.quarters(session.attempt.figure), line_colors(tab))
   var by_strand = Map<Int, Text>()
   for i, quarter in quarters {
     if not quarter.is_led_through { continue }

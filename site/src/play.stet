@@ -11,7 +11,7 @@ import ./picks { Pick }
 import ./places
 import ./progress
 import ./rotation { Rotation }
-import ./rules { Rules }
+import ./rules_panel { RulesPanel }
 import ./session { Command, Session }
 import ./status { SaveNotice, Status }
 import ./work { Work }
@@ -27,7 +27,7 @@ const keys: List<shortcuts.Command<Command>> = [
   shortcuts.Command { id: Command.rotate, label: "Rotate", keys: "q" },
 ]
 
-live shows_traps = storage.slot("kolam-shows-traps", false)
+live shows_flags = storage.slot("kolam-shows-traps", false)
 live shows_labels = storage.slot("kolam-shows-labels", false)
 
 pub view Play(pick: Pick) {
@@ -77,7 +77,7 @@ pub view Play(pick: Pick) {
     <div class="floor" class.dawn={@is_solved}>
       <Board
         session={@game}
-        shows_traps={@shows_traps.value}
+        shows_flags={@shows_flags.value}
         shows_labels={@shows_labels.value}
         tracings={@tracings}
         on.command={act(value)}
@@ -98,12 +98,12 @@ pub view Play(pick: Pick) {
           <input
             type="checkbox"
             role="switch"
-            checked={@shows_traps.value}
-            on.change={@shows_traps.set(checked)}
+            checked={@shows_flags.value}
+            on.change={@shows_flags.set(checked)}
           />
           "Flag choices that would close a loop"
         </label>
-        if @shows_traps.value {
+        if @shows_flags.value {
           <small class="muted">"In a red gap, the dotted choice is the one to avoid."</small>
         }
         <label>
@@ -115,7 +115,7 @@ pub view Play(pick: Pick) {
           />
           "Letter the ends of each strand"
         </label>
-        <Rules keys={keys}/>
+        <RulesPanel keys={keys}/>
       }
     </aside>
   </main>
@@ -194,8 +194,8 @@ view Tools(session: Session, on.command: Command) {
       "Redo"
     </button>
     <button
-      disabled={session.attempt.is_blank() or session.is_off(:start_over)}
-      on.click={on.command(:start_over)}
+      disabled={session.attempt.is_blank() or session.is_off(:clear)}
+      on.click={on.command(:clear)}
     >
       <Icon name={icons.eraser}/>
       "Clear"

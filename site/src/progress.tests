@@ -87,10 +87,10 @@ test "a tab that follows a move puts away its count, and it follows a switch too
   expect first.texts(css("dd")) == ["6", "6"] and first.is_disabled("Undo")
   expect not first.is_visible(counted) and first.count(css(".board .tally")) == 0
 
-  expect first.count(css(".tag")) == 0
+  expect first.count(css(".label")) == 0
   second.click(labels_switch)
-  expect first.is_checked(labels_switch) and first.count(css(".tag")) > 0
-  expect first.texts(css(".tag")) == second.texts(css(".tag"))
+  expect first.is_checked(labels_switch) and first.count(css(".label")) > 0
+  expect first.texts(css(".label")) == second.texts(css(".label"))
 }
 
 test "play goes on when nothing can be saved" {

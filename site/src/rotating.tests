@@ -223,8 +223,8 @@ test "flags and labels go round with the board, and the strands keep their color
   rotate(tab)
   expect tab.name_of(flagged)
     == "Between B1 (clue 1) and C1: {warning}, strand A at upper right, strand A at lower right"
-  expect holding(tab, "turns") == ["C1–C2"] and seen(tab, ".trap") == ["B1–C1"]
-  expect line_colors(tab) == colors and tab.texts(css(".tag")).sorted() == ["A", "A", "B", "B"]
+  expect holding(tab, "turns") == ["C1–C2"] and seen(tab, ".flag") == ["B1–C1"]
+  expect line_colors(tab) == colors and tab.texts(css(".label")).sorted() == ["A", "A", "B", "B"]
 }
 
 test "a marked crossing's arrow, its count and a refused move are given as the board lies" {

@@ -87,7 +87,7 @@ test "however one kolam's entry is damaged, the others keep their marks and stay
     tab.visit("/")
     expect has_drawn_tile(tab, entry.id) == entry.is_finished
     tab.click(tile(entry.id))
-    expect tab.count(css(".gap.open")) == entry.ink?.bytes.count(letter => letter == '.')
+    expect tab.count(css(".gap.open")) == entry.ink?.bytes.count(symbol => symbol == '.')
   }
 }
 

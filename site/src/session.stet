@@ -14,7 +14,7 @@ pub type Command =
   | hint
   | undo
   | redo
-  | start_over
+  | clear
   | start_trial
   | end_trial(Ending)
   | rotate
@@ -63,7 +63,7 @@ pub fn Session.can_redo(self) -> Bool { @history.can_redo() }
 // Whether a command is off, for there being a trial, or none, or for the kolam being finished.
 pub fn Session.is_off(self, command: Command) -> Bool {
   match command {
-    :hint | :start_over => @attempt.trial is not none
+    :hint | :clear => @attempt.trial is not none
     :start_trial => not @attempt.can_start_trial()
     :end_trial(ending) => not @attempt.can_end_trial(ending)
     :rotate => @attempt.is_solved()
@@ -106,7 +106,7 @@ pub fn Session.run(edit self, command: Command) {
   }
 
   claim if command is :count_along(_) { @attempt == before }
-  claim if command == :start_over and before.trial is none {
+  claim if command == :clear and before.trial is none {
     @attempt.kolam == before.kolam and @attempt.figure == puzzle.start
   }
 
@@ -130,7 +130,7 @@ pub fn Session.run(edit self, command: Command) {
     }
   }
 
-  claim if before.trial is not none and command is :hint | :start_over | :start_trial {
+  claim if before.trial is not none and command is :hint | :clear | :start_trial {
     @attempt == before
   }
 
@@ -165,7 +165,7 @@ pub fn Session.run(edit self, command: Command) {
     }
     :undo => @history.undo(edit @attempt)
     :redo => @history.redo(edit @attempt)
-    :start_over => @history.change(edit @attempt, it => it = Attempt(it.kolam))
+    :clear => @history.change(edit @attempt, it => it = Attempt(it.kolam))
     :start_trial => @history.change(edit @attempt, it => {
       it.start_trial()
       if shown is some(:deduction(found)) { it.set(found.tried.gap, found.tried.choice) }

@@ -8,7 +8,7 @@ type Press =
   | hint_twice
   | undo
   | redo
-  | start_over
+  | clear
   | start_trial
   | end_trial(Ending)
   | rotate
@@ -22,7 +22,7 @@ fn commands_for(press: Press, attempt: Attempt) -> List<Command> {
     :hint_twice => [:hint, :hint]
     :undo => [:undo]
     :redo => [:redo]
-    :start_over => [:start_over]
+    :clear => [:clear]
     :start_trial => [:start_trial]
     :end_trial(ending) => [:end_trial(ending)]
     :rotate => [:rotate]
@@ -51,8 +51,8 @@ test "Undo and Redo step through a plain list of the boards so far" (presses: Li
   }
 }
 
-// A model of trials, from the ticket's words. Each pencil mark has the time when it was made, and
-// any other mark is ink.
+// A model of trials, from their rules in README.md. Each pencil mark has the time when it was made,
+// and any other mark is ink.
 data Sheet { marks: Figure, made_at: Map<Point, Int> = Map(), is_on_trial: Bool = false }
 
 fn Sheet.oldest_first(self) -> List<Point> {
@@ -74,7 +74,7 @@ fn Sheet.after(self, start: Attempt, command: Command, hint: Hint?, now: Int) ->
   match command {
     :mark(gap, mark) => next.write(start, gap, mark, now)
     :hint => if hint is some(shown) { next.write(start, shown.gap(), shown.mark(), now) }
-    :start_over => if not @is_on_trial { next.marks = copy start.figure }
+    :clear => if not @is_on_trial { next.marks = copy start.figure }
     :start_trial => if @marks != start.kolam.answer {
       next.is_on_trial = true
       if hint is some(:deduction(found)) {

@@ -281,7 +281,7 @@ test "the same marks get the same colors, labels, flags, clues and words in penc
     tab.click(gap("2-3"))
     names = gap_names(tab).map(name => name.replace(", in pencil", "").replace(", the guess", ""))
     parts = [
-      ".tag", ".trap", ".loop", ".board .met", ".board .broken", ".board .tally", ".status-card",
+      ".label", ".flag", ".loop", ".board .met", ".board .broken", ".board .tally", ".status-card",
     ]
     (line_colors(tab), names, parts.map(part => tab.texts(css(part))))
   })

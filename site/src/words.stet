@@ -35,11 +35,11 @@ pub fn gap_name(puzzle: Puzzle, gap: Point, rotation: Rotation) -> Text {
   "Between {beside.map(dot => dot_name(puzzle, dot, rotation)).join(" and ")}"
 }
 
-pub fn gap_label(
+pub fn full_gap_name(
   attempt: Attempt,
   gap: Point,
   mark: Mark,
-  traps: [Move],
+  flagged: [Move],
   ends: [End],
   rotation: Rotation,
 ) -> Text {
@@ -52,9 +52,9 @@ pub fn gap_label(
 
   pencil = if attempt.pencil().has(gap) { ", in pencil" } else { "" }
   guess = if attempt.guess() == gap { ", the guess" } else { "" }
-  warnings = traps
-    .filter(trap => trap.gap == gap)
-    .map(trap => ", {choice_words(trap.choice)} would close a loop")
+  warnings = flagged
+    .filter(move => move.gap == gap)
+    .map(move => ", {choice_words(move.choice)} would close a loop")
   strands = ends
     .filter(end => end.leaving.from == gap)
     .sorted_by(end => rotation.index(end.leaving.to))

@@ -1,13 +1,13 @@
-// The choices that would close a loop too soon.
+// The choices that the first switch flags, which are those that would close a loop too soon.
 import ./figure { Choice, Figure }
 import ./grid { Point, Step }
 import ./lines
 import ./logic { Move }
 
-pub fn loop_traps(figure: Figure) -> List<Move> {
+pub fn flagged_moves(figure: Figure) -> List<Move> {
   // Every such choice is flagged, and no other.
   claim every move: Move { result.has(move) == closes_too_soon(figure, move) }
-  claim every trap in result { is_fatal(figure, trap) }
+  claim every move in result { is_fatal(figure, move) }
 
   open_moves(figure).filter(move => closes_loop(figure, move))
 }

@@ -1,4 +1,4 @@
-// The rules and the keys, beside the board.
+// The panel beside the board that explains the rules and the keys to the player.
 import widgets/shortcuts
 import ./curves
 import ./grid { Point }
@@ -13,7 +13,7 @@ const both_choices = picture.read_puzzle("o x o | o")
 const dot_clue = picture.read_puzzle("o x 2 x o")
 const return_clue = picture.read_puzzle("o ↗2 o x o")
 
-pub view Rules(keys: [shortcuts.Command<Command>]) {
+pub view RulesPanel(keys: [shortcuts.Command<Command>]) {
   <section class="rules" aria-label="Rules">
     <Rule example={both_choices}>
       "Each gap holds a " <b>"crossing"</b> " or a pair of " <b>"turns"</b> ". Tap it to change it."

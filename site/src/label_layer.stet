@@ -1,12 +1,12 @@
-// The tags that show the labels at the strands' ends.
+// Draws the labels at the strands' ends, over the rest of the board.
 import ./curves { Vector, unit }
 import ./grid { Step }
 import ./labels { End }
 import ./puzzle { Puzzle }
 import ./rotation { Rotation }
 
-// A tag sits on its strand's tip. If a marked crossing's arrow is there, it moves in toward the
-// gap, where it just fits between the arrow, the dots' discs and the gap's other tags. It's
+// A label sits on its strand's tip. If a marked crossing's arrow is there, it moves in toward the
+// gap, where it just fits between the arrow, the dots' discs and the gap's other labels. It's
 // wider than it's tall, and stays upright, so that place depends on how the board lies.
 fn position(puzzle: Puzzle, leaving: Step, rotation: Rotation) -> Vector {
   meets_arrow = puzzle.return_clues.any(clue => clue.leaving == leaving.reversed())
@@ -19,16 +19,16 @@ fn position(puzzle: Puzzle, leaving: Step, rotation: Rotation) -> Vector {
   }
 }
 
-pub view Tags(puzzle: Puzzle, ends: [End], rotation: Rotation) {
-  <g class="tags" aria-hidden="true">
+pub view LabelLayer(puzzle: Puzzle, ends: [End], rotation: Rotation) {
+  <g class="labels" aria-hidden="true">
     for end in ends key (end.leaving.from.index(), end.leaving.index()) {
       at = position(puzzle, end.leaving, rotation)
-      <g class="tag" transform="translate({at.x} {at.y})">
+      <g class="label" transform="translate({at.x} {at.y})">
         if end.label.size == 1 {
           <rect x="-11.5" y="-10.5" width="23" height="21" rx="7"/>
           <text>{end.label}</text>
         } else {
-          // Two letters are fitted to the tag, whatever the device's font.
+          // Two letters are fitted to their background, whatever the device's font.
           <rect x="-14.5" y="-10.5" width="29" height="21" rx="7"/>
           <text textLength="25" lengthAdjust="spacingAndGlyphs">{end.label}</text>
         }

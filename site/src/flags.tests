@@ -3,14 +3,14 @@ import ./model
 import ./picture { read_figure }
 import ./strands
 
-fn traps_in(picture: Str) -> List<(Int, Int, Choice)> {
-  loop_traps(read_figure(picture)).map(trap => (trap.gap.x, trap.gap.y, trap.choice))
+fn flagged_in(picture: Str) -> List<(Int, Int, Choice)> {
+  flagged_moves(read_figure(picture)).map(move => (move.gap.x, move.gap.y, move.choice))
 }
 
-test "either kind of choice can be a trap, and the one that finishes the line isn't" {
-  expect traps_in("o . o . o") == [(2, 1, :turns), (4, 1, :turns)]
-  expect traps_in("o x o\nx . x\no . o") == [(2, 3, :crossing)]
-  expect traps_in("o . o\n\no . o") == []
+test "either kind of choice can be flagged, and the one that finishes the line isn't" {
+  expect flagged_in("o . o . o") == [(2, 1, :turns), (4, 1, :turns)]
+  expect flagged_in("o x o\nx . x\no . o") == [(2, 3, :crossing)]
+  expect flagged_in("o . o\n\no . o") == []
 }
 
 test "a choice is flagged exactly when it adds a separate loop" (marks: [Mark; 12]) {
@@ -20,7 +20,7 @@ test "a choice is flagged exactly when it adds a separate loop" (marks: [Mark; 1
   for gap in figure.open_gaps() {
     for choice in [Choice(:crossing), Choice(:turns)] {
       loops = strands.separate_loops(figure.having(gap, choice))
-      expect loop_traps(figure).has(Move { gap, choice })
+      expect flagged_moves(figure).has(Move { gap, choice })
         == (loops.size > strands.separate_loops(figure).size)
     }
   }
@@ -42,7 +42,7 @@ test "on the largest board, the flags are the choices that add a loop in the mod
   for i in reopened { marks[i % 84] = :open }
 
   figure = model.largest_board(marks)
-  (flagged, loops) = (loop_traps(figure), loops_in_model(figure))
+  (flagged, loops) = (flagged_moves(figure), loops_in_model(figure))
   expect strands.separate_loops(figure).size == loops
   for move in open_moves(figure) {
     expect flagged.has(move) == (loops_in_model(figure.having(move.gap, move.choice)) > loops)

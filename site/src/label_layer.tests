@@ -9,7 +9,7 @@ import ./samples { inked_attempt, jasmine, jasmine_gaps, kolam_at, pinwheel, pon
 
 with test_tabs
 
-fn open_lettered(id: Str) -> BrowserTab {
+fn open_labeled(id: Str) -> BrowserTab {
   tab = open_kolam(id)
   tab.click(labels_switch)
   tab
@@ -20,8 +20,8 @@ data Drawn { label: Text, gap: Point, across: Int, down: Int }
 
 fn drawn_labels(tab: BrowserTab) -> List<Drawn> {
   var all = List<Drawn>()
-  for i, label in tab.texts(css(".tag")) {
-    transform = tab.attribute(css(".tag:nth-child({i + 1})"), "transform") else ""
+  for i, label in tab.texts(css(".label")) {
+    transform = tab.attribute(css(".label:nth-child({i + 1})"), "transform") else ""
     [x, y] = transform[10..transform.size - 1].split(' ').list().filter_map(word => word.to_float())
       else panic("{transform} isn't a translation")
     [column, row] =
@@ -48,18 +48,18 @@ fn pairs(tab: BrowserTab) -> List<Text> {
 }
 
 test "the labels follow Jasmine's one strand, and go when it closes" {
-  tab = open_lettered(jasmine)
+  tab = open_labeled(jasmine)
   expect pairs(tab).is_empty()
   click_gaps(tab, "3-2")
   expect pairs(tab) == ["2-3 4-3"]
   click_gaps(tab, "2-3 4-3")
   expect pairs(tab) == ["3-4 3-4"]
   click_gaps(tab, "3-4")
-  expect tab.is_visible("One unbroken line") and tab.count(css(".tag")) == 0
+  expect tab.is_visible("One unbroken line") and tab.count(css(".label")) == 0
 }
 
 test "a closed loop has no label" {
-  tab = open_lettered(jasmine)
+  tab = open_labeled(jasmine)
   click_gaps(tab, "3-2 3-2")
   expect tab.count(css(".loop")) == 1 and pairs(tab) == ["2-3 4-3"]
 }
@@ -67,7 +67,7 @@ test "a closed loop has no label" {
 test "the switch starts off, and is remembered, apart from the other one" {
   tab = open_kolam(two_garlands)
   click_gaps(tab, "3-2 2-3 4-3 3-4")
-  expect not tab.is_checked(labels_switch) and tab.count(css(".tag")) == 0
+  expect not tab.is_checked(labels_switch) and tab.count(css(".label")) == 0
   tab.click(labels_switch)
   expected: List<Text> = ["1-2 4-5", "1-4 4-1", "2-1 5-4", "2-5 5-2"]
   expect pairs(tab) == expected
@@ -75,7 +75,7 @@ test "the switch starts off, and is remembered, apart from the other one" {
   expect tab.is_checked(labels_switch) and pairs(tab) == expected
   expect not tab.is_checked(flags_switch)
   tab.click(labels_switch)
-  expect tab.count(css(".tag")) == 0
+  expect tab.count(css(".label")) == 0
 }
 
 test "the switch changes no mark, and leaves the hint, Undo and Redo as they were" {
@@ -96,20 +96,20 @@ test "the switch changes no mark, and leaves the hint, Undo and Redo as they wer
 }
 
 test "Pongal has 16 pairs of labels when it's blank, and 62 with every gap across crossed" {
-  tab = open_lettered(pongal)
+  tab = open_labeled(pongal)
   for (strands, moves) in [(16, []), (62, kolam_at(pongal).puzzle.start.open_gaps())] {
     for point in moves.filter(point => point.y % 2 == 1) { tab.click(gap("{point.x}-{point.y}")) }
 
-    shown = tab.texts(css(".tag"))
+    shown = tab.texts(css(".label"))
     expect shown.size == 2 * strands
     expect shown.all(label => shown.count(other => other == label) == 2)
   }
 }
 
 test "a click on a label goes to the gap beneath" {
-  tab = open_lettered(jasmine)
+  tab = open_labeled(jasmine)
   click_gaps(tab, "3-2")
-  expect tab.count(css(".tag[transform='translate(123 127)']")) == 1
+  expect tab.count(css(".label[transform='translate(123 127)']")) == 1
   tab.point_at(css(".board"), 123.0, 127.0)
   tab.pointer_down()
   tab.pointer_up()
@@ -117,7 +117,7 @@ test "a click on a label goes to the gap beneath" {
 }
 
 test "the saved picture is the same with the switch on" {
-  pictures = [open_lettered(jasmine), open_kolam(jasmine, browser: "other")].map(tab => {
+  pictures = [open_labeled(jasmine), open_kolam(jasmine, browser: "other")].map(tab => {
     click_gaps(tab, jasmine_gaps)
     tab.click("Save picture")
     tab.downloads()[0].text()
@@ -127,10 +127,10 @@ test "the saved picture is the same with the switch on" {
 }
 
 test "a gap's name goes on, after any warning, to give each label there and where it lies" {
-  tab = open_lettered(jasmine)
+  tab = open_labeled(jasmine)
   click_gaps(tab, "3-2 2-3 4-3")
   ends = ", strand A at upper left, strand A at upper right"
-  expect tab.texts(css(".tag")) == ["A", "A"]
+  expect tab.texts(css(".label")) == ["A", "A"]
   expect tab.name_of(gap("3-4")) == "Between B2 and B3: open{ends}"
   tab.click(flags_switch)
   expect mark_at(tab, "3-4") == "open, turns would close a loop{ends}"
@@ -139,7 +139,7 @@ test "a gap's name goes on, after any warning, to give each label there and wher
 }
 
 test "a screen reader hears just the labels that are drawn, in each of the four corners" {
-  tab = open_lettered(pinwheel)
+  tab = open_labeled(pinwheel)
   click_gaps(tab, "2-1 4-5")
   drawn = drawn_labels(tab).sorted_by(end => (end.down, end.across))
   expect drawn.count(end => end.gap == Point { x: 3, y: 2 }) == 4
@@ -173,7 +173,7 @@ fn model_ends(tab: BrowserTab, id: Str) -> List<Drawn> {
 }
 
 test "after each move, Undo, Redo, Clear and reload, two ends match just when a strand joins them" {
-  tab = open_lettered(pinwheel)
+  tab = open_labeled(pinwheel)
   open = kolam_at(pinwheel).puzzle.start.open_gaps()
   var rng = random.new(each(0..4))
   for _ in 0..20 {
@@ -202,7 +202,7 @@ test "after each move, Undo, Redo, Clear and reload, two ends match just when a 
 }
 
 test "a strand that a move doesn't touch keeps its label and its color in a second tab" {
-  first = open_lettered(two_garlands)
+  first = open_labeled(two_garlands)
   second = open_kolam(two_garlands)
   click_gaps(first, "2-1")
   color = line_colors(first)[4]
@@ -217,7 +217,7 @@ test "a strand that a move doesn't touch keeps its label and its color in a seco
 }
 
 test "two tabs that open together keep the same colors and labels, whichever of them is played" {
-  tabs = [open_lettered(two_garlands), open_kolam(two_garlands)]
+  tabs = [open_labeled(two_garlands), open_kolam(two_garlands)]
   names = "2-1 4-1 1-2 3-2 5-2 2-3 4-3 1-4 3-4 5-4 2-5 4-5".split(' ').list()
   var rng = random.new(each(0..4))
   for _ in 0..20 {

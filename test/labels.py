@@ -10,15 +10,15 @@ from page import PONGAL, Page
 HELPERS = """
 const meet = (a, b) => a.left < b.right && b.left < a.right && a.top < b.bottom && b.top < a.bottom;
 
-const covers = (tag, shape) => meet(box(tag), box(shape)) && Array.from({ length: 100 }, (_, i) => {
-  const edge = tag.getPointAtLength(tag.getTotalLength() * i / 100);
-  return edge.matrixTransform(shape.getScreenCTM().inverse().multiply(tag.getScreenCTM()));
+const covers = (label, shape) => meet(box(label), box(shape)) && Array.from({ length: 100 }, (_, i) => {
+  const edge = label.getPointAtLength(label.getTotalLength() * i / 100);
+  return edge.matrixTransform(shape.getScreenCTM().inverse().multiply(label.getScreenCTM()));
 }).some(point => shape.isPointInFill(point) || shape.isPointInStroke(point));
 
-const faults = () => all('.tag').flatMap(tag => {
-  const [back, text] = tag.children, style = getComputedStyle(text);
+const faults = () => all('.label').flatMap(label => {
+  const [back, text] = label.children, style = getComputedStyle(text);
   return Object.entries({
-    'covers a label': all('.tag').some(other => other != tag && meet(box(tag), box(other))),
+    'covers a label': all('.label').some(other => other != label && meet(box(label), box(other))),
     "isn't upright": [back, text].some(it => it.getScreenCTM().a <= 0 || Math.abs(it.getScreenCTM().b) > 1e-6),
     'covers a clue': all('.board .clue :is(circle, .arrow)').some(shape => covers(back, shape)),
     'is too wide': text.getBBox().width > back.getBBox().width + 1,
@@ -40,12 +40,12 @@ def check(page, kolam, crossed_parity):
     page.open_afresh(kolam, phone=(390, 800, 3))
     page.expect("the switches", "all('[role=switch]').length", 2)
     page.run("tap(all('[role=switch]')[1])")
-    page.expect("some labels", "all('.tag').length > 0", True)
+    page.expect("some labels", "all('.label').length > 0", True)
     check_every_way_up(page, f"a blank {kolam}")
 
     # With just the gaps across, or just those down, crossed, nearly every piece of line has a label.
     page.run(f"all('.gap.open').filter(it => it.id.split('-')[1] % 2 == {crossed_parity}).forEach(tap)")
-    page.expect(f"whether {kolam} is crowded", "all('.tag').length > 100", True)
+    page.expect(f"whether {kolam} is crowded", "all('.label').length > 100", True)
     check_every_way_up(page, f"a crowded {kolam}")
 
 
