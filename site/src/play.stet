@@ -162,7 +162,7 @@ view Tools(session: Session, on.command: Command) {
     <button
       class="primary"
       class.wide={@is_solved}
-      disabled={@is_solved or session.is_off(:hint)}
+      disabled={session.is_off(:hint)}
       on.click={on.command(:hint)}
     >
       <Icon name={icons.lightbulb}/>
@@ -185,18 +185,15 @@ view Tools(session: Session, on.command: Command) {
         "Rotate"
       </button>
     }
-    <button disabled={not session.can_undo()} on.click={on.command(:undo)}>
+    <button disabled={session.is_off(:undo)} on.click={on.command(:undo)}>
       <Icon name={icons.undo_2}/>
       "Undo"
     </button>
-    <button disabled={not session.can_redo()} on.click={on.command(:redo)}>
+    <button disabled={session.is_off(:redo)} on.click={on.command(:redo)}>
       <Icon name={icons.redo_2}/>
       "Redo"
     </button>
-    <button
-      disabled={session.attempt.is_blank() or session.is_off(:clear)}
-      on.click={on.command(:clear)}
-    >
+    <button disabled={session.is_off(:clear)} on.click={on.command(:clear)}>
       <Icon name={icons.eraser}/>
       "Clear"
     </button>
@@ -208,7 +205,11 @@ view TrialTools(session: Session, on.command: Command) {
   live is_on = session.attempt.trial is not none
 
   <div class="tools trial">
-    <button id="pencil" aria-disabled={@is_on} on.click={on.command(:start_trial)}>
+    <button
+      id="pencil"
+      aria-disabled={session.is_off(:start_trial)}
+      on.click={on.command(:start_trial)}
+    >
       <Icon name={icons.pencil}/>
       "Pencil"
     </button>

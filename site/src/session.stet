@@ -36,12 +36,7 @@ pub type Session {
 pub fn Session.new(attempt: Attempt) -> Session {
   claim result.attempt == attempt and result.hint is none and result.rotation == Rotation {}
 
-  Session {
-    attempt,
-    coloring: Coloring().carried_to(attempt.figure),
-    rotation: Rotation {},
-    history: undo.History<Attempt>.new(),
-  }
+  start(attempt, Coloring(), Rotation {})
 }
 
 // Takes the board as another tab has left it. The history goes, so that Undo can't erase the
@@ -49,19 +44,34 @@ pub fn Session.new(attempt: Attempt) -> Session {
 pub fn Session.follow(edit self, attempt: Attempt) {
   claim @attempt == attempt and @hint is none and @rotation == old @rotation
 
-  self = Session {
+  self = start(attempt, @coloring, @rotation)
+}
+
+// A session with nothing on show, and nothing to undo.
+fn start(attempt: Attempt, earlier: Coloring, rotation: Rotation) -> Session {
+  Session {
     attempt,
-    coloring: @coloring.carried_to(attempt.figure),
-    rotation: @rotation,
+    coloring: earlier.carried_to(attempt.figure),
+    rotation,
     history: undo.History<Attempt>.new(),
   }
 }
 
-pub fn Session.can_undo(self) -> Bool { @history.can_undo() }
-pub fn Session.can_redo(self) -> Bool { @history.can_redo() }
-
-// Whether a command is off, for there being a trial, or none, or for the kolam being finished.
+// Whether a command's button is off. That's so when it would be ignored, and also when it has no
+// work to do. The two differ for a key: Ctrl+Z with nothing to undo still puts a hint away.
 pub fn Session.is_off(self, command: Command) -> Bool {
+  @ignores(command) or match command {
+    :hint => @attempt.is_solved()
+    :undo => not @history.can_undo()
+    :redo => not @history.can_redo()
+    :clear => @attempt.is_blank()
+    :mark(_, _) | :count_along(_) | :start_trial | :end_trial(_) | :rotate => false
+  }
+}
+
+// Whether a command would change nothing at all, for there being a trial, or none, or for the kolam
+// being finished.
+fn Session.ignores(self, command: Command) -> Bool {
   match command {
     :hint | :clear => @attempt.trial is not none
     :start_trial => not @attempt.can_start_trial()
@@ -142,42 +152,64 @@ pub fn Session.run(edit self, command: Command) {
   claim @rotation.quarters
     == old @rotation.quarters + Int(command == :rotate and not puzzle.is_answered_by(before.figure))
 
-  if @is_off(command) { return }
+  if @ignores(command) { return }
 
-  if command == :rotate {
-    @rotation = @rotation.next()
-    return
-  }
-
-  // A hint is about the board as it stood, so any other command puts it away.
-  shown = @hint.take()
-  @refused = if command is :mark(gap, _) and @attempt.is_locked(gap) { some(gap) } else { none }
   match command {
-    :mark(gap, mark) => make_move(edit @attempt, edit @history, gap, mark)
-    :count_along(clue) => @counted = if @counted == clue { none } else { some(clue) }
-    :hint => match shown {
-      some(hint) => {
-        // The move isn't refused, since a true hint is about a gap that's the player's to mend.
-        prove puzzle.start.at(hint.gap()) == :open and not puzzle.is_answered_by(before.figure)
-        make_move(edit @attempt, edit @history, hint.gap(), hint.mark())
-      }
-      none => (@hint, @counted) = (hints.find_hint(@attempt), none)
+    :mark(gap, mark) => @make_move(gap, mark)
+    :count_along(clue) => {
+      @put_away_replies()
+      @counted = if @counted == clue { none } else { some(clue) }
     }
-    :undo => @history.undo(edit @attempt)
-    :redo => @history.redo(edit @attempt)
-    :clear => @history.change(edit @attempt, it => it = Attempt(it.kolam))
-    :start_trial => @history.change(edit @attempt, it => {
-      it.start_trial()
-      if shown is some(:deduction(found)) { it.set(found.tried.gap, found.tried.choice) }
-    })
-    :end_trial(ending) => @history.change(edit @attempt, it => it.end_trial(ending))
-    :rotate => {}
-  }
+    :hint => match copy @hint {
+      some(shown) => {
+        // The move isn't refused, since a true hint is about a gap that's the player's to mend.
+        prove puzzle.start.at(shown.gap()) == :open and not puzzle.is_answered_by(before.figure)
+        @make_move(shown.gap(), shown.mark())
+      }
+      none => {
+        @put_away_replies()
+        (@hint, @counted) = (hints.find_hint(@attempt), none)
+      }
+    }
+    :undo => @change_board((board, history) => history.undo(edit board))
+    :redo => @change_board((board, history) => history.redo(edit board))
+    :clear => @take_step(it => it = Attempt(it.kolam))
+    :start_trial => {
+      shown = @hint.take()
 
-  @coloring = @coloring.carried_to(@attempt.figure)
+      // The choice that a hint rules out isn't the answer's, so making it can't end the trial.
+      prove if shown is some(:deduction(found)) {
+        before.can_change(found.tried.gap)
+          and before.kolam.answer.at(found.tried.gap) != found.tried.choice
+      }
+
+      @take_step(it => {
+        it.start_trial()
+        if shown is some(:deduction(found)) { it.set(found.tried.gap, found.tried.choice) }
+      })
+    }
+    :end_trial(ending) => @take_step(it => it.end_trial(ending))
+    :rotate => @rotation = @rotation.next()
+  }
 }
 
 // A finished kolam stays as it is, so that a stray tap can't spoil it.
-fn make_move(edit attempt: Attempt, edit history: undo.History<Attempt>, gap: Point, mark: Mark) {
-  if not attempt.is_solved() { history.change(edit attempt, it => it.set(gap, mark)) }
+fn Session.make_move(edit self, gap: Point, mark: Mark) {
+  is_refused = @attempt.is_locked(gap)
+  @take_step(it => if not it.is_solved() { it.set(gap, mark) })
+  if is_refused { @refused = gap }
 }
+
+// Makes a change that Undo can take back.
+fn Session.take_step(edit self, change: fn(edit Attempt)) {
+  @change_board((board, history) => history.change(edit board, change))
+}
+
+fn Session.change_board(edit self, change: fn(edit Attempt, edit undo.History<Attempt>)) {
+  @put_away_replies()
+  change(edit @attempt, edit @history)
+  @coloring = @coloring.carried_to(@attempt.figure)
+}
+
+// A hint or a refusal answers the last command, and goes with the next, unless that's Rotate.
+fn Session.put_away_replies(edit self) { (@hint, @refused) = (none, none) }

@@ -47,7 +47,7 @@ test "Undo and Redo step through a plain list of the boards so far" (presses: Li
     }
 
     expect session.attempt == boards[at] and session.attempt.kolam == start.kolam
-    expect (session.can_undo(), session.can_redo()) == (at > 0, at < boards.size - 1)
+    expect (session.is_off(:undo), session.is_off(:redo)) == (at == 0, at == boards.size - 1)
   }
 }
 
@@ -119,11 +119,11 @@ test "trials go as they do in a model that dates each pencil mark" (presses: [Pr
   }
 }
 
-test "a command that's off leaves the hint on show" {
+test "a command that's ignored leaves the hint on show" {
   var session = Session(blank_attempt(jasmine))
   session.run(:hint)
   session.run(:end_trial(each(Ending.all)))
-  expect session.hint is not none and not session.can_undo()
+  expect session.hint is not none and session.is_off(:undo)
 }
 
 test "play goes just as it would without Rotate, and nothing else moves the board" (

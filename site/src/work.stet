@@ -32,6 +32,9 @@ pub fn Work.resume(self, kolam: Frozen<Kolam>) -> Attempt {
   var resumed = copy inked
   resumed.start_trial()
   for word in text.words() {
+    invariant resumed.kolam == kolam
+    invariant if resumed.trial is some(trial) { trial.ink == inked.figure }
+
     mark = mark_for(word[0]) else continue
     place = word[1..].parse_digits(10) else continue
     resumed.set(kolam.answer.shape.gaps.get(place) else continue, mark)
