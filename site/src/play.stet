@@ -3,18 +3,15 @@ import icons { Icon }
 import page
 import storage
 import widgets/shortcuts
-import ./attempt { Attempt }
 import ./board { Board }
 import ./finished { Finished }
-import ./gaps
+import ./focus
+import ./game { saved_game }
 import ./picks { Pick }
 import ./places
-import ./progress
-import ./rotation { Rotation }
 import ./rules_panel { RulesPanel }
 import ./session { Command, Session }
 import ./status { SaveNotice, Status }
-import ./work { Work }
 
 const keys: List<shortcuts.Command<Command>> = [
   shortcuts.Command { id: Command.hint, label: "Show a hint, or follow it", keys: "h" },
@@ -31,36 +28,16 @@ live shows_flags = storage.slot("kolam-shows-traps", false)
 live shows_labels = storage.slot("kolam-shows-labels", false)
 
 pub view Play(pick: Pick) {
-  var game = Session(progress.work_on(pick).resume(Frozen.of(pick.kolam())))
   var tracings = 0
   var listener = shortcuts.Listener()
 
-  live is_solved = @game.attempt.is_solved()
-  live saved = progress.work_on(pick).on_board()
-
-  // If another tab plays the same kolam, this one follows it.
-  task follow_other_tabs {
-    restart on @saved
-
-    is_ours = @saved == Work.of(@game.attempt).on_board()
-    if not is_ours and not @saved.ink.is_empty() {
-      before = @game.attempt
-      @game.follow(@saved.resume(before.kolam))
-      keep_focus(before, @game.attempt, @game.rotation)
-    }
-  }
-
-  fn act(command: Command) {
-    before = @game.attempt
-    @game.run(command)
-    keep_focus(before, @game.attempt, @game.rotation)
-    if @game.attempt != before { progress.record(pick, Work.of(@game.attempt)) }
-  }
+  live game = saved_game(pick)
+  live is_solved = @game.session.attempt.is_solved()
 
   // A key that's held isn't a second press, or one hint would run on to the answer.
   fn press(event: KeyEvent) {
     command = @listener.press(event, keys) else return
-    if not event.repeat or command is :undo | :redo { act(command) }
+    if not event.repeat or command is :undo | :redo { @game.run(command) }
   }
 
   <title>"{places.title(pick)} · One Line Around the Dots"</title>
@@ -76,23 +53,25 @@ pub view Play(pick: Pick) {
     </header>
     <div class="floor" class.dawn={@is_solved}>
       <Board
-        session={@game}
+        session={@game.session}
         shows_flags={@shows_flags.value}
         shows_labels={@shows_labels.value}
         tracings={@tracings}
-        on.command={act(value)}
+        on.command={@game.run(value)}
       />
     </div>
     <aside>
-      <Tools session={@game} on.command={act(value)}/>
-      if not @is_solved { <TrialTools session={@game} on.command={act(value)}/> }
+      <Tools session={@game.session} on.command={@game.run(value)}/>
+      if not @is_solved {
+        <TrialTools session={@game.session} on.command={@game.run(value)}/>
+      }
       <SaveNotice/>
       if @is_solved {
-        <Finished pick={pick} answer={@game.attempt.figure} on.trace={@tracings += 1}/>
+        <Finished pick={pick} answer={@game.session.attempt.figure} on.trace={@tracings += 1}/>
       } else {
         <div class="words">
           if pick.lesson() is some(lesson) { <p class="lesson">{lesson}</p> }
-          <Status session={@game}/>
+          <Status session={@game.session}/>
         </div>
         <label>
           <input
@@ -119,32 +98,6 @@ pub view Play(pick: Pick) {
       }
     </aside>
   </main>
-}
-
-fn keep_focus(before: Attempt, after: Attempt, rotation: Rotation) {
-  if before.is_solved() {
-    focus_if_reopened(before, after, rotation)
-  } else if before.trial != after.trial and not after.is_solved() and has_focus(".tools button") {
-    pass_focus_to_pencil()
-  }
-}
-
-fn has_focus(selector: Str) -> Bool { Window.find(selector, "").any(found => found.1) }
-
-// A trial's buttons come and go, and it turns others off. Pencil is there before and after.
-action pass_focus_to_pencil() {
-  restart if running
-
-  await next_draw()
-  if not has_focus(".tools button:enabled") { Window.focus("pencil") }
-}
-
-// A finished kolam's panel has the focus, and goes when the kolam is opened again. The first gap
-// that has changed then takes it.
-fn focus_if_reopened(before: Attempt, after: Attempt, rotation: Rotation) {
-  in_order = rotation.in_order(after.figure.shape.gaps)
-  changed = in_order.first_where(gap => after.figure.at(gap) != before.figure.at(gap))
-  if changed is some(gap) { gaps.focus(gap) }
 }
 
 // Rotating puts the gaps in a new order, and the browser then scrolls to the one with the focus. A
@@ -175,7 +128,7 @@ view Tools(session: Session, on.command: Command) {
     if not @is_solved {
       // A gap keeps the focus, even when this is pressed with a pointer.
       <button
-        on.mousedown={if has_focus(".gap") { event.prevent_default() }}
+        on.mousedown={if focus.is_on(".gap") { event.prevent_default() }}
         on.click={
           on.command(:rotate)
           keep_scroll()
