@@ -34,16 +34,6 @@ aside { grid-area: side; display: flex; flex-direction: column; gap: 1rem; overf
 .words { display: flex; flex-direction: column; gap: inherit }
 .lesson { color: var(--pale); line-height: 1.5 }
 
-.tools { display: grid; grid-template-columns: 1.3fr repeat(4, 1fr); gap: 0.5rem }
-.tools .wide { grid-column: span 2 }
-.tools button { flex-direction: column; gap: 0.2rem; min-width: 0; height: auto; padding: 0.55rem 0; font-size: 0.875rem }
-
-/* The row is there with or without a trial, so that nothing moves when one starts or ends. */
-.tools.trial { grid-template-columns: repeat(3, minmax(3.3rem, 1fr)) 2fr; margin-top: -0.25rem }
-.trial button { white-space: normal }
-.trial small { grid-column: 2 / -1; align-self: center; padding-inline: 0.25rem }
-.trial [aria-disabled="true"] { background: none; color: var(--turmeric); opacity: 1 }
-
 /* Where both may not fit, what's said about the board comes before the lesson. */
 @media (max-width: 50rem), (max-height: 45rem) {
   .words { flex-direction: column-reverse }
@@ -56,11 +46,11 @@ aside { grid-area: side; display: flex; flex-direction: column; gap: 1rem; overf
   h1 { font-size: 1.3rem }
   .floor { padding: 0.25rem; border-radius: 1rem }
   aside { gap: 0.375rem }
-  aside > label { margin-block: 0.25rem }
+  aside > :global(label) { margin-block: 0.25rem }
   .lesson { font-size: 0.875rem; line-height: 1.3 }
-  .tools { gap: 0.375rem }
-  .tools.trial { margin-top: 0 }
-  .tools button { gap: 0.1rem; min-height: 2.75rem; padding: 0.125rem 0; line-height: 1.15 }
+  .play :global(.tools) { gap: 0.375rem }
+  .play :global(.tools.trial) { margin-top: 0 }
+  .play :global(.tools button) { gap: 0.1rem; min-height: 2.75rem; padding: 0.125rem 0; line-height: 1.15 }
 }
 
 @media (min-width: 50.01rem) and (max-height: 39rem) {

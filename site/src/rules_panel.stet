@@ -2,18 +2,18 @@
 import widgets/shortcuts
 import ./curves
 import ./grid { Point }
+import ./keys
 import ./overlays { PencilSquares, RouteNumbers }
 import ./picture
 import ./pieces { Pieces }
 import ./puzzle { Puzzle }
-import ./session { Command }
 import ./strands { Coloring }
 
 const both_choices = picture.read_puzzle("o x o | o")
 const dot_clue = picture.read_puzzle("o x 2 x o")
 const return_clue = picture.read_puzzle("o ↗2 o x o")
 
-pub view RulesPanel(keys: [shortcuts.Command<Command>]) {
+pub view RulesPanel() {
   <section class="rules" aria-label="Rules">
     <Rule example={both_choices}>
       "Each gap holds a " <b>"crossing"</b> " or a pair of " <b>"turns"</b> ". Tap it to change it."
@@ -41,7 +41,7 @@ pub view RulesPanel(keys: [shortcuts.Command<Command>]) {
         <kbd>"Delete"</kbd>
         " opens a gap again. A right click goes straight to turns."
       </p>
-      <shortcuts.Sheet commands={keys}/>
+      <shortcuts.Sheet commands={keys.all}/>
     </details>
   </section>
 }
