@@ -30,7 +30,7 @@ const faults = selector => [
 ];
 """
 
-# README.md's two limits, and larger screens, with some on each side of where the layout changes.
+# README.md's two limits, and larger screens, with some on each side of where play.css changes the layout.
 SIZES = [
     *((width, height) for width in [390, 664, 800, 801] for height in [664, 721, 844]),
     *((width, height) for width in [844, 1366] for height in [340, 624, 625, 721]),

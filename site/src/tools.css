@@ -1,3 +1,4 @@
+/* play.css packs these closer in a small window, and leaves room there for their height. */
 .tools { display: grid; grid-template-columns: 1.3fr repeat(4, 1fr); gap: 0.5rem }
 .tools .wide { grid-column: span 2 }
 .tools button { flex-direction: column; gap: 0.2rem; min-width: 0; height: auto; padding: 0.55rem 0; font-size: 0.875rem }
