@@ -4,11 +4,15 @@
 
 /* A red-oxide threshold before dawn, with rice flour and turmeric on it. */
 :root {
+  /* These three have a meaning on the board, so no strand may look like one. `reserved` in
+     palette.stet repeats them, and palette.tests fails unless they match. */
   --flour: #fffaf0;
+  --loose: #a2705f;
+  --alarm: #e0173c;
+
   --pale: #ecd5c5;
   --soot: #24100c;
   --turmeric: #f5bd45;
-  --alarm: #e0173c;
   --floor: url(./grain.svg), radial-gradient(circle at 50% 45%, #5e2216, #3d140d);
 
   --radius: 0.7rem;

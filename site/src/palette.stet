@@ -23,7 +23,8 @@ fn Shade.distance(self, other: Shade) -> F64 {
 
 const turmeric = colors.rgb(0xf5, 0xc9, 0x4f)
 
-// These mean something else on the board: a loose piece, a broken rule, and the flour.
+// These mean something else on the board: a loose piece, a broken rule, and the flour. They repeat
+// --loose, --alarm and --flour in style.css. Changing one can change the strands' colors too.
 const reserved = [
   colors.rgb(0xa2, 0x70, 0x5f), colors.rgb(0xe0, 0x17, 0x3c), colors.rgb(0xff, 0xfa, 0xf0),
 ]

@@ -22,3 +22,14 @@ test "none can be taken for a loose piece, a broken rule or the flour" {
   meaning = each("#a2705f", "#e0173c", "#fffaf0")
   expect strand_colors.all(color => color_difference("{color}", meaning) >= 0.1)
 }
+
+const style_sheet: Str = embed "../style.css"
+
+test "the reserved colors are the ones that the style sheet draws with" {
+  drawn = ["--loose", "--alarm", "--flour"].map(name => {
+    (_, some(rest)) = style_sheet.cut_text("{name}: ") else panic("there's no {name}")
+    colors.parse(rest.cut(';').0) else panic("{name} isn't a color")
+  })
+
+  expect drawn == reserved[..]
+}

@@ -11,7 +11,7 @@ text {
   transition: d 0.18s ease-out, stroke 0.3s, stroke-width 0.3s;
 }
 
-.strands .loose { stroke: #a2705f; stroke-width: 4 }
+.strands .loose { stroke: var(--loose); stroke-width: 4 }
 
 .flour { fill: var(--flour) }
 
