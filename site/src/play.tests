@@ -1,8 +1,21 @@
-import test_tabs { css }
+import test_tabs { css, open_tab }
 import ./helpers { click_gaps, mark_at, open_kolam }
 import ./samples { jasmine, jasmine_gaps, pinwheel, two_garlands }
 
 with test_tabs
+
+test "README.md's first kolam goes as it says" {
+  tab = open_tab("/")
+  tab.click("Begin")
+  expect tab.texts(css("h1")) == ["Jasmine"] and tab.count(css(".gap.open")) == 4
+  click_gaps(tab, "3-2 3-2")
+  expect tab.count(css(".loop")) == 1
+  expect tab.is_visible("A loop has closed too soon, and left the rest of the line out.")
+  tab.click("Undo")
+  expect mark_at(tab, "3-2") == "crossing"
+  click_gaps(tab, "2-3 4-3 3-4")
+  expect tab.is_visible("It circles all 5 dots, crosses itself 4 times, and ends where it began.")
+}
 
 test "moves can be undone and redone, by button or by key" {
   tab = open_kolam(two_garlands)
