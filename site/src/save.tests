@@ -10,6 +10,9 @@ import ./samples { clay_lamp, inked_attempt, jasmine, jasmine_gaps, pinwheel, po
 
 with test_tabs
 
+// What a kolam's entry begins with.
+fn key_of(id: Str) -> Text { json.quote(id) + ":" }
+
 fn expect_jasmine_and_garlands_as_left(tab: BrowserTab) {
   tab.visit("/")
   expect has_drawn_tile(tab, jasmine)
@@ -30,9 +33,10 @@ test "with a number in place of Pongal's ink, only Pongal starts blank" {
   click_gaps(tab, "4-1")
 
   save = stored_save(tab) else panic("nothing was saved")
-  (before, some(entry)) = save.cut_text(`"16":{"letters":"`) else panic("Pongal wasn't saved")
+  (before, some(entry)) =
+    save.cut_text(key_of(pongal) + `{"letters":"`) else panic("Pongal wasn't saved")
   (_, some(after)) = entry.cut('"') else panic("the ink doesn't end")
-  store_save(tab, before + `"16":{"letters":5` + after, is_heard: false)
+  store_save(tab, before + key_of(pongal) + `{"letters":5` + after, is_heard: false)
   expect_jasmine_and_garlands_as_left(tab)
 
   tab.visit(address_of(pongal))
@@ -192,7 +196,7 @@ test "with any scrap in place of any stretch of a trial, it's dropped, and nothi
   other = Work { ink: "x...", trial: "o1 #1" }
   works: List<(Text, Work)> = [(jasmine, other), (two_garlands, work), (clay_lamp, work)]
   save = json.encode(Save { by_id: Map.of(works, it => it) })
-  start = save.find_bytes(`"2":`) else panic("it wasn't saved")
+  start = save.find_bytes(key_of(two_garlands)) else panic("it wasn't saved")
   first = start + (save[start..].find_bytes(`,"trial"`) else panic("it has no trial"))
   last = start + (save[start..].find('}') else panic("it doesn't end"))
   scrap = each(scraps + ["x", "o", " ", "true", "false"])
@@ -235,7 +239,7 @@ test "the warning about a save that's cut short stays until a mark is changed" {
   tab.visit(address_of(clay_lamp))
   click_gaps(tab, "2-1")
   save = stored_save(tab) else panic("nothing was saved")
-  entry = save.find_bytes(`"3":`) else panic("Clay Lamp wasn't saved")
+  entry = save.find_bytes(key_of(clay_lamp)) else panic("Clay Lamp wasn't saved")
   store_save(tab, save[..entry + 22])
 
   tab.visit(address_of(pinwheel))
