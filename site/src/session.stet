@@ -176,16 +176,15 @@ pub fn Session.run(edit self, command: Command) {
     :clear => @take_step(it => it = Attempt(it.kolam))
     :start_trial => {
       shown = @hint.take()
-
-      // The choice that a hint rules out isn't the answer's, so making it can't end the trial.
-      prove if shown is some(:deduction(found)) {
-        before.can_change(found.tried.gap)
-          and before.kolam.answer.at(found.tried.gap) != found.tried.choice
-      }
-
       @take_step(it => {
         it.start_trial()
-        if shown is some(:deduction(found)) { it.set(found.tried.gap, found.tried.choice) }
+        if shown is some(:deduction(found)) {
+          it.set(found.tried.gap, found.tried.choice)
+
+          // The choice that a hint rules out isn't the answer's, so it doesn't end the trial.
+          prove it.figure.at(found.tried.gap) != before.kolam.answer.at(found.tried.gap)
+          prove not puzzle.is_answered_by(it.figure)
+        }
       })
     }
     :end_trial(ending) => @take_step(it => it.end_trial(ending))
